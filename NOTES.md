@@ -1,0 +1,39 @@
+# Notes
+
+## Open questions for the owner
+The brief is silent on these. Each says what the app does today.
+
+- **May an engineer take back their own rough report?** No. The brief says that it stands until the leader dismisses it, so even a slip has to go to the leader.
+- **What is a level's efficiency when its runs disagree?** The mean of its standing smooth runs, to the nearest 0.01%.
+- **What is a pair's efficiency?** The power that it gives, divided by the water power that it takes. That isn't the mean of its two efficiencies, which can rank pairs differently.
+- **Is a level smooth once its only report, a rough one, has been dismissed?** No, it's untested, since nobody has seen it run smoothly.
+- **May one turbine carry the whole load while the other stands still?** No. A pair is two different turbines, each at a tested level.
+- **Which units?** Whole kilowatts from 1 to 1,000 for a turbine, whole kilopascals from 1 to 20,000, and efficiencies from 0.01% to 100%.
+
+## Rules that always hold
+A run *stands* unless it has been withdrawn or dismissed.
+
+Who may do what:
+- A visitor, or someone who has joined and is waiting to be let in, sees nothing of the lab and changes nothing in it.
+- An engineer sees all of the lab's turbines, pressures and runs, reports runs, and may withdraw a smooth run of their own.
+- A leader does all that an engineer does. Only a leader lists turbines and pressures, dismisses or restores a run, lets people in, and sees their email addresses.
+
+Runs:
+- One rough report stands against any number of smooth ones, until a leader dismisses it.
+- Nobody reports a run in someone else's name.
+- A run is never edited or deleted, and nor is the record of who withdrew, dismissed or restored it.
+- Every run is on a listed turbine, at a listed pressure. A standing run is within its turbine's range.
+
+Suggestions:
+- A suggested pair is on two different turbines, and uses only levels that were tested at the chosen pressure and are smooth there.
+- Its whole-number powers add up exactly to the request.
+- No smooth pair for that request is more efficient.
+- The chart shows a total as a gap exactly when no smooth pair adds up to it.
+
+## Other rules that you'd notice
+- A turbine's levels are all the whole kilowatts in its range. Nothing is inferred about a level from its neighbors, or from another pressure.
+- No two turbines have the same name, whatever its case.
+- A turbine or a pressure that has runs can't be removed. A leader can take a turbine out of service, which keeps it on the map and open to reports, but out of every pair.
+- Dismissing or restoring a run takes a reason, which the whole lab can read. A leader may dismiss a smooth run too, or one of their own.
+- A run keeps standing when its author leaves the lab.
+- Of equally efficient pairs, the one that's suggested is on the turbine that was listed first, at its lowest power.
