@@ -12,6 +12,7 @@ test "each route is only for the roles that may use it" with scenarios {
   access_test.run(play, set_up_users, [
     :shared("/_calls/account/join"),
     :shared("/_calls/reset/*"),
+    :shared("/_calls/pressures/*"),
     :shared("/_calls/turbines/*"),
   ])
 }
@@ -36,7 +37,9 @@ const not_for_newcomers = """
   /_calls/* except /_calls/account/* /_calls/reset/* /_calls/session /_calls/sign_out
   """
 
-const not_for_engineers = "/_calls/turbines/* except /_calls/turbines/list"
+const not_for_engineers = """
+  /_calls/pressures/* /_calls/turbines/* except /_calls/pressures/list /_calls/turbines/list
+  """
 
 // This is called for each of two engineers, on one server.
 fn set_up_users(name: Str) -> Customer {

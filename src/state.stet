@@ -7,7 +7,8 @@ import server/backend { User }
 import server/members
 import server/saved_state
 import server/store
-import ./records { Turbine, UserName }
+import ../share/measures { Pressure }
+import ./records { PressureLabel, Turbine, UserName }
 import ./roles { Role }
 
 pub type State {
@@ -16,6 +17,9 @@ pub type State {
 
   // By id, which is also the order that they were listed in.
   turbines: store.Table<Text, Turbine, store.InMemory, TurbineIndexes> = store.Table(),
+
+  // By kilopascals, so that a run's pressure can never be changed under it.
+  pressures: store.Table<Pressure, PressureLabel> = store.Table(),
 }
 
 pub State is store.Tables
@@ -45,14 +49,16 @@ pub State is saved_state.Stored {
   // This runs after every change, and nothing is saved if a rule is broken. A `proved require`
   // also has `stet prove` show that no mutation can break its rule.
   fn rules(before: State, after: State, edit tx: saved_state.Tx) {
-    State { names, turbines } = after
+    State { names, turbines, pressures } = after
     is_leader = tx.role >= Role.leader.rank()
 
     only_own_name = names.all_changes(before.names, (member_id, _, _) => member_id == tx.user_id)
     tx.guard_rule("only a leader can set someone else's name", only_own_name or is_leader)
 
-    same_turbines = turbines.all_changes(before.turbines, (_, _, _) => false)
-    kept_turbines = tx.keeps_rule("only a leader lists turbines", same_turbines or is_leader)
-    proved require kept_turbines
+    same_lists = turbines.all_changes(before.turbines, (_, _, _) => false)
+      and pressures.all_changes(before.pressures, (_, _, _) => false)
+    kept_lists =
+      tx.keeps_rule("only a leader lists turbines and pressures", same_lists or is_leader)
+    proved require kept_lists
   }
 }

@@ -36,3 +36,8 @@ test "only a leader lists turbines" {
   expect is_allowed("lee", lab => lab.turbines.put(id, kaplan))
   expect not is_allowed(each("ann", "wyn"), lab => lab.turbines.put(id, kaplan))
 }
+
+test "only a leader lists pressures" {
+  expect is_allowed("lee", lab => lab.pressures.put(300, "High"))
+  expect not is_allowed(each("ann", "wyn"), lab => lab.pressures.put(300, "High"))
+}

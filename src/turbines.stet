@@ -1,5 +1,5 @@
 // The list of test turbines, which leaders keep.
-import calls
+import calls { Edit, Seen }
 import unicode
 import server/backend { Tx, User }
 import ../share/measures { Power, Remark }
@@ -43,4 +43,18 @@ export mutation add(user: User, edit db: State, edit tx: Tx, details: Details) -
   id = tx.new_id()
   db.save_turbine(leader, id, details.to_turbine())
   id
+}
+
+export mutation change(user: User, edit db: State, id: Text, details: Edit<Details>) -> Details {
+  leader = as_leader(user)
+  changed = details.over(Details(db.turbine(as_member(user), id))).to_turbine()
+  db.save_turbine(leader, id, changed)
+  Details(changed)
+}
+
+export mutation remove(user: User, edit db: State, seen: Seen<ListedTurbine>) {
+  leader = as_leader(user)
+  id = seen.value.id
+  seen.check_unchanged(ListedTurbine { id, details: Details(db.turbine(as_member(user), id)) })
+  db.remove_turbine(leader, id)
 }

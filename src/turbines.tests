@@ -40,3 +40,33 @@ test "a name that's taken and a range that's upside down are explained" with tes
     expect tab.is_visible("Another turbine has that name.") and tab.value("Name") == "FRANCIS"
   })
 }
+
+test "a leader edits a turbine, and then removes it" with test_tabs {
+  play(() => {
+    tab = signed_in("leader").open_tab("/")
+    add_by_form(tab, "Francis", "10", "20")
+    tab.click("Edit Francis")
+    tab.type("Highest power (kW)", "25")
+    tab.click("In service, so it can be suggested")
+    tab.click("Save")
+    expect tab.texts(css(".turbines .facts")) == ["Out of service 10 to 25 kW"]
+
+    tab.click("Remove Francis")
+    tab.click("Remove")
+    expect tab.is_visible("No turbines have been listed yet.")
+  })
+}
+
+test "a leader whose screen is out of date can't undo or remove another's edit" {
+  play(() => {
+    (leader, (deputy, _)) = (signed_in("leader"), invited("deputy", :leader))
+    details = Details { name: "Francis", lowest: 10, highest: 20 }
+    id = leader.send(Server.turbines.add(details))
+    _ = deputy.send(Server.turbines.change(id, Edit.of(details, Details { ..details, lowest: 5 })))
+
+    renaming = Server.turbines.change(id, Edit.of(details, Details { ..details, name: "F1" }))
+    expect leader.send(renaming) fails e and e.code == "changed_elsewhere"
+    removing = Server.turbines.remove(Seen.of(ListedTurbine { id, details }))
+    expect leader.send(removing) fails e and e.code == "changed_elsewhere"
+  })
+}

@@ -64,3 +64,19 @@ fn current(section: Str) -> Text? {
 // An input and its label. If what's typed is refused, Stet puts the reason after the label, inside
 // the div.
 pub view Field(label: Str, ...input) {<div><label>{label} <input .../></label></div>}
+
+// A screen's title, with a line about it, and any controls that go beside those.
+pub view Heading(title: Str, about: Str, children: view()) {
+  <title>"{title} · Rough Running"</title>
+  <header>
+    <hgroup><h1>{title}</h1><p>{about}</p></hgroup>
+    children()
+  </header>
+}
+
+pub view SaveButtons(on.cancel) {
+  <footer>
+    <button type="button" on.click={on.cancel()}>"Cancel"</button>
+    <button class="primary">"Save"</button>
+  </footer>
+}

@@ -2,18 +2,15 @@
 import avatar { Avatar }
 import ../../src/people { Person }
 import ../../src/roles { Role }
-import ./layout { Field, Shell }
+import ./layout { Field, Heading, Shell }
 
 view PeopleScreen() at "/people" in Shell {
   live everyone = await Server.people.list()
 
-  <title>"People"</title>
-  <header>
-    <hgroup>
-      <h1>"People"</h1>
-      <p>"Anyone who creates an account waits here, and sees nothing until you let them in."</p>
-    </hgroup>
-  </header>
+  <Heading
+    title="People"
+    about="Anyone who creates an account waits here, and sees nothing until you let them in."
+  />
   <div class="columns">
     <section class="wide">
       <h2>"Accounts"</h2>

@@ -1,8 +1,8 @@
 // The dialogs in which a leader describes a turbine.
 import editing { Draft }
 import widgets/dialog
-import ../../src/turbines { Details }
-import ./layout { Field }
+import ../../src/turbines { Details, ListedTurbine }
+import ./layout { Field, SaveButtons }
 
 pub view NewTurbineDialog(on.close) {
   var draft = Draft<Details>.blank()
@@ -22,6 +22,24 @@ pub view NewTurbineDialog(on.close) {
   </dialog.Dialog>
 }
 
+pub view EditTurbineDialog(turbine: ListedTurbine, on.close) {
+  var draft = Draft.of(turbine.details)
+
+  <dialog.Dialog aria-label="Edit a turbine" on.close={on.close()}>
+    <h2>"Edit {turbine.details.name}"</h2>
+    <form
+      edits={edit @draft}
+      key={turbine.id}
+      on.submit={
+        await Server.turbines.change(turbine.id, form)
+        await on.close()
+      }
+    >
+      <TurbineFields draft={edit @draft} on.cancel={on.close()}/>
+    </form>
+  </dialog.Dialog>
+}
+
 view TurbineFields(edit draft: Draft<Details>, on.cancel) {
   <Field label="Name" value={edit @draft.name} required autofocus/>
   <Field label="Description" value={edit @draft.description} placeholder="Optional"/>
@@ -33,8 +51,5 @@ view TurbineFields(edit draft: Draft<Details>, on.cancel) {
     <input type="checkbox" role="switch" checked={edit @draft.is_in_service}/>
     "In service, so it can be suggested"
   </label>
-  <footer>
-    <button type="button" on.click={on.cancel()}>"Cancel"</button>
-    <button class="primary">"Save"</button>
-  </footer>
+  <SaveButtons on.cancel={on.cancel()}/>
 }
