@@ -8,5 +8,23 @@ pub type Power = Int where 1 <= it <= max_power, "Enter a whole number of kW, fr
 // The water's pressure at the inlet, in whole kilopascals.
 pub type Pressure = Int where 1 <= it <= 20_000, "Enter a whole number of kPa, from 1 to 20,000."
 
+pub type Percent = Decimal(2)
+
+// The share of the water's power that a turbine puts out.
+pub type Efficiency = Percent where 0 < it <= 100, "Enter a percentage above 0, and up to 100."
+
+pub table Smoothness | label: Str {
+  smooth             | "Smooth"
+  rough              | "Rough"
+}
+
+// What an engineer found in one run.
+pub data Measurement {
+  power: Power,
+  efficiency: Efficiency,
+  smoothness: Smoothness,
+  note: Remark = "",
+}
+
 // A comment that someone types, which may be empty.
 pub type Remark = Text where it.char_count() <= 300, "Keep this to 300 characters."

@@ -39,10 +39,24 @@ pub fn State.save_turbine(edit self, _leader: Leader, id: Str, take turbine: Tur
     fail calls.invalid("Another turbine has that name.", field: "name")
   }
 
+  for run in @runs.all_with_key(it => it.turbine, id).values() {
+    if run.stands() and not turbine.has_level(run.report.power) {
+      fail calls.invalid(
+        "A run at {run.report.power} kW still stands, so the range has to include it."
+      )
+    }
+  }
+
   @turbines.put(id, turbine)
 }
 
-pub fn State.remove_turbine(edit self, _leader: Leader, id: Str) { @turbines.remove(id) }
+pub fn State.remove_turbine(edit self, _leader: Leader, id: Str) {
+  if @runs.count_by(it => it.turbine, id) > 0 {
+    fail calls.invalid("That turbine has runs, so it has to stay. You can take it out of service.")
+  }
+
+  @turbines.remove(id)
+}
 
 // ## Pressures
 
@@ -65,5 +79,71 @@ pub fn State.save_pressure(
 }
 
 pub fn State.remove_pressure(edit self, _leader: Leader, pressure: Pressure) {
+  if @runs.count_by(it => it.pressure, pressure) > 0 {
+    fail calls.invalid("{pressure} kPa has runs, so it has to stay on the list.")
+  }
+
   @pressures.remove(pressure)
+}
+
+// ## Runs
+
+pub fn State.run(self, _member: Member, id: Str) -> Run {
+  @runs.get(id) else fail calls.not_found("There's no such run.")
+}
+
+// By id, oldest first.
+pub fn State.runs_on(self, _member: Member, turbine_id: Str) -> Map<Text, Run> {
+  @runs.all_with_key(it => it.turbine, turbine_id).to_map()
+}
+
+pub fn State.add_run(edit self, member: Member, id: Str, take report: Report) {
+  @check_level(member, report)
+  @runs.insert(id, Run { report })
+}
+
+pub fn State.decide(edit self, member: Member, tx: Tx, id: Str, action: Action, reason: Remark) {
+  var run = @run(member, id)
+  if member.refusal(action, run) is some(why) { fail calls.forbidden(why) }
+  if action is :restore { @check_level(member, run.report) }
+  run.decisions.push(Decision { action, by_id: member.id, at: tx.now, reason })
+  @runs.put(id, run)
+}
+
+// Returns why the member may not do this to the run, or none if they may. The page offers only what
+// this allows.
+pub fn Member.refusal(self, action: Action, run: Run) -> Str? {
+  // The rules would all hold if everything were refused, so this says what's always allowed.
+  claim if @is_leader and action is :dismiss and run.stands() { result is none }
+
+  is_author = run.report.author_id == @id
+  decision_rules(action, run.stands(), run.report.smoothness, is_author, @is_leader)
+}
+
+// The first row that matches wins.
+table decision_rules(
+  action: Action,
+  stands: Bool,
+  smoothness: Smoothness,
+  is_author: Bool,
+  is_leader: Bool,
+) -> Str? {
+  :dismiss or :restore  | _     | _      | _     | false => "Only a lab leader can do that."
+  :restore              | true  | _      | _     | _     => "That run already stands."
+  :withdraw or :dismiss | false | _      | _     | _     => "That run has already been set aside."
+  :withdraw             | _     | :rough | _     | _     => "A rough report stands until a leader dismisses it."
+  :withdraw             | _     | _      | false | _     => "You can only withdraw your own run."
+  _                     | _     | _      | _     | _     => none
+}
+
+fn State.check_level(self, member: Member, report: Report) {
+  _ = @pressure_label(member, report.pressure)
+  turbine = @turbine(member, report.turbine_id)
+  if not turbine.has_level(report.power) {
+    range = "{turbine.lowest} to {turbine.highest} kW"
+    fail calls.invalid(
+      "{turbine.name} runs from {range}, and not at {report.power} kW.",
+      field: "power",
+    )
+  }
 }

@@ -1,6 +1,6 @@
 // The rows that the server saves.
 import unicode
-import ../share/measures { Power, Remark }
+import ../share/measures { Efficiency, Power, Pressure, Remark, Smoothness }
 
 pub type UserName = Text
   where not it.is_blank() and it.char_count() <= 100, "Enter a name of up to 100 characters."
@@ -21,3 +21,39 @@ pub data Turbine {
 } where lowest <= highest
 
 pub fn Turbine.name_key(self) -> Text { unicode.name_key(@name) }
+
+pub fn Turbine.has_level(self, power: Int) -> Bool { @lowest <= power <= @highest }
+
+// What an engineer said about a run. It never changes.
+pub data Report {
+  author_id: Text,
+  reported_at: Moment,
+  turbine_id: Text,
+  pressure: Pressure,
+  power: Power,
+  efficiency: Efficiency,
+  smoothness: Smoothness,
+  note: Remark = "",
+}
+
+pub type Action = withdraw | dismiss | restore
+pub data Decision { action: Action, by_id: Text, at: Moment, reason: Remark }
+
+// A report, and what has been decided about it since, oldest first.
+pub data Run { report: Report, decisions: List<Decision> = [] }
+
+pub type Status = standing | withdrawn | dismissed
+
+pub fn Run.status(self) -> Status {
+  // The rules, the map and the planner all rely on this, so only its own claim would notice a slip.
+  claim (result is :standing)
+    == (@decisions.is_empty() or @decisions[@decisions.size - 1].action is :restore)
+
+  match @decisions.last()?.action {
+    none | some(:restore) => :standing
+    some(:withdraw) => :withdrawn
+    some(:dismiss) => :dismissed
+  }
+}
+
+pub fn Run.stands(self) -> Bool { @status() is :standing }

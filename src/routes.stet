@@ -6,6 +6,7 @@ import ./account_mail
 import ./people
 import ./pressures
 import ./reset
+import ./runs
 import ./state { database }
 import ./turbines
 
@@ -22,6 +23,7 @@ pub fn add(edit router: backend.Router) {
   people.add_routes(edit router)
   pressures.add_routes(edit router)
   reset.add_routes(edit router)
+  runs.add_routes(edit router)
   turbines.add_routes(edit router)
   backend.add_sign_out(edit router, database)
   router.background(() => account_mail.send_codes(database))

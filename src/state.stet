@@ -3,12 +3,12 @@
 part access
 
 import calls
-import server/backend { User }
+import server/backend { Tx, User }
 import server/members
 import server/saved_state
 import server/store
-import ../share/measures { Pressure }
-import ./records { PressureLabel, Turbine, UserName }
+import ../share/measures { Pressure, Remark, Smoothness }
+import ./records { Action, Decision, PressureLabel, Report, Run, Turbine, UserName }
 import ./roles { Role }
 
 pub type State {
@@ -20,6 +20,9 @@ pub type State {
 
   // By kilopascals, so that a run's pressure can never be changed under it.
   pressures: store.Table<Pressure, PressureLabel> = store.Table(),
+
+  // By id, which is also the order that they were reported in.
+  runs: store.Table<Text, Run, store.InMemory, RunIndexes> = store.Table(),
 }
 
 pub State is store.Tables
@@ -28,6 +31,15 @@ pub data TurbineIndexes { name: store.Index<Text> }
 
 pub TurbineIndexes is store.Indexes<Text, Turbine> {
   fn add_keys(edit self, _id: Text, turbine: Turbine) { @name.add_unique(turbine.name_key()) }
+}
+
+pub data RunIndexes { turbine: store.Index<Text>, pressure: store.Index<Pressure> }
+
+pub RunIndexes is store.Indexes<Text, Run> {
+  fn add_keys(edit self, _id: Text, run: Run) {
+    @turbine.add(run.report.turbine_id)
+    @pressure.add(run.report.pressure)
+  }
 }
 
 pub const database = saved_state.Database<State>.new()
@@ -49,7 +61,7 @@ pub State is saved_state.Stored {
   // This runs after every change, and nothing is saved if a rule is broken. A `proved require`
   // also has `stet prove` show that no mutation can break its rule.
   fn rules(before: State, after: State, edit tx: saved_state.Tx) {
-    State { names, turbines, pressures } = after
+    State { names, turbines, pressures, runs } = after
     is_leader = tx.role >= Role.leader.rank()
 
     only_own_name = names.all_changes(before.names, (member_id, _, _) => member_id == tx.user_id)
@@ -60,5 +72,79 @@ pub State is saved_state.Stored {
     kept_lists =
       tx.keeps_rule("only a leader lists turbines and pressures", same_lists or is_leader)
     proved require kept_lists
+
+    is_member = tx.role >= Role.engineer.rank()
+    own_reports = runs.all_changes(before.runs, (_, old_run, new_run) => {
+      (none, some(run)) = (old_run, new_run) else return true
+      is_member and run.report.author_id == tx.user_id and run.decisions.is_empty()
+    })
+
+    kept_own_reports = tx.keeps_rule("members report runs in their own names", own_reports)
+    proved require kept_own_reports
+
+    only_grows = runs.all_changes(before.runs, (_, old_run, new_run) => {
+      earlier = old_run else return true
+      new_run is some(later) and adds_one_decision(earlier, later, tx.user_id)
+    })
+
+    kept_only_grows = tx.keeps_rule("a run and its history are never edited or deleted", only_grows)
+    proved require kept_only_grows
+
+    rough_stands = runs.all_changes(before.runs, (_, old_run, new_run) => {
+      earlier = old_run else return true
+      if earlier.report.smoothness is :smooth or not earlier.stands() { return true }
+      new_run is some(later) and (later.stands() or (is_leader and later.status() is :dismissed))
+    })
+
+    kept_rough_stands =
+      tx.keeps_rule("a rough report stands until a leader dismisses it", rough_stands)
+    proved require kept_rough_stands
+
+    only_withdraws = runs.all_changes(before.runs, (_, old_run, new_run) => {
+      earlier = old_run else return true
+      is_own = is_member and earlier.report.author_id == tx.user_id
+      is_own and earlier.stands() and new_run?.status() == :withdrawn
+    })
+
+    kept_only_withdraws =
+      tx.keeps_rule("an engineer can only withdraw their own run", only_withdraws or is_leader)
+    proved require kept_only_withdraws
   }
+
+  // These are also tested on all the rows that a new release starts with. A run can be left without
+  // its turbine or its pressure by a change to either side, so each side has a rule.
+  fn invariants(before: State, after: State, edit checks: saved_state.Checks) {
+    State { turbines, pressures, runs, .. } = after
+
+    runs_fit = runs.all_changes(before.runs, (_, _, new_run) => {
+      run = new_run else return true
+      pressures.has(run.report.pressure)
+        and turbines.get(run.report.turbine_id) is some(turbine)
+        and (turbine.has_level(run.report.power) or not run.stands())
+    })
+
+    checks.guard_rule("a run is at a level and a pressure that the lab lists", runs_fit)
+
+    turbines_fit = turbines.all_changes(before.turbines, (id, _, new_turbine) => {
+      its_runs = runs.all_with_key(it => it.turbine, id).values()
+      turbine = new_turbine else return its_runs.is_empty()
+      its_runs.all(run => turbine.has_level(run.report.power) or not run.stands())
+    })
+
+    checks.guard_rule("a turbine keeps the levels that its runs are at", turbines_fit)
+
+    pressures_stay = pressures.all_changes(before.pressures, (pressure, _, label) => {
+      label is not none or runs.count_by(it => it.pressure, pressure) == 0
+    })
+
+    checks.guard_rule("a pressure that has runs isn't removed", pressures_stay)
+  }
+}
+
+fn adds_one_decision(earlier: Run, later: Run, user_id: Str) -> Bool {
+  count = earlier.decisions.size
+  later.report == earlier.report
+    and later.decisions.size == count + 1
+    and later.decisions[..count] == earlier.decisions
+    and later.decisions[count].by_id == user_id
 }

@@ -3,9 +3,33 @@
 
 const francis = Turbine { name: "Francis", lowest: 10, highest: 20 }
 
+fn report_by(author_id: Str, smoothness: Smoothness = :smooth) -> Report {
+  Report {
+    author_id,
+    reported_at: Moment.epoch(),
+    turbine_id: "francis",
+    pressure: 200,
+    power: 15,
+    efficiency: 90,
+    smoothness,
+  }
+}
+
+// Records a decision without any of `decide`'s checks.
+fn force(edit lab: State, id: Str, action: Action, by_id: Str) {
+  decision = Decision { action, by_id, at: Moment.epoch(), reason: "" }
+  _ = lab.runs.update(id, run => run.decisions.push(decision))
+}
+
+// Ann has reported three runs, and Lee has dismissed the last.
 fn sample_state() -> State {
   var sample = State {}
   sample.turbines.insert("francis", francis)
+  sample.pressures.insert(200, "")
+  sample.runs.insert("smooth", Run { report: report_by("ann") })
+  sample.runs.insert("rough", Run { report: report_by("ann", :rough) })
+  sample.runs.insert("dismissed", Run { report: report_by("ann") })
+  force(edit sample, "dismissed", :dismiss, "lee")
   sample
 }
 
@@ -40,4 +64,57 @@ test "only a leader lists turbines" {
 test "only a leader lists pressures" {
   expect is_allowed("lee", lab => lab.pressures.put(300, "High"))
   expect not is_allowed(each("ann", "wyn"), lab => lab.pressures.put(300, "High"))
+}
+
+test "members report runs in their own names" {
+  expect is_allowed("bo", lab => lab.runs.put("new", Run { report: report_by("bo") }))
+  expect not is_allowed("lee", lab => lab.runs.put("new", Run { report: report_by("bo") }))
+  expect not is_allowed("wyn", lab => lab.runs.put("new", Run { report: report_by("wyn") }))
+}
+
+test "not even a leader can edit or delete a run, or its history" {
+  expect not is_allowed("lee", lab => lab.runs.remove("smooth"))
+  expect not is_allowed("lee", lab => lab.runs.put("dismissed", Run { report: report_by("ann") }))
+  expect not is_allowed("lee", lab => force(edit lab, "smooth", :dismiss, "bo"))
+  expect not is_allowed("lee", lab => {
+    lab.runs.put("rough", Run { report: report_by("ann", :smooth) })
+    force(edit lab, "rough", :dismiss, "lee")
+  })
+}
+
+test "a rough report stands until a leader dismisses it" {
+  expect is_allowed("lee", lab => force(edit lab, "rough", :dismiss, "lee"))
+  expect not is_allowed("lee", lab => force(edit lab, "rough", :withdraw, "lee"))
+  expect not is_allowed("ann", lab => force(edit lab, "rough", each(:withdraw, :dismiss), "ann"))
+}
+
+test "an engineer can only withdraw their own run" {
+  expect is_allowed("ann", lab => force(edit lab, "smooth", :withdraw, "ann"))
+  expect not is_allowed("bo", lab => force(edit lab, "smooth", :withdraw, "bo"))
+  expect not is_allowed("ann", lab => force(edit lab, "smooth", :dismiss, "ann"))
+  expect not is_allowed(
+    "ann",
+    lab => force(edit lab, "dismissed", each(:restore, :withdraw), "ann"),
+  )
+}
+
+test "a run is at a level and a pressure that the lab lists" {
+  good = report_by("bo")
+  report = each(
+    Report { ..good, power: 21 },
+    Report { ..good, pressure: 201 },
+    Report { ..good, turbine_id: "pelton" },
+  )
+  expect not is_allowed("bo", lab => lab.runs.put("new", Run { report }))
+}
+
+test "a turbine or a pressure isn't taken from under its runs" {
+  expect is_allowed("lee", lab => lab.turbines.put("francis", Turbine { ..francis, lowest: 15 }))
+  expect not is_allowed("lee", lab => lab.turbines.put("francis", Turbine {
+    ..francis,
+    lowest: 16,
+  }))
+
+  expect not is_allowed("lee", lab => lab.turbines.remove("francis"))
+  expect not is_allowed("lee", lab => lab.pressures.remove(200))
 }

@@ -1,0 +1,110 @@
+// Reporting runs, and withdrawing, dismissing or restoring them.
+import calls { Seen }
+import unicode
+import server/backend { Tx, User }
+import ../share/measures { Efficiency, Measurement, Power, Pressure, Remark, Smoothness }
+import ./account { name_of }
+import ./records { Report, Run }
+import ./state { as_member, Member, State }
+
+pub type Action = records.Action
+pub type Status = records.Status
+
+// What a decision rests on. A run's report never changes, so its count of decisions tells whether
+// a screen is out of date, even if the run has been dismissed and restored since.
+pub data RunVersion { id: Text, decision_count: Int }
+
+pub data ShownDecision { action: Action, by: Text, at: Moment, reason: Text }
+
+pub data ShownRun {
+  key id: Text,
+  author: Text,
+  reported_at: Moment,
+  power: Power,
+  efficiency: Efficiency,
+  smoothness: Smoothness,
+  note: Text,
+  status: Status,
+  decisions: List<ShownDecision>,
+  allowed: List<Action>,  // what this member may do to it
+}
+
+pub fn shown_run(db: State, member: Member, id: Str, run: Run) -> ShownRun {
+  Report { author_id, reported_at, power, efficiency, smoothness, note, .. } = run.report
+  ShownRun {
+    id,
+    author: name_of(db, author_id),
+    reported_at,
+    power,
+    efficiency,
+    smoothness,
+    note,
+    status: run.status(),
+    decisions: run.decisions.map(decision => ShownDecision {
+      action: decision.action,
+      by: name_of(db, decision.by_id),
+      at: decision.at,
+      reason: decision.reason,
+    }),
+    allowed: Action.all.filter(action => member.refusal(action, run) is none),
+  }
+}
+
+// The runs at one level, newest first, whether or not they stand.
+export query at_level(
+  user: User,
+  db: State,
+  turbine_id: Text,
+  pressure: Pressure,
+  power: Power,
+) -> List<ShownRun> {
+  member = as_member(user)
+  var found = List<ShownRun>()
+  for id, run in db.runs_on(member, turbine_id) {
+    if run.report.pressure == pressure and run.report.power == power {
+      found.push(shown_run(db, member, id, run))
+    }
+  }
+
+  found.reversed()
+}
+
+export mutation report(
+  user: User,
+  edit db: State,
+  edit tx: Tx,
+  turbine_id: Text,
+  pressure: Pressure,
+  measurement: Measurement,
+) {
+  member = as_member(user)
+  Measurement { power, efficiency, smoothness, note } = measurement
+  db.add_run(member, tx.new_id(), Report {
+    author_id: member.id,
+    reported_at: tx.now,
+    turbine_id,
+    pressure,
+    power,
+    efficiency,
+    smoothness,
+    note,
+  })
+}
+
+export mutation decide(
+  user: User,
+  edit db: State,
+  edit tx: Tx,
+  seen: Seen<RunVersion>,
+  action: Action,
+  reason: Remark,
+) {
+  member = as_member(user)
+  id = seen.value.id
+  seen.check_unchanged(RunVersion { id, decision_count: db.run(member, id).decisions.size })
+  if action is not :withdraw and unicode.trim(reason).is_empty() {
+    fail calls.invalid("Give a reason, for the lab's record.", field: "reason")
+  }
+
+  db.decide(member, tx, id, action, reason)
+}
