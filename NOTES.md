@@ -4,7 +4,7 @@
 The brief is silent on these. Each says what the app does today.
 
 - **May an engineer take back their own rough report?** No. The brief says that it stands until the leader dismisses it, so even a slip has to go to the leader.
-- **What is a level's efficiency when its runs disagree?** The mean of its standing smooth runs, to the nearest 0.01%.
+- **What is a level's efficiency when its runs disagree?** The mean of its standing runs, to the nearest 0.01%.
 - **What is a pair's efficiency?** The power that it gives, divided by the water power that it takes. That isn't the mean of its two efficiencies, which can rank pairs differently.
 - **Is a level smooth once its only report, a rough one, has been dismissed?** No, it's untested, since nobody has seen it run smoothly.
 - **May one turbine carry the whole load while the other stands still?** No. A pair is two different turbines, each at a tested level.

@@ -69,6 +69,15 @@ pub fn State.pressure_label(self, _member: Member, pressure: Pressure) -> Pressu
   @pressures.get(pressure) else fail calls.not_found("The lab isn't studying {pressure} kPa.")
 }
 
+// The pressure that was asked for, or else the lowest. It's none if none has been listed.
+pub fn State.choose_pressure(self, member: Member, asked: Pressure?) -> Pressure? {
+  claim if succeeds and asked is not none { result == asked }
+
+  pressure = asked else return @pressures.all().keys().first()
+  _ = @pressure_label(member, pressure)
+  pressure
+}
+
 pub fn State.save_pressure(
   edit self,
   _leader: Leader,
@@ -95,6 +104,10 @@ pub fn State.run(self, _member: Member, id: Str) -> Run {
 // By id, oldest first.
 pub fn State.runs_on(self, _member: Member, turbine_id: Str) -> Map<Text, Run> {
   @runs.all_with_key(it => it.turbine, turbine_id).to_map()
+}
+
+pub fn State.runs_at(self, _member: Member, pressure: Pressure) -> List<Run> {
+  @runs.all_with_key(it => it.pressure, pressure).values()
 }
 
 pub fn State.add_run(edit self, member: Member, id: Str, take report: Report) {

@@ -14,6 +14,7 @@ test "each route is only for the roles that may use it" with scenarios {
     :shared("/_calls/reset/*"),
     :shared("/_calls/pressures/*"),
     :shared("/_calls/runs/*"),
+    :shared("/_calls/survey/*"),
     :shared("/_calls/turbines/*"),
   ])
 }

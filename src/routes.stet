@@ -8,6 +8,7 @@ import ./pressures
 import ./reset
 import ./runs
 import ./state { database }
+import ./survey
 import ./turbines
 
 // To keep one user from filling the server, add `calls_per_tenant` (`stet doc OVERLOAD`).
@@ -24,6 +25,7 @@ pub fn add(edit router: backend.Router) {
   pressures.add_routes(edit router)
   reset.add_routes(edit router)
   runs.add_routes(edit router)
+  survey.add_routes(edit router)
   turbines.add_routes(edit router)
   backend.add_sign_out(edit router, database)
   router.background(() => account_mail.send_codes(database))

@@ -17,7 +17,7 @@ pub data Details {
 
 pub data ListedTurbine { key id: Text, details: Details }
 
-fn Details.new(turbine: Turbine) -> Details {
+pub fn Details.new(turbine: Turbine) -> Details {
   Turbine { name, description, lowest, highest, is_in_service } = turbine
   Details { name, description, lowest, highest, is_in_service }
 }
