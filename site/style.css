@@ -2,10 +2,29 @@
 
 @palette { color: #0b6fa4; gray: cool }
 
+:root {
+  --smooth: light-dark(#1683b8, #3fa9dc);
+  --smooth-soft: light-dark(#e3f2fa, #15303f);
+  --rough: light-dark(#d9431f, #f26b45);
+  --rough-soft: light-dark(#f9b8a2, #6b2612);
+  --rough-text: light-dark(#b53412, #ff9878);
+  --untested: light-dark(#dfe2e6, #363b42);
+}
+
 /* The frame */
 .account { justify-content: space-between }
 .account a { color: inherit; text-decoration: none; flex-wrap: nowrap; min-width: 0 }
 .account small { display: block; color: var(--muted-foreground) }
+
+/* Charts. The strips themselves are in src/strip.css. */
+.chart { display: grid; grid-template-columns: minmax(0, 1fr); gap: 0.25rem; padding: 1rem 1rem 0.5rem }
+.chart > header { margin: 0; display: flex; flex-wrap: wrap; align-items: baseline; gap: 0 0.75rem }
+.counts { margin-inline-start: auto; font-size: 0.875rem }
+.rough-text { color: var(--rough-text); font-weight: 600 }
+.legend { display: flex; flex-wrap: wrap; gap: 0.25rem 1.25rem; padding: 0; font-size: 0.85rem }
+.legend li { display: flex; align-items: center; gap: 0.4rem; margin: 0; color: var(--muted-foreground) }
+.pressure-picker { flex-wrap: wrap; height: auto }
+.pressure-picker small { color: var(--muted-foreground); font-weight: 400 }
 
 /* Forms */
 .form-width { max-width: 28rem }

@@ -1,6 +1,7 @@
 // Scenes run the real main on a simulated network, disk and clock.
+import test_tabs { css }
 import server/scenarios
-import ./account { joined }  // so that stet eval has it
+import ./busy_lab { open_busy_lab }
 
 // Starts the server and runs a scene. Put any settings that the server needs here, as in "LIMIT=5".
 pub fn play(scene: fn()) {
@@ -13,4 +14,16 @@ pub fn play(scene: fn()) {
   ]
 
   scenarios.run(main, settings: settings, scene)
+}
+
+test "every screen fits a phone" with scenarios, test_tabs {
+  set_time_limit(2m)
+  play(() => {
+    tab = open_busy_lab().0.open_tab("/")
+    tab.resize(390, 800)
+    for address in ["/", "/lab", "/people", "/account"] {
+      tab.visit(address)
+      expect not tab.overflows_horizontally(css("html"))
+    }
+  })
 }

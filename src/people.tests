@@ -8,10 +8,10 @@ import ./roles { Role }
 
 // Returns someone whom the leader has invited, and their account's id.
 pub fn invited(name: Str, role: Role = :engineer) -> (TestClient, Text) {
-  (leader, since) = (signed_in("leader"), checkpoint())
-  leader.send(Server.people.invite(name, "{name}@example.com", role))
+  (leader, since, mailbox) = (signed_in("leader"), checkpoint(), name.lower_ascii())
+  leader.send(Server.people.invite(name, "{mailbox}@example.com", role))
   anonymous().send(Server.reset.set_password(mailed_code(name, since), "a-password"))
-  (signed_in(name), id_of(leader, name))
+  (signed_in(mailbox), id_of(leader, mailbox))
 }
 
 fn id_of(leader: TestClient, name: Str) -> Text {
@@ -25,7 +25,7 @@ test "a newcomer waits until a leader lets them in" with scenarios, test_tabs {
     join_by_form(newcomer, "ann")
     expect newcomer.texts(css("h1")) == ["You're on the list"]
     signed_in("leader").open_tab("/people").click("Let ann@example.com in")
-    expect becomes_true(15s, () => newcomer.texts(css("h1")) == ["Lab setup"])
+    expect becomes_true(15s, () => newcomer.texts(css("h1")) == ["Operating map"])
   })
 }
 

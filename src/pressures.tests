@@ -14,7 +14,7 @@ fn add_by_form(tab: BrowserTab, pressure: Str, label: Str) {
 
 test "a leader lists pressures, which are shown in order with their heads" {
   play(() => {
-    tab = signed_in("leader").open_tab("/")
+    tab = signed_in("leader").open_tab("/lab")
     add_by_form(tab, "1000", "Flood")
     add_by_form(tab, "200", "")
     expect tab.texts(css(".pressures li > div:first-child")) == ["200 kPa", "1000 kPa Flood"]

@@ -16,12 +16,12 @@ fn add_by_form(tab: BrowserTab, name: Str, lowest: Str, highest: Str) {
 
 test "a leader lists turbines, and an engineer can only read the list" with test_tabs {
   play(() => {
-    office = signed_in("leader").open_tab("/")
+    office = signed_in("leader").open_tab("/lab")
     add_by_form(office, "Kaplan", "5", "15")
     add_by_form(office, " Francis ", "10", "20")
 
     (ann, _) = invited("ann")
-    tab = ann.open_tab("/")
+    tab = ann.open_tab("/lab")
     expect tab.texts(css(".turbines li")) == ["Kaplan 5 to 15 kW", "Francis 10 to 20 kW"]
     expect office.is_visible("Add a turbine") and not tab.is_visible("Add a turbine")
     expect ann.send(Server.turbines.add(Details { name: "Mine", lowest: 1, highest: 2 })) fails e
@@ -31,7 +31,7 @@ test "a leader lists turbines, and an engineer can only read the list" with test
 
 test "a name that's taken and a range that's upside down are explained" with test_tabs {
   play(() => {
-    tab = signed_in("leader").open_tab("/")
+    tab = signed_in("leader").open_tab("/lab")
     add_by_form(tab, "Francis", "10", "20")
     add_by_form(tab, "FRANCIS", "10", "9")
     expect tab.is_visible("The highest power can't be below the lowest.")
@@ -43,7 +43,7 @@ test "a name that's taken and a range that's upside down are explained" with tes
 
 test "a leader edits a turbine, and then removes it" with test_tabs {
   play(() => {
-    tab = signed_in("leader").open_tab("/")
+    tab = signed_in("leader").open_tab("/lab")
     add_by_form(tab, "Francis", "10", "20")
     tab.click("Edit Francis")
     tab.type("Highest power (kW)", "25")

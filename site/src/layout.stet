@@ -4,6 +4,7 @@ import icons { Icon }
 import router
 import widgets/dialog
 import widgets/toasts
+import widgets/tooltips
 import ../../src/account
 import ./sign_in { SignInAgain }
 
@@ -16,6 +17,7 @@ pub view Layout(children: view()) {
   <div class.signed-out={Server.session_ended}>children()</div>
   <dialog.ConfirmDialog/>
   <toasts.ToastList/>
+  <tooltips.Tooltips delay={50ms}/>
 
   // The last title wins, and the screen's may be private.
   if Server.session_ended { <title>"Sign in again"</title> }
@@ -34,16 +36,7 @@ pub view Shell(children: view()) in Layout {
   <div class="shell side">
     <header>
       <a class="brand" href="/"><Icon name={icons.fan}/>"Rough Running"</a>
-      if @me.role is not :waiting {
-        <nav>
-          <a href="/" aria-current={current("")}><Icon name={icons.settings_2}/>"Setup"</a>
-          if @me.role is :leader {
-            <a href="/people" aria-current={current("people")}>
-              <Icon name={icons.users}/>"People"
-            </a>
-          }
-        </nav>
-      }
+      if @me.role is not :waiting { <Navigation is_leader={@me.role is :leader}/> }
       <div class="row account">
         <a class="row" href="/account" aria-label="Your account">
           <Avatar name={@me.name}/>
@@ -54,6 +47,16 @@ pub view Shell(children: view()) in Layout {
     </header>
     <main class="flow">children()</main>
   </div>
+}
+
+view Navigation(is_leader: Bool) {
+  <nav>
+    <a href="/" aria-current={current("")}><Icon name={icons.chart_column}/>"Map"</a>
+    <a href="/lab" aria-current={current("lab")}><Icon name={icons.settings_2}/>"Setup"</a>
+    if is_leader {
+      <a href="/people" aria-current={current("people")}><Icon name={icons.users}/>"People"</a>
+    }
+  </nav>
 }
 
 // The `aria-current` of a link to the screens whose paths begin with `section`.

@@ -48,12 +48,15 @@ view InvitationForm() {
 view PersonRow(person: Person) {
   <li tabindex="-1">
     <Avatar name={person.name}/>
-    <div>{person.name}<small>{person.email}</small></div>
-    <span class="badge" class.warning={person.role is :waiting}>
-      {person.role.label}
-      if person.is_invited { ", invited" }
-      if person.is_disabled { ", disabled" }
-    </span>
+    <div>
+      {person.name}
+      <small>
+        <strong class.warning={person.role is :waiting}>{person.role.label}</strong>
+        if person.is_invited { ", invited" }
+        if person.is_disabled { ", disabled" }
+        " · {person.email}"
+      </small>
+    </div>
     if person.may_change { <PersonButtons person={person}/> }
   </li>
 }

@@ -9,7 +9,7 @@ import ./layout { Heading, Shell }
 import ./pressure_forms { EditPressureDialog, NewPressureDialog }
 import ./turbine_forms { EditTurbineDialog, NewTurbineDialog }
 
-view SetupScreen() at "/" in Shell {
+view SetupScreen() at "/lab" in Shell {
   live me = await Server.account.me()
   live all_turbines = await Server.turbines.list()
   live all_pressures = await Server.pressures.list()
