@@ -26,7 +26,17 @@
 .pressure-picker { flex-wrap: wrap; height: auto }
 .pressure-picker small { color: var(--muted-foreground); font-weight: 400 }
 
+/* Runs */
+.level-sheet { width: min(30rem, 100vw) }
+.level-sheet > header { flex-wrap: nowrap; gap: 0.25rem }
+.run { display: grid; grid-template-columns: minmax(0, 1fr); gap: 0.25rem; overflow-wrap: anywhere }
+.run p { margin: 0 }
+.set-aside .badge, .set-aside .number { text-decoration: line-through; opacity: 0.7 }
+.decision { padding-inline-start: 0.6rem; border-inline-start: 2px solid var(--border); font-size: 0.85rem }
+
 /* Forms */
+.choices { display: flex; gap: 1rem; margin: 0; padding: 0; border: 0 }
+.hint { font-size: 0.85rem }
 .form-width { max-width: 28rem }
 .field-row { display: grid; grid-template-columns: repeat(auto-fit, minmax(9rem, 1fr)); gap: 1rem }
 

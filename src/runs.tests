@@ -1,4 +1,5 @@
 import calls { Edit }
+import test_tabs { becomes_true, css, role }
 import server/scenarios
 import ./lab { decision, open_lab, rough, runs_at, smooth }
 import ./main { play }
@@ -102,5 +103,66 @@ test "a turbine or a pressure that has runs can't be removed" {
     pressure = lab.leader.send(Server.pressures.list())[0]
     expect lab.leader.send(Server.pressures.remove(Seen.of(pressure))) fails e
       and e.message == "200 kPa has runs, so it has to stay on the list."
+  })
+}
+
+// ## Through the page
+
+test "an engineer reports runs at a level, and withdraws a mistake" with test_tabs {
+  play(() => {
+    tab = open_lab().ann.open_tab("/")
+    tab.click("Francis, 12 kW: untested")
+    for efficiency in ["91.5", "19.5"] {
+      tab.type("Efficiency (%)", efficiency)
+      tab.click(role(:radio, "Smooth"))
+      tab.click(role(:button, "Report"))
+    }
+
+    expect tab.texts(css(".verdict")) == ["Smooth, at 55.50% over 2 smooth runs."]
+    tab.click(css(".run:first-child button"))
+    tab.click("Withdraw")
+    expect tab.texts(css(".verdict")) == ["Smooth, at 91.50% over 1 smooth run."]
+    expect tab.texts(css(".run"))
+      == ["Smooth 19.50% ann, now Withdrawn by ann, now", "Smooth 91.50% ann, now Withdraw"]
+
+    tab.click("Higher level")
+    expect tab.is_visible("Francis at 13 kW") and tab.count(css(".run")) == 0
+    expect tab.has_text(css(".verdict"), "Untested")
+  })
+}
+
+test "a report needs a possible efficiency, and a choice of smooth or rough" with test_tabs {
+  play(() => {
+    lab = open_lab()
+    tab = lab.ann.open_tab("/?turbine={lab.francis}&power=12")
+    tab.type("Efficiency (%)", "101")
+    tab.click(role(:radio, "Rough"))
+    tab.click(role(:button, "Report"))
+    expect tab.is_visible("Enter a percentage above 0, and up to 100.")
+
+    tab.click("Lower level")
+    tab.type("Efficiency (%)", "90")
+    tab.click(role(:button, "Report"))
+    expect tab.count(css(".field-error")) == 1
+    expect runs_at(lab.ann, lab.francis, each(11, 12)).is_empty()
+  })
+}
+
+test "a leader's dismissal reaches an engineer who is looking at the level" with test_tabs {
+  play(() => {
+    lab = open_lab()
+    lab.bo.send(rough(lab.francis, 12, 70))
+    for _ in 0..3 { lab.ann.send(smooth(lab.francis, 12)) }
+    address = "/?turbine={lab.francis}&power=12"
+    (bench, office) = (lab.bo.open_tab(address), lab.leader.open_tab(address))
+    expect bench.texts(css(".verdict")) == ["Rough. 1 report stands against 3 smooth runs."]
+    expect bench.count(css(".run button")) == 0
+
+    office.click("Dismiss bo's rough run")
+    office.type("Reason", "A loose sensor")
+    office.click("Dismiss")
+    smooth_again = "Smooth, at 90.00% over 3 smooth runs."
+    expect becomes_true(15s, () => bench.texts(css(".verdict")) == [smooth_again])
+    expect bench.texts(css(".decision")) == ["Dismissed by Lab leader, now: A loose sensor"]
   })
 }

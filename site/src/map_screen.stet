@@ -1,15 +1,22 @@
 // The first screen draws every turbine's levels at one pressure.
-import ../../share/measures { Pressure }
+import ../../share/measures { Power, Pressure }
 import ../../src/pressures
 import ../../src/survey { Survey, TurbineSurvey }
 import ./layout { Heading, Shell }
+import ./level_sheet { LevelSheet }
 import ./level_strip { LevelCounts, LevelLegend, LevelStrip }
 import ./pressure_picker { NeedsSetup, PressurePicker }
 import ./scale { Scale }
 
-view MapScreen(edit pressure: Pressure? = none) at "/" in Shell {
+// `turbine` and `power` say which level is open, so that other screens and people can link to one.
+view MapScreen(edit pressure: Pressure? = none, edit turbine: Text = "", edit power: Power? = none) at "/" in Shell {
   live all_pressures = await Server.pressures.list()
   live found = await Server.survey.at_pressure(@pressure)
+
+  // The pressure goes in the address too, or listing a lower one would change an open level.
+  fn open_level(at: Pressure, turbine_id: Str, level: Int) {
+    (@pressure, @turbine, @power) = (some(at), Text(turbine_id), Power.of(level))
+  }
 
   <Heading
     title="Operating map"
@@ -22,8 +29,18 @@ view MapScreen(edit pressure: Pressure? = none) at "/" in Shell {
   if @found is some(shown) and not shown.turbines.is_empty() {
     scale = shared_scale(shown.turbines)
     <LevelLegend/>
-    for turbine in shown.turbines {
-      <TurbineChart turbine={turbine} scale={scale} on.pick={}/>
+    for charted in shown.turbines {
+      chosen = if charted.id == @turbine { @power } else { none }
+      <TurbineChart turbine={charted} scale={scale} chosen={chosen} on.pick={open_level(shown.pressure, charted.id, value)}/>
+    }
+    if @power is some(level) and shown.turbines.first_where(it => it.id == @turbine) is some(open) {
+      <LevelSheet
+        turbine={open}
+        pressure={shown.pressure}
+        power={level}
+        on.move={@power = Power.of(value)}
+        on.close={(@turbine, @power) = ("", none)}
+      />
     }
   } else {
     <NeedsSetup what="a turbine and a water pressure"/>
