@@ -107,7 +107,25 @@ pub fn State.runs_on(self, _member: Member, turbine_id: Str) -> Map<Text, Run> {
 }
 
 pub fn State.runs_at(self, _member: Member, pressure: Pressure) -> List<Run> {
+  // A run that went missing here could be the rough report that should have stopped a suggestion.
+  claim every id: Text {
+    if @runs.row(id) is some(run) and run.report.pressure == pressure { result.has(run) }
+  }
+  claim every run in result { any id: Text { @runs.row(id) == run } }
+
   @runs.all_with_key(it => it.pressure, pressure).values()
+}
+
+// Whether a saved run that stands found this turbine smooth, or rough, at this pressure and power.
+pub spec fn State.has_report(self, pressure: Pressure, turbine_id: Str, power: Int, smoothness: Smoothness) -> Bool {
+  any id: Text {
+    @runs.row(id) is some(run)
+      and run.stands()
+      and run.report.pressure == pressure
+      and run.report.turbine_id == turbine_id
+      and run.report.power == power
+      and run.report.smoothness == smoothness
+  }
 }
 
 pub fn State.add_run(edit self, member: Member, id: Str, take report: Report) {

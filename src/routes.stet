@@ -4,6 +4,7 @@ import server/http
 import ./account
 import ./account_mail
 import ./people
+import ./planner
 import ./pressures
 import ./reset
 import ./runs
@@ -22,6 +23,7 @@ pub fn config() -> http.Config {
 pub fn add(edit router: backend.Router) {
   account.add_routes(edit router)
   people.add_routes(edit router)
+  planner.add_routes(edit router)
   pressures.add_routes(edit router)
   reset.add_routes(edit router)
   runs.add_routes(edit router)

@@ -49,6 +49,7 @@ view LevelRuns(turbine_id: Text, pressure: Pressure, power: Power) {
       for run in listed { <RunItem run={run}/> }
     }
   </ul>
+  // allow(unchecked-edit): This adds a run, and its power is the open level's.
   <form
     class="card"
     key={(turbine_id, pressure, power)}
