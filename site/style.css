@@ -26,6 +26,23 @@
 .pressure-picker { flex-wrap: wrap; height: auto }
 .pressure-picker small { color: var(--muted-foreground); font-weight: 400 }
 
+/* Sharing a load */
+.request { display: flex; flex-wrap: wrap; gap: 1rem 2.5rem }
+.total input { width: 9rem; height: auto; font-size: 1.5rem; font-weight: 600 }
+.request .choices { flex-wrap: wrap; align-items: center; gap: 0.5rem 1.25rem }
+.suggestion { display: grid; grid-template-columns: minmax(0, 1fr); gap: 1rem; border-inline-start: 4px solid var(--smooth) }
+.suggestion.refused { border-inline-start-color: var(--rough) }
+.suggestion > header { display: flex; flex-wrap: wrap; justify-content: space-between; gap: 0.5rem 2rem; margin: 0 }
+.suggestion h2 { font-size: 1.35rem }
+.figure { color: var(--muted-foreground); font-size: 0.85rem }
+.figure strong { display: block; color: var(--primary-text); font-size: 1.75rem; line-height: 1.1 }
+.shares {
+  --strip-height: 3rem;
+  display: grid;
+  grid-template-columns: repeat(auto-fit, minmax(min(20rem, 100%), 1fr));
+  gap: 0.5rem 2rem;
+}
+
 /* Runs */
 .level-sheet { width: min(30rem, 100vw) }
 .level-sheet > header { flex-wrap: nowrap; gap: 0.25rem }

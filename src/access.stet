@@ -111,13 +111,22 @@ pub fn State.runs_at(self, _member: Member, pressure: Pressure) -> List<Run> {
   claim every id: Text {
     if @runs.row(id) is some(run) and run.report.pressure == pressure { result.has(run) }
   }
-  claim every run in result { any id: Text { @runs.row(id) == run } }
+
+  claim every run in result {
+    any id: Text { @runs.row(id) == run }
+  }
 
   @runs.all_with_key(it => it.pressure, pressure).values()
 }
 
 // Whether a saved run that stands found this turbine smooth, or rough, at this pressure and power.
-pub spec fn State.has_report(self, pressure: Pressure, turbine_id: Str, power: Int, smoothness: Smoothness) -> Bool {
+pub spec fn State.has_report(
+  self,
+  pressure: Pressure,
+  turbine_id: Str,
+  power: Int,
+  smoothness: Smoothness,
+) -> Bool {
   any id: Text {
     @runs.row(id) is some(run)
       and run.stands()

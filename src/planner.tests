@@ -1,4 +1,5 @@
 import calls { Edit }
+import test_tabs { becomes_true, css, role }
 import server/scenarios
 import ./lab { decision, Lab, open_lab, rough, runs_at, smooth }
 import ./main { play }
@@ -66,5 +67,62 @@ test "a turbine that's left out, or is out of service, is in no pair" {
     retired = Details { ..pelton, is_in_service: false }
     _ = lab.leader.send(Server.turbines.change(id, Edit.of(pelton, retired)))
     expect suggested(lab, 25) == "Francis 12 + Kaplan 13"
+  })
+}
+
+// ## Through the page
+
+test "the planner shows the best pair, and every pair that it checked" with test_tabs {
+  play(() => {
+    tab = tested_lab().bo.open_tab("/share")
+    tab.type("Total power (kW)", "25")
+
+    // 25 / (12 / 0.80 + 13 / 0.91) is 85.37%, and 25 / (20 / 0.90 + 5 / 0.60) is 81.82%.
+    expect tab.texts(css(".suggestion header")) == [
+      "Run Francis at 12 kW and Kaplan at 13 kW The best of 2 smooth pairs for 25 kW at 200 kPa. 85.37% efficient together",
+    ]
+    expect tab.texts(css(".share p"))
+      == ["Francis at 12 kW · 80.00% over 1 run", "Kaplan at 13 kW · 91.00% over 1 run"]
+    expect tab.name_of(css(".share:last-child [aria-current]")) == "Kaplan, 13 kW: smooth, 91.00%"
+    expect tab.texts(css("tbody tr")) == [
+      "1 Francis at 12 kW Kaplan at 13 kW Smooth 85.37%",
+      "2 Francis at 20 kW Kaplan at 5 kW Smooth 81.82%",
+      "3 Francis at 15 kW (rough) Kaplan at 10 kW Rough 93.78%",
+    ]
+
+    tab.click("Francis at 15 kW (rough)")
+    expect tab.texts(css(".verdict")) == ["Rough. 1 report stands against 1 smooth run."]
+  })
+}
+
+test "the planner says why there's no pair" with test_tabs {
+  play(() => {
+    tab = tested_lab().bo.open_tab("/share?total=20")
+    expect tab.is_visible("No smooth pair supplies 20 kW at 200 kPa")
+    expect tab.is_visible("One pair of tested levels adds up to that, but it has a rough level.")
+    tab.type("Total power (kW)", "25")
+    tab.click(role(:checkbox, "Kaplan"))
+    expect tab.is_visible("No two tested levels add up to that.")
+    tab.click(role(:checkbox, "Kaplan"))
+    expect tab.is_visible("Run Francis at 12 kW and Kaplan at 13 kW")
+  })
+}
+
+test "the pressure that's chosen on the map goes to the planner too" with test_tabs {
+  play(() => {
+    tab = tested_lab().bo.open_tab("/")
+    tab.click("300 kPa")
+    tab.click("Share")
+    tab.type("Total power (kW)", "25")
+    expect tab.is_visible("The only smooth pair for 25 kW at 300 kPa.")
+  })
+}
+
+test "a rough report replaces a suggestion that's already on someone's screen" with test_tabs {
+  play(() => {
+    lab = tested_lab()
+    tab = lab.bo.open_tab("/share?total=25")
+    lab.ann.send(rough(lab.kaplan, 13))
+    expect becomes_true(15s, () => tab.is_visible("Run Francis at 20 kW and Kaplan at 5 kW"))
   })
 }

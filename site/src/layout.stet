@@ -51,12 +51,22 @@ pub view Shell(children: view()) in Layout {
 
 view Navigation(is_leader: Bool) {
   <nav>
-    <a href="/" aria-current={current("")}><Icon name={icons.chart_column}/>"Map"</a>
+    <a href={at_same_pressure("/")} aria-current={current("")}>
+      <Icon name={icons.chart_column}/>"Map"
+    </a>
+    <a href={at_same_pressure("/share")} aria-current={current("share")}>
+      <Icon name={icons.scale}/>"Share"
+    </a>
     <a href="/lab" aria-current={current("lab")}><Icon name={icons.settings_2}/>"Setup"</a>
     if is_leader {
       <a href="/people" aria-current={current("people")}><Icon name={icons.users}/>"People"</a>
     }
   </nav>
+}
+
+// Carries the chosen pressure from one screen to the next.
+fn at_same_pressure(path: Href) -> Href {
+  if router.query("pressure") is some(pressure) { "{path}?pressure={pressure}" } else { path }
 }
 
 // The `aria-current` of a link to the screens whose paths begin with `section`.

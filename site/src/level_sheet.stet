@@ -8,28 +8,53 @@ import ../../src/survey { TurbineSurvey }
 import ./run_fields { RunFields }
 import ./run_list { RunItem }
 
-pub view LevelSheet(turbine: TurbineSurvey, pressure: Pressure, power: Power, on.move: Int, on.close) {
+pub view LevelSheet(
+  turbine: TurbineSurvey,
+  pressure: Pressure,
+  power: Power,
+  on.move: Int,
+  on.close,
+) {
   live details = turbine.details
   live title = "{@details.name} at {power} kW"
 
   <dialog.Sheet side={:right} class="level-sheet" aria-label={@title} on.close={on.close()}>
     <header class="row">
       <hgroup><h2>{@title}</h2><p>"{pressure} kPa"</p></hgroup>
-      <button class="ghost icon end" aria-label="Lower level" disabled={power <= @details.lowest} on.click={on.move(power - 1)}>
+      <button
+        class="ghost icon end"
+        aria-label="Lower level"
+        disabled={power <= @details.lowest}
+        on.click={on.move(power - 1)}
+      >
         <Icon name={icons.chevron_left}/>
       </button>
-      <button class="ghost icon" aria-label="Higher level" disabled={power >= @details.highest} on.click={on.move(power + 1)}>
+      <button
+        class="ghost icon"
+        aria-label="Higher level"
+        disabled={power >= @details.highest}
+        on.click={on.move(power + 1)}
+      >
         <Icon name={icons.chevron_right}/>
       </button>
-      <button class="ghost icon" aria-label="Close" on.click={on.close()}><Icon name={icons.x}/></button>
+      <button class="ghost icon" aria-label="Close" on.click={on.close()}>
+        <Icon name={icons.x}/>
+      </button>
     </header>
     <Verdict level={turbine.levels.first_where(level => level.power == power)}/>
-    <LevelRuns key={(turbine.id, pressure, power)} turbine_id={turbine.id} pressure={pressure} power={power}/>
+    <LevelRuns
+      key={(turbine.id, pressure, power)}
+      turbine_id={turbine.id}
+      pressure={pressure}
+      power={power}
+    />
   </dialog.Sheet>
 }
 
 view Verdict(level: Level?) {
-  <p class="alert verdict" class.danger={level?.smoothness == :rough} role="status">{verdict(level)}</p>
+  <p class="alert verdict" class.danger={level?.smoothness == :rough} role="status">
+    {verdict(level)}
+  </p>
 }
 
 fn verdict(found: Level?) -> Text {
@@ -38,7 +63,11 @@ fn verdict(found: Level?) -> Text {
   if level.smoothness is :smooth { return "Smooth, at {level.efficiency}% over {smooth_runs}." }
 
   reports = level.rough_count.with_noun("report stands", "reports stand")
-  if level.smooth_count == 0 { "Rough. {reports}." } else { "Rough. {reports} against {smooth_runs}." }
+  if level.smooth_count == 0 {
+    "Rough. {reports}."
+  } else {
+    "Rough. {reports} against {smooth_runs}."
+  }
 }
 
 view LevelRuns(turbine_id: Text, pressure: Pressure, power: Power) {
@@ -49,6 +78,7 @@ view LevelRuns(turbine_id: Text, pressure: Pressure, power: Power) {
       for run in listed { <RunItem run={run}/> }
     }
   </ul>
+
   // allow(unchecked-edit): This adds a run, and its power is the open level's.
   <form
     class="card"

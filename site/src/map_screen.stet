@@ -9,7 +9,11 @@ import ./pressure_picker { NeedsSetup, PressurePicker }
 import ./scale { Scale }
 
 // `turbine` and `power` say which level is open, so that other screens and people can link to one.
-view MapScreen(edit pressure: Pressure? = none, edit turbine: Text = "", edit power: Power? = none) at "/" in Shell {
+view MapScreen(
+  edit pressure: Pressure? = none,
+  edit turbine: Text = "",
+  edit power: Power? = none,
+) at "/" in Shell {
   live all_pressures = await Server.pressures.list()
   live found = await Server.survey.at_pressure(@pressure)
 
@@ -31,7 +35,12 @@ view MapScreen(edit pressure: Pressure? = none, edit turbine: Text = "", edit po
     <LevelLegend/>
     for charted in shown.turbines {
       chosen = if charted.id == @turbine { @power } else { none }
-      <TurbineChart turbine={charted} scale={scale} chosen={chosen} on.pick={open_level(shown.pressure, charted.id, value)}/>
+      <TurbineChart
+        turbine={charted}
+        scale={scale}
+        chosen={chosen}
+        on.pick={open_level(shown.pressure, charted.id, value)}
+      />
     }
     if @power is some(level) and shown.turbines.first_where(it => it.id == @turbine) is some(open) {
       <LevelSheet
@@ -45,6 +54,11 @@ view MapScreen(edit pressure: Pressure? = none, edit turbine: Text = "", edit po
   } else {
     <NeedsSetup what="a turbine and a water pressure"/>
   }
+}
+
+// The map, with this level open.
+pub fn level_address(pressure: Pressure, turbine_id: Str, power: Int) -> Href {
+  "/?pressure={pressure}&turbine={turbine_id}&power={power}"
 }
 
 // One scale for all the turbines, so that they can be compared at a glance.

@@ -26,7 +26,9 @@ table consequence(action: Action, smoothness: Smoothness) -> Str {
 }
 
 pub view SmoothnessBadge(smoothness: Smoothness) {
-  <span class="badge {if smoothness is :rough { "danger" } else { "primary" }}">{smoothness.label}</span>
+  <span class="badge {if smoothness is :rough { "danger" } else { "primary" }}">
+    {smoothness.label}
+  </span>
 }
 
 pub view RunItem(run: ShownRun) {

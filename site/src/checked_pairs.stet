@@ -1,0 +1,58 @@
+// The table of every pair of tested levels that adds up to the request.
+import fields
+import extra/data_table
+import ../../share/measures { Percent, Pressure, Smoothness }
+import ../../src/planner { Plan, Share }
+import ./map_screen { level_address }
+import ./run_list { SmoothnessBadge }
+import ./suggestion { describe }
+
+data PairRow { rank: Int, efficiency: Percent, smoothness: Smoothness }
+
+PairRow is fields.Fields
+
+pub view CheckedPairs(plan: Plan) {
+  live rows = List.filled_by(plan.checked.size, i => PairRow {
+    rank: i + 1,
+    efficiency: plan.checked[i].efficiency,
+    smoothness: plan.checked[i].smoothness,
+  })
+
+  live columns = [
+    data_table.column("rank", "Rank", width: 90),
+    data_table.column("first", "One turbine", has_data: false),
+    data_table.column("second", "The other", has_data: false),
+    data_table.column("smoothness", "Running", cell_class: "card-top"),
+    data_table.column("efficiency", "Efficiency"),
+  ]
+  live table = data_table.table(@rows, row => "{row.rank}", @columns)
+
+  <section class="checked-pairs">
+    <h2>"Every pair that adds up to {plan.total} kW"</h2>
+    <data_table.Table table={@table} label="Pairs that were checked">
+      view cell(row, field) {
+        pair = plan.checked.get(row.rank - 1) else return
+        match field {
+          "rank" => "{row.rank}"
+          "first" => <ShareLink share={pair.first} pressure={plan.pressure}/>
+          "second" => <ShareLink share={pair.second} pressure={plan.pressure}/>
+          "smoothness" => <SmoothnessBadge smoothness={row.smoothness}/>
+          else => "{row.efficiency}%"
+        }
+      }
+    </data_table.Table>
+    if @table.page_count > 1 { <data_table.Footer table={@table}/> }
+  </section>
+}
+
+view ShareLink(share: Share, pressure: Pressure) {
+  live is_rough = share.level.smoothness is :rough
+
+  <a
+    class.rough-text={@is_rough}
+    href={level_address(pressure, share.level.turbine_id, share.level.power)}
+  >
+    {describe(share)}
+    if @is_rough { " (rough)" }
+  </a>
+}

@@ -1,0 +1,76 @@
+// Where someone asks for a total, and sees how two turbines could supply it.
+import ../../share/measures { Pressure }
+import ../../src/planner
+import ../../src/pressures
+import ../../src/survey { TurbineSurvey }
+import ./checked_pairs { CheckedPairs }
+import ./layout { Heading, Shell }
+import ./pressure_picker { NeedsSetup, PressurePicker }
+import ./suggestion { Suggestion }
+
+// The whole request is in the address, so that a link to it can be passed on. `without` has the ids
+// of the turbines to leave out, with spaces between them.
+view PlannerScreen(
+  edit pressure: Pressure? = none,
+  edit total: Int? = none,
+  edit without: Text = "",
+) at "/share" in Shell {
+  live all_pressures = await Server.pressures.list()
+  live surveyed = await Server.survey.at_pressure(@pressure)
+  live planned = await Server.planner.plan(@pressure, ids_in(@without), @total)
+
+  <Heading
+    title="Share a load"
+    about="Find the most efficient way for two turbines to supply a total without shaking."
+  >
+    if @surveyed is some(shown) {
+      <PressurePicker listed={@all_pressures} chosen={shown.pressure} on.pick={@pressure = value}/>
+    }
+  </Heading>
+  if @surveyed is some(shown) and shown.turbines.size >= 2 {
+    <div class="request">
+      <label class="total">
+        "Total power (kW)"
+        <input type="number" min="2" step="1" value={edit @total} autofocus/>
+      </label>
+      <TurbineChoices turbines={shown.turbines} without={edit @without}/>
+    </div>
+    if @planned is some(made) {
+      <Suggestion plan={made} turbines={shown.turbines}/>
+    } else {
+      <p class="empty">"Enter a whole number of kilowatts."</p>
+    }
+    if @planned is some(made) and not made.checked.is_empty() { <CheckedPairs plan={made}/> }
+  } else {
+    <NeedsSetup what="two turbines and a water pressure"/>
+  }
+}
+
+fn ids_in(text: Str) -> List<Text> {
+  text.split(' ').list().filter(id => id != "").map(id => Text(id))
+}
+
+view TurbineChoices(turbines: [TurbineSurvey], edit without: Text) {
+  fn choose(id: Str, is_used: Bool) {
+    var left_out = ids_in(@without).filter(other => other != id)
+    if not is_used { left_out.push(id) }
+    @without = left_out.join(" ")
+  }
+
+  <fieldset class="choices">
+    <legend>"Turbines to choose from"</legend>
+    for turbine in turbines {
+      is_in_service = turbine.details.is_in_service
+      <label>
+        <input
+          type="checkbox"
+          checked={is_in_service and not ids_in(@without).has(turbine.id)}
+          disabled={not is_in_service}
+          on.change={choose(turbine.id, checked)}
+        />
+        {turbine.details.name}
+        if not is_in_service { " (out of service)" }
+      </label>
+    }
+  </fieldset>
+}
