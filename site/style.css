@@ -23,6 +23,8 @@
 .rough-text { color: var(--rough-text); font-weight: 600 }
 .legend { display: flex; flex-wrap: wrap; gap: 0.25rem 1.25rem; padding: 0; font-size: 0.85rem }
 .legend li { display: flex; align-items: center; gap: 0.4rem; margin: 0; color: var(--muted-foreground) }
+.legend.stacked { flex-direction: column; margin-bottom: 0.5rem }
+.gaps strong { color: var(--foreground) }
 .pressure-picker { flex-wrap: wrap; height: auto }
 .pressure-picker small { color: var(--muted-foreground); font-weight: 400 }
 

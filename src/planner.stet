@@ -5,6 +5,7 @@ import ./levels { Level, tested_levels }
 import ./pairs { best_pair, can_share, Pair, pairs_for }
 import ./records { Turbine }
 import ./state { as_member, Member, State }
+import ./totals { Total }
 
 // One turbine's part of a load.
 pub data Share { turbine: Text, level: Level }
@@ -14,6 +15,8 @@ pub data Sharing { first: Share, second: Share, efficiency: Percent, smoothness:
 // `checked` has every pair of tested levels that adds up to the total. The smooth ones come first,
 // and then the more efficient.
 pub data Plan { pressure: Pressure, total: Int, best: Sharing?, checked: List<Sharing> }
+
+pub data Outlook { totals: List<Total> = [] }
 
 // `without` has the ids of any turbines that the person wants left out. There's no plan until they
 // have asked for a total, and the lab has a pressure.
@@ -43,6 +46,23 @@ export query plan(
     best: best_pair(usable, wanted).map(pair => Sharing(pair, turbines)),
     checked: ranked(pairs_for(usable, wanted)).map(pair => Sharing(pair, turbines)),
   }
+}
+
+// Every total that two of the turbines could reach, if all their levels were smooth.
+export query outlook(user: User, db: State, pressure: Pressure?, without: List<Text>) -> Outlook {
+  member = as_member(user)
+  chosen = db.choose_pressure(member, pressure) else return Outlook {}
+  turbines = turbines_to_pair(db, member, without)
+  (least, most) = reach(turbines.values()) else return Outlook {}
+  usable = usable_levels(db, member, chosen, turbines)
+  Outlook { totals: totals.chart(usable, least, most) }
+}
+
+// The least and the most that two of these turbines can give together.
+fn reach(turbines: [Turbine]) -> (Int, Int)? {
+  [lowest, next_lowest, ..] = turbines.map(turbine => turbine.lowest).sorted() else return none
+  [.., next_highest, highest] = turbines.map(turbine => turbine.highest).sorted() else return none
+  (lowest + next_lowest, highest + next_highest)
 }
 
 // Someone has run this level smoothly at this pressure, and no rough report stands against it.

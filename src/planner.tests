@@ -126,3 +126,38 @@ test "a rough report replaces a suggestion that's already on someone's screen" w
     expect becomes_true(15s, () => tab.is_visible("Run Francis at 20 kW and Kaplan at 5 kW"))
   })
 }
+
+test "the chart shows the totals that no pair can supply, and offers the nearest" with test_tabs {
+  play(() => {
+    tab = tested_lab().bo.open_tab("/share")
+
+    // Francis is smooth at 12 and 20, and rough at 15. Kaplan is smooth at 5, 10 and 13.
+    expect tab.texts(css(".totals .counts"))
+      == ["5 of the 21 totals from 15 to 35 kW can be supplied"]
+    expect tab.texts(css(".gaps")) == [
+      "Only rough pairs: 20, 28 kW",
+      "No tested pair: 15–16, 18–19, 21, 23–24, 26–27, 29, 31–32, 34–35 kW",
+    ]
+    expect tab.count(css(".totals .cell.smooth")) == 5
+      and tab.count(css(".totals .cell.rough")) == 2
+
+    tab.click("28 kW: only rough pairs")
+    expect tab.value("Total power (kW)") == "28"
+    expect tab.texts(css(".nearest button")) == ["25 kW", "30 kW"]
+    tab.click("25 kW")
+    expect tab.name_of(css(".totals [aria-current]")) == "25 kW: supplied at 85.37%"
+
+    tab.click("300 kPa")
+    expect tab.texts(css(".gaps")) == ["Only rough pairs: none", "No tested pair: 15–24, 26–35 kW"]
+  })
+}
+
+test "the chart reaches from the two lowest levels to the two highest, on any turbines" {
+  play(() => {
+    lab = open_lab()
+    _ = lab.leader.send(Server.turbines.add(Details { name: "Pelton", lowest: 7, highest: 50 }))
+    charted = lab.ann.send(Server.planner.outlook(200, [])).totals
+    expect charted.first()?.power == 12 and charted.last()?.power == 70
+    expect lab.ann.send(Server.planner.outlook(200, [lab.francis, lab.kaplan])).totals.is_empty()
+  })
+}

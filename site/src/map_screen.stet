@@ -1,5 +1,5 @@
 // The first screen draws every turbine's levels at one pressure.
-import ../../share/measures { Power, Pressure }
+import ../../share/measures { Percent, Power, Pressure }
 import ../../src/pressures
 import ../../src/survey { Survey, TurbineSurvey }
 import ./layout { Heading, Shell }
@@ -67,7 +67,7 @@ pub fn shared_scale(turbines: [TurbineSurvey]) -> Scale {
   Scale(
     turbines.map(it => it.details.lowest).min() else 1,
     turbines.map(it => it.details.highest).max() else 1,
-    smooth_levels.map(level => level.efficiency),
+    smooth_levels.map(level => Percent(level.efficiency)),
   )
 }
 

@@ -7,6 +7,7 @@ import ./checked_pairs { CheckedPairs }
 import ./layout { Heading, Shell }
 import ./pressure_picker { NeedsSetup, PressurePicker }
 import ./suggestion { Suggestion }
+import ./totals_chart { NearestTotals, TotalsChart }
 
 // The whole request is in the address, so that a link to it can be passed on. `without` has the ids
 // of the turbines to leave out, with spaces between them.
@@ -18,6 +19,7 @@ view PlannerScreen(
   live all_pressures = await Server.pressures.list()
   live surveyed = await Server.survey.at_pressure(@pressure)
   live planned = await Server.planner.plan(@pressure, ids_in(@without), @total)
+  live outlook = await Server.planner.outlook(@pressure, ids_in(@without))
 
   <Heading
     title="Share a load"
@@ -36,10 +38,13 @@ view PlannerScreen(
       <TurbineChoices turbines={shown.turbines} without={edit @without}/>
     </div>
     if @planned is some(made) {
-      <Suggestion plan={made} turbines={shown.turbines}/>
+      <Suggestion plan={made} turbines={shown.turbines}>
+        <NearestTotals totals={@outlook.totals} wanted={made.total} on.pick={@total = value}/>
+      </Suggestion>
     } else {
-      <p class="empty">"Enter a whole number of kilowatts."</p>
+      <p class="empty">"Enter a whole number of kilowatts, or choose a total from the chart."</p>
     }
+    <TotalsChart totals={@outlook.totals} chosen={@planned?.total} on.pick={@total = value}/>
     if @planned is some(made) and not made.checked.is_empty() { <CheckedPairs plan={made}/> }
   } else {
     <NeedsSetup what="two turbines and a water pressure"/>

@@ -1,11 +1,11 @@
 // Where things go on a chart that has a cell for each whole kilowatt.
-import ../../share/measures { Efficiency }
+import ../../share/measures { Percent }
 
 // The chart runs from `first` to `last` kW. A bar's height is its efficiency, from `floor` to 100%.
 pub data Scale { first: Int, last: Int, floor: Int } where first <= last and 0 <= floor < 100
 
 // Leaves at least five points under the lowest efficiency, so that its bar can be seen.
-pub fn Scale.new(first: Int, last: Int, efficiencies: [Efficiency]) -> Scale {
+pub fn Scale.new(first: Int, last: Int, efficiencies: [Percent]) -> Scale {
   lowest = (efficiencies.min() else 100).to_int(:down)
   Scale { first, last, floor: max(0, lowest - 5) / 10 * 10 }
 }
@@ -16,7 +16,7 @@ pub fn Scale.cell_count(self) -> Int { @last - @first + 1 }
 pub fn Scale.cell_width(self) -> F64 { 100.0 / F64(@cell_count()) }
 pub fn Scale.left_of(self, value: Int) -> F64 { F64(value - @first) * @cell_width() }
 
-pub fn Scale.height_of(self, efficiency: Efficiency) -> F64 {
+pub fn Scale.height_of(self, efficiency: Percent) -> F64 {
   100.0 * (F64(efficiency) - F64(@floor)) / F64(100 - @floor)
 }
 

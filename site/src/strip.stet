@@ -1,7 +1,7 @@
 // The chart that draws both a turbine's levels and the totals that pairs can supply.
 import page
 import widgets/list_keys
-import ../../share/measures { Efficiency }
+import ../../share/measures { Percent }
 import ./scale { Scale }
 
 pub type Look = smooth | rough | untested
@@ -11,7 +11,7 @@ pub data Cell {
   key value: Int,
   look: Look,
   label: Text,
-  efficiency: Efficiency? = none,
+  efficiency: Percent? = none,
   is_contested: Bool = false,
 }
 
