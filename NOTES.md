@@ -37,3 +37,4 @@ Suggestions:
 - Dismissing or restoring a run takes a reason, which the whole lab can read. A leader may dismiss a smooth run too, or one of their own.
 - A run keeps standing when its author leaves the lab.
 - Of equally efficient pairs, the one that's suggested is on the turbine that was listed first, at its lowest power.
+- The planner offers up to three untested levels to try next: those that would close the most gaps, leaving out any that lies between two rough levels.

@@ -44,6 +44,8 @@
   grid-template-columns: repeat(auto-fit, minmax(min(20rem, 100%), 1fr));
   gap: 0.5rem 2rem;
 }
+.next-tests ul { --gap: 1rem; padding: 0; list-style: none }
+.next-tests li { margin: 0; padding: 1rem }
 
 /* Runs */
 .level-sheet { width: min(30rem, 100vw) }

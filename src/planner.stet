@@ -2,6 +2,7 @@
 import server/backend { User }
 import ../share/measures { Percent, Pressure, Smoothness }
 import ./levels { Level, tested_levels }
+import ./next_tests { NextTest }
 import ./pairs { best_pair, can_share, Pair, pairs_for }
 import ./records { Turbine }
 import ./state { as_member, Member, State }
@@ -16,7 +17,7 @@ pub data Sharing { first: Share, second: Share, efficiency: Percent, smoothness:
 // and then the more efficient.
 pub data Plan { pressure: Pressure, total: Int, best: Sharing?, checked: List<Sharing> }
 
-pub data Outlook { totals: List<Total> = [] }
+pub data Outlook { totals: List<Total> = [], next_tests: List<NextTest> = [] }
 
 // `without` has the ids of any turbines that the person wants left out. There's no plan until they
 // have asked for a total, and the lab has a pressure.
@@ -55,7 +56,9 @@ export query outlook(user: User, db: State, pressure: Pressure?, without: List<T
   turbines = turbines_to_pair(db, member, without)
   (least, most) = reach(turbines.values()) else return Outlook {}
   usable = usable_levels(db, member, chosen, turbines)
-  Outlook { totals: totals.chart(usable, least, most) }
+  charted = totals.chart(usable, least, most)
+  gaps = charted.filter(total => total.supply is not :smooth(_)).map(total => total.power)
+  Outlook { totals: charted, next_tests: next_tests.pick(turbines, usable, gaps) }
 }
 
 // The least and the most that two of these turbines can give together.

@@ -161,3 +161,16 @@ test "the chart reaches from the two lowest levels to the two highest, on any tu
     expect lab.ann.send(Server.planner.outlook(200, [lab.francis, lab.kaplan])).totals.is_empty()
   })
 }
+
+test "the planner says which untested level would close the most gaps" with test_tabs {
+  play(() => {
+    tab = tested_lab().bo.open_tab("/share")
+
+    // Kaplan's smooth levels are 5, 10 and 13. Francis at 13 would give 23 too, as 10 already does.
+    expect tab.texts(css(".next-tests li")) == [
+      "Francis at 10 kW If it's smooth, it closes 3 gaps: 15, 20, 23 kW",
+      "Francis at 11 kW If it's smooth, it closes 3 gaps: 16, 21, 24 kW",
+      "Francis at 13 kW If it's smooth, it closes 2 gaps: 18, 26 kW",
+    ]
+  })
+}

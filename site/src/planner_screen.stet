@@ -7,7 +7,7 @@ import ./checked_pairs { CheckedPairs }
 import ./layout { Heading, Shell }
 import ./pressure_picker { NeedsSetup, PressurePicker }
 import ./suggestion { Suggestion }
-import ./totals_chart { NearestTotals, TotalsChart }
+import ./totals_chart { NearestTotals, NextTests, TotalsChart }
 
 // The whole request is in the address, so that a link to it can be passed on. `without` has the ids
 // of the turbines to leave out, with spaces between them.
@@ -46,6 +46,7 @@ view PlannerScreen(
     }
     <TotalsChart totals={@outlook.totals} chosen={@planned?.total} on.pick={@total = value}/>
     if @planned is some(made) and not made.checked.is_empty() { <CheckedPairs plan={made}/> }
+    <NextTests picks={@outlook.next_tests} pressure={shown.pressure}/>
   } else {
     <NeedsSetup what="two turbines and a water pressure"/>
   }

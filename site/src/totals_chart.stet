@@ -1,5 +1,8 @@
 // The chart of every total that two turbines could reach, and which of those no pair can supply.
+import ../../share/measures { Pressure }
+import ../../src/next_tests { NextTest }
 import ../../src/totals { Total }
+import ./map_screen { level_address }
 import ./scale { Scale }
 import ./spans { spans }
 import ./strip { Cell, LegendItem, Strip }
@@ -71,4 +74,23 @@ pub view NearestTotals(totals: [Total], wanted: Int, on.pick: Int) {
       }
     </p>
   }
+}
+
+pub view NextTests(picks: [NextTest], pressure: Pressure) {
+  if picks.is_empty() { return }
+  <section class="next-tests">
+    <h2>"Worth testing next"</h2>
+    <ul class="columns">
+      for pick in picks key (pick.turbine_id, pick.power) {
+        <li class="card">
+          <a href={level_address(pressure, pick.turbine_id, pick.power)}>
+            "{pick.turbine} at {pick.power} kW"
+          </a>
+          <p class="muted">
+            "If it's smooth, it closes {pick.closes.size.with_noun("gap", "gaps")}: {spans(pick.closes).join(", ")} kW"
+          </p>
+        </li>
+      }
+    </ul>
+  </section>
 }
