@@ -26,5 +26,8 @@ pub data Measurement {
   note: Remark = "",
 }
 
+// Runs that were made on one turbine at one pressure, and are reported together.
+pub type Sweep = List<Measurement> where it.size <= max_power, "Report up to 1,000 runs at a time."
+
 // A comment that someone types, which may be empty.
 pub type Remark = Text where it.char_count() <= 300, "Keep this to 300 characters."

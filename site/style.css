@@ -57,6 +57,9 @@
 
 /* Forms */
 .choices { display: flex; gap: 1rem; margin: 0; padding: 0; border: 0 }
+.entry { max-width: 36rem }
+.entry textarea { min-height: 9rem; max-height: 20rem; font-family: ui-monospace, monospace }
+.preview:empty { display: none }
 .hint { font-size: 0.85rem }
 .form-width { max-width: 28rem }
 .field-row { display: grid; grid-template-columns: repeat(auto-fit, minmax(9rem, 1fr)); gap: 1rem }

@@ -20,9 +20,7 @@ pub fn open_busy_lab() -> (TestClient, TestClient) {
   ] {
     id = leader.send(Server.turbines.add(details))
     for pressure in [200, 300] {
-      for measurement in sweep(details, pressure) {
-        ines.send(Server.runs.report(id, pressure, measurement))
-      }
+      ines.send(Server.runs.report_sweep(id, pressure, sweep(details, pressure)))
     }
 
     note = "Knocking in the draft tube, about twice a second"

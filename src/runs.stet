@@ -2,7 +2,7 @@
 import calls { Seen }
 import unicode
 import server/backend { Tx, User }
-import ../share/measures { Efficiency, Measurement, Power, Pressure, Remark, Smoothness }
+import ../share/measures { Efficiency, Measurement, Power, Pressure, Remark, Smoothness, Sweep }
 import ./account { name_of }
 import ./records { Report, Run }
 import ./state { as_member, Member, State }
@@ -77,7 +77,32 @@ export mutation report(
   pressure: Pressure,
   measurement: Measurement,
 ) {
+  add(edit db, edit tx, as_member(user), turbine_id, pressure, measurement)
+}
+
+// If any run is refused, none is saved.
+export mutation report_sweep(
+  user: User,
+  edit db: State,
+  edit tx: Tx,
+  turbine_id: Text,
+  pressure: Pressure,
+  sweep: Sweep,
+) {
   member = as_member(user)
+  for measurement in sweep {
+    add(edit db, edit tx, member, turbine_id, pressure, measurement)
+  }
+}
+
+fn add(
+  edit db: State,
+  edit tx: Tx,
+  member: Member,
+  turbine_id: Str,
+  pressure: Pressure,
+  measurement: Measurement,
+) {
   Measurement { power, efficiency, smoothness, note } = measurement
   db.add_run(member, tx.new_id(), Report {
     author_id: member.id,

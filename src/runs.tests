@@ -21,6 +21,16 @@ test "a run has to be at a listed pressure, and within its turbine's range" {
   })
 }
 
+test "a sweep with one bad run saves none of them" {
+  play(() => {
+    lab = open_lab()
+    sweep = [20, 21].map(power => Measurement { power, efficiency: 90, smoothness: :smooth })
+    expect lab.ann.send(Server.runs.report_sweep(lab.francis, 200, sweep)) fails e
+      and e.kind is :invalid
+    expect runs_at(lab.ann, lab.francis, 20).is_empty()
+  })
+}
+
 test "each person is offered just the decisions that the server allows them" {
   play(() => {
     lab = open_lab()
@@ -164,5 +174,45 @@ test "a leader's dismissal reaches an engineer who is looking at the level" with
     smooth_again = "Smooth, at 90.00% over 3 smooth runs."
     expect becomes_true(15s, () => bench.texts(css(".verdict")) == [smooth_again])
     expect bench.texts(css(".decision")) == ["Dismissed by Lab leader, now: A loose sensor"]
+  })
+}
+
+test "the report screen saves a run for the turbine and the pressure that are chosen"
+    with test_tabs {
+  play(() => {
+    lab = open_lab()
+    tab = lab.ann.open_tab("/report")
+    tab.type("Turbine", "Kaplan")
+    tab.click("300 kPa")
+    tab.type("Power (kW)", "16")
+    tab.type("Efficiency (%)", "84.25")
+    tab.click(role(:radio, "Rough"))
+    tab.type("Note", "Knocking")
+    tab.click("Report for Kaplan at 300 kPa")
+    expect tab.is_visible("Kaplan runs from 5 to 15 kW, and not at 16 kW.")
+
+    tab.type("Power (kW)", "6")
+    tab.click("Report for Kaplan at 300 kPa")
+    expect tab.texts(css(".counts")) == ["0 smooth · 10 untested · rough at 6 kW"]
+    expect tab.value("Power (kW)") == "" and tab.is_focused("Power (kW)")
+    saved = lab.bo.send(Server.runs.at_level(lab.kaplan, 300, 6))
+    expect saved.map(run => "{run.author} {run.efficiency} {run.note}") == ["ann 84.25 Knocking"]
+  })
+}
+
+test "a pasted sweep is only sent once every row can be read" with test_tabs {
+  play(() => {
+    lab = open_lab()
+    tab = lab.ann.open_tab("/report?turbine={lab.francis}")
+    tab.click("Paste from a spreadsheet")
+    tab.type("Rows", "10,80,smooth\n12,81,shaky\n11,82,rough")
+    expect tab.texts(css(".preview")) == ["Row 2: “shaky” should be smooth or rough."]
+    expect tab.is_disabled("Report for Francis at 200 kPa")
+
+    tab.type("Rows", "10,80,smooth\n12,81,rough\n11,82,rough")
+    expect tab.texts(css(".preview")) == ["3 runs, with rough ones at 11–12 kW."]
+    tab.click("Report for Francis at 200 kPa")
+    expect tab.texts(css(".counts")) == ["1 smooth · 8 untested · rough at 11–12 kW"]
+    expect tab.value("Rows") == ""
   })
 }

@@ -7,6 +7,7 @@ import ./account_screen
 import ./map_screen
 import ./people_screen
 import ./planner_screen
+import ./report_screen
 import ./reset_screens
 import ./setup_screen
 import ./sign_in { SignInForm }

@@ -57,6 +57,9 @@ view Navigation(is_leader: Bool) {
     <a href={at_same_pressure("/share")} aria-current={current("share")}>
       <Icon name={icons.scale}/>"Share"
     </a>
+    <a href={at_same_pressure("/report")} aria-current={current("report")}>
+      <Icon name={icons.clipboard_pen}/>"Report"
+    </a>
     <a href="/lab" aria-current={current("lab")}><Icon name={icons.settings_2}/>"Setup"</a>
     if is_leader {
       <a href="/people" aria-current={current("people")}><Icon name={icons.users}/>"People"</a>

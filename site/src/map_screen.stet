@@ -71,7 +71,7 @@ pub fn shared_scale(turbines: [TurbineSurvey]) -> Scale {
   )
 }
 
-view TurbineChart(turbine: TurbineSurvey, scale: Scale, chosen: Int? = none, on.pick: Int) {
+pub view TurbineChart(turbine: TurbineSurvey, scale: Scale, chosen: Int? = none, on.pick: Int) {
   live details = turbine.details
 
   <article class="card chart">

@@ -1,0 +1,155 @@
+// Where an engineer reports runs, one at a time or a whole sweep at once.
+import calls
+import router
+import widgets/tabs
+import widgets/toasts
+import ../../share/measures { Measurement, Pressure, Sweep }
+import ../../src/pressures
+import ../../src/runs
+import ../../src/survey { TurbineSurvey }
+import ./layout { Field, Heading, Shell }
+import ./map_screen { level_address, shared_scale, TurbineChart }
+import ./pasted_runs { Pasted }
+import ./pressure_picker { NeedsSetup, PressurePicker }
+import ./run_fields { RunFields }
+import ./spans { spans }
+
+table Entry | label: Str {
+  one_run   | "One run"
+  sweep     | "Paste from a spreadsheet"
+}
+
+view ReportScreen(edit pressure: Pressure? = none, edit turbine: Text = "") at "/report" in Shell {
+  live all_pressures = await Server.pressures.list()
+  live surveyed = await Server.survey.at_pressure(@pressure)
+
+  <Heading
+    title="Report runs"
+    about="Each run is pooled with the rest of the lab's as soon as it's saved."
+  >
+    if @surveyed is some(shown) {
+      <PressurePicker listed={@all_pressures} chosen={shown.pressure} on.pick={@pressure = value}/>
+    }
+  </Heading>
+  if @surveyed is some(shown) and not shown.turbines.is_empty() {
+    // Choosing a turbine fixes the pressure too, so that a new one on the list can't take its
+    // place.
+    <label class="form-width">
+      "Turbine"
+      <select value={@turbine} on.change={(@turbine, @pressure) = (value, some(shown.pressure))}>
+        <option value="">"Choose one"</option>
+        for listed in shown.turbines { <option value={listed.id}>{listed.details.name}</option> }
+      </select>
+    </label>
+    if shown.turbines.first_where(it => it.id == @turbine) is some(chosen) {
+      <TurbineChart
+        turbine={chosen}
+        scale={shared_scale([chosen])}
+        on.pick={router.push(level_address(shown.pressure, chosen.id, value))}
+      />
+      <EntryForms turbine={chosen} pressure={shown.pressure}/>
+    }
+  } else {
+    <NeedsSetup what="a turbine and a water pressure"/>
+  }
+}
+
+view EntryForms(turbine: TurbineSurvey, pressure: Pressure) {
+  live place = "{turbine.details.name} at {pressure} kPa"
+  var entry = Entry.one_run
+
+  <tabs.Tabs
+    id="entry"
+    aria-label="How to enter runs"
+    items={Entry.all}
+    selected={@entry}
+    on.select={@entry = value}
+  >
+    view label(tab) { {tab.label} }
+  </tabs.Tabs>
+  <tabs.Panel id="entry" class="entry">
+    match @entry {
+      :one_run => <OneRunForm turbine={turbine} pressure={pressure} place={@place}/>
+      :sweep => <SweepForm turbine={turbine} pressure={pressure} place={@place}/>
+    }
+  </tabs.Panel>
+}
+
+view OneRunForm(turbine: TurbineSurvey, pressure: Pressure, place: Str) {
+  fn report(measurement: Measurement) {
+    await Server.runs.report(turbine.id, pressure, measurement)
+    toasts.show(
+      "Reported a {measurement.smoothness.name} run at {measurement.power} kW.",
+      kind: :success,
+    )
+  }
+
+  <form
+    on.submit={
+      await report(form)
+      form.reset()
+      Window.focus("power")
+    }
+  >
+    <Field
+      label="Power (kW)"
+      id="power"
+      name="power"
+      inputmode="numeric"
+      placeholder="{turbine.details.lowest} to {turbine.details.highest}"
+      required
+      autocomplete="off"
+    />
+    <RunFields/>
+    <button class="primary">"Report for {place}"</button>
+  </form>
+}
+
+view SweepForm(turbine: TurbineSurvey, pressure: Pressure, place: Str) {
+  var text = ""
+  live pasted = pasted_runs.read(@text, turbine.details.lowest, turbine.details.highest)
+
+  fn report() {
+    sweep = Sweep.of(@pasted.runs) else fail calls.invalid("Paste up to 1,000 runs at a time.")
+    await Server.runs.report_sweep(turbine.id, pressure, sweep)
+    @text = ""
+    toasts.show("Reported {sweep.size.with_noun("run", "runs")}.", kind: :success)
+  }
+
+  <form on.submit={await report()}>
+    <label>
+      "Rows"
+      <textarea
+        rows="6"
+        placeholder="24, 88.5, smooth\n25, 87.9, rough, knocks at 2 Hz"
+        value={edit @text}
+      ></textarea>
+    </label>
+    <p class="muted hint">
+      "The columns are power in kW, efficiency in percent, smooth or rough, and any note."
+    </p>
+    <Preview pasted={@pasted}/>
+    <button class="primary" disabled={@pasted.runs.is_empty() or not @pasted.problems.is_empty()}>
+      "Report for {place}"
+    </button>
+  </form>
+}
+
+view Preview(pasted: Pasted) {
+  <div class="preview" role="status">
+    if not pasted.problems.is_empty() {
+      <ul class="danger">
+        for i, problem in pasted.problems key i { <li>{problem}</li> }
+      </ul>
+    } else if not pasted.runs.is_empty() {
+      <p class="alert">{summary(pasted.runs)}</p>
+    }
+  </div>
+}
+
+fn summary(sweep: [Measurement]) -> Text {
+  count = sweep.size.with_noun("run", "runs")
+  rough_powers = Set.of(sweep.filter(run => run.smoothness is :rough).map(run => Int(run.power)))
+  if rough_powers.is_empty() { return "{count}, all smooth." }
+  "{count}, with rough ones at {spans(rough_powers.keys().sorted()).join(", ")} kW."
+}
