@@ -52,6 +52,9 @@
 .level-sheet > header { flex-wrap: nowrap; gap: 0.25rem }
 .run { display: grid; grid-template-columns: minmax(0, 1fr); gap: 0.25rem; overflow-wrap: anywhere }
 .run p { margin: 0 }
+.dispute { display: flex; flex-wrap: wrap; gap: 0.5rem 2rem; align-items: center }
+.dispute hgroup { flex: 1 1 15rem }
+.dispute ul { flex: 3 1 18rem; min-width: 0; margin: 0 }
 .set-aside .badge, .set-aside .number { text-decoration: line-through; opacity: 0.7 }
 .decision { padding-inline-start: 0.6rem; border-inline-start: 2px solid var(--border); font-size: 0.85rem }
 

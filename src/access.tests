@@ -12,6 +12,7 @@ test "each route is only for the roles that may use it" with scenarios {
   access_test.run(play, set_up_users, [
     :shared("/_calls/account/join"),
     :shared("/_calls/reset/*"),
+    :shared("/_calls/disputes/*"),
     :shared("/_calls/planner/*"),
     :shared("/_calls/pressures/*"),
     :shared("/_calls/runs/*"),

@@ -4,6 +4,7 @@ import icons { Icon }
 import site
 import ./layout { Layout }
 import ./account_screen
+import ./disputes_screen
 import ./map_screen
 import ./people_screen
 import ./planner_screen

@@ -6,6 +6,7 @@ import widgets/dialog
 import widgets/toasts
 import widgets/tooltips
 import ../../src/account
+import ../../src/disputes
 import ./sign_in { SignInAgain }
 
 // Goes around every screen.
@@ -50,6 +51,8 @@ pub view Shell(children: view()) in Layout {
 }
 
 view Navigation(is_leader: Bool) {
+  live dispute_count = Server.disputes.count()
+
   <nav>
     <a href={at_same_pressure("/")} aria-current={current("")}>
       <Icon name={icons.chart_column}/>"Map"
@@ -59,6 +62,11 @@ view Navigation(is_leader: Bool) {
     </a>
     <a href={at_same_pressure("/report")} aria-current={current("report")}>
       <Icon name={icons.clipboard_pen}/>"Report"
+    </a>
+    <a href="/disputes" aria-current={current("disputes")}>
+      <Icon name={icons.triangle_alert}/>
+      "Disputes"
+      if @dispute_count is some(count) and count > 0 { <span class="badge danger">"{count}"</span> }
     </a>
     <a href="/lab" aria-current={current("lab")}><Icon name={icons.settings_2}/>"Setup"</a>
     if is_leader {

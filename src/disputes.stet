@@ -1,0 +1,36 @@
+// The levels that the lab's runs disagree about, which are the ones that a leader should look at.
+import server/backend { User }
+import ../share/measures { Pressure }
+import ./levels { Level, tested_levels }
+import ./runs { runs_at_level, ShownRun }
+import ./state { as_member, Member, State }
+
+// `reports` are the rough ones that stand, newest first.
+pub data Dispute { turbine: Text, pressure: Pressure, level: Level, reports: List<ShownRun> }
+
+// Those with the most smooth runs come first.
+export query list(user: User, db: State) -> List<Dispute> {
+  member = as_member(user)
+  found = disputed_levels(db, member).map(((pressure, level)) => Dispute {
+    turbine: db.turbine(member, level.turbine_id).name,
+    pressure,
+    level,
+    reports: runs_at_level(db, member, level.turbine_id, pressure, level.power)
+      .filter(run => run.smoothness is :rough and run.status is :standing),
+  })
+
+  found.sorted_by(dispute => -dispute.level.smooth_count)
+}
+
+export query count(user: User, db: State) -> Int { disputed_levels(db, as_member(user)).size }
+
+fn disputed_levels(db: State, member: Member) -> List<(Pressure, Level)> {
+  var found = List<(Pressure, Level)>()
+  for pressure, _ in db.all_pressures(member) {
+    for level in tested_levels(db.runs_at(member, pressure), pressure) {
+      if level.rough_count > 0 and level.smooth_count > 0 { found.push((pressure, level)) }
+    }
+  }
+
+  found
+}
