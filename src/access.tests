@@ -13,6 +13,7 @@ test "each route is only for the roles that may use it" with scenarios {
     :shared("/_calls/account/join"),
     :shared("/_calls/reset/*"),
     :shared("/_calls/disputes/*"),
+    :shared("/_calls/logbook/*"),
     :shared("/_calls/planner/*"),
     :shared("/_calls/pressures/*"),
     :shared("/_calls/runs/*"),

@@ -21,7 +21,9 @@ test "every screen fits a phone" with scenarios, test_tabs {
   play(() => {
     tab = open_busy_lab().0.open_tab("/")
     tab.resize(390, 800)
-    for address in ["/", "/share?total=70", "/report", "/disputes", "/lab", "/people", "/account"] {
+    for address in [
+      "/", "/share?total=70", "/report", "/disputes", "/logbook", "/lab", "/people", "/account",
+    ] {
       tab.visit(address)
       expect not tab.overflows_horizontally(css("html"))
     }

@@ -4,6 +4,7 @@ import server/http
 import ./account
 import ./account_mail
 import ./disputes
+import ./logbook
 import ./people
 import ./planner
 import ./pressures
@@ -24,6 +25,7 @@ pub fn config() -> http.Config {
 pub fn add(edit router: backend.Router) {
   account.add_routes(edit router)
   disputes.add_routes(edit router)
+  logbook.add_routes(edit router)
   people.add_routes(edit router)
   planner.add_routes(edit router)
   pressures.add_routes(edit router)

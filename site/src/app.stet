@@ -5,6 +5,7 @@ import site
 import ./layout { Layout }
 import ./account_screen
 import ./disputes_screen
+import ./logbook_screen
 import ./map_screen
 import ./people_screen
 import ./planner_screen

@@ -63,6 +63,7 @@ view Navigation(is_leader: Bool) {
     <a href={at_same_pressure("/report")} aria-current={current("report")}>
       <Icon name={icons.clipboard_pen}/>"Report"
     </a>
+    <a href="/logbook" aria-current={current("logbook")}><Icon name={icons.book_open}/>"Logbook"</a>
     <a href="/disputes" aria-current={current("disputes")}>
       <Icon name={icons.triangle_alert}/>
       "Disputes"
