@@ -15,6 +15,7 @@
 .account { justify-content: space-between }
 .account a { color: inherit; text-decoration: none; flex-wrap: nowrap; min-width: 0 }
 .account small { display: block; color: var(--muted-foreground) }
+.people small { white-space: normal; overflow-wrap: anywhere }
 
 /* Charts. The strips themselves are in src/strip.css. */
 .chart { display: grid; grid-template-columns: minmax(0, 1fr); gap: 0.25rem; padding: 1rem 1rem 0.5rem }
@@ -33,7 +34,12 @@
 .total input { width: 9rem; height: auto; font-size: 1.5rem; font-weight: 600 }
 .request .choices { flex-wrap: wrap; align-items: center; gap: 0.5rem 1.25rem }
 .suggestion { display: grid; grid-template-columns: minmax(0, 1fr); gap: 1rem; border-inline-start: 4px solid var(--smooth) }
-.suggestion.refused { border-inline-start-color: var(--rough) }
+.suggestion.refused { align-content: center; border-inline-start-color: var(--rough) }
+.suggestion > *, .share p { margin: 0 }
+
+/* These are all as tall, so that the chart of totals stays under the pointer as it's clicked. */
+.suggestion, .no-request { min-height: 14rem }
+.no-request { place-content: center; margin-bottom: 0; border: 1px dashed var(--input); border-radius: var(--radius) }
 .suggestion > header { display: flex; flex-wrap: wrap; justify-content: space-between; gap: 0.5rem 2rem; margin: 0 }
 .suggestion h2 { font-size: 1.35rem }
 .figure { color: var(--muted-foreground); font-size: 0.85rem }
@@ -53,7 +59,7 @@
 .run { display: grid; grid-template-columns: minmax(0, 1fr); gap: 0.25rem; overflow-wrap: anywhere }
 .run p { margin: 0 }
 .dispute { display: flex; flex-wrap: wrap; gap: 0.5rem 2rem; align-items: center }
-.dispute hgroup { flex: 1 1 15rem }
+.dispute hgroup { flex: 1 1 15rem; margin: 0 }
 .dispute ul { flex: 3 1 18rem; min-width: 0; margin: 0 }
 .set-aside .badge, .set-aside .number { text-decoration: line-through; opacity: 0.7 }
 .decision { padding-inline-start: 0.6rem; border-inline-start: 2px solid var(--border); font-size: 0.85rem }

@@ -24,7 +24,15 @@ test "a newcomer waits until a leader lets them in" with scenarios, test_tabs {
     newcomer = open_tab("/")
     join_by_form(newcomer, "ann")
     expect newcomer.texts(css("h1")) == ["You're on the list"]
-    signed_in("leader").open_tab("/people").click("Let ann@example.com in")
+    office = signed_in("leader").open_tab("/people")
+    expect office.texts(css("nav .badge")) == ["1"]
+
+    // The second click lands on the button that has taken this one's place.
+    office.click("Let ann@example.com in")
+    office.click("Make ann@example.com a leader")
+    office.click("Cancel")
+    expect office.texts(css(".people strong")) == ["Leader", "Engineer"]
+    expect office.count(css("nav .badge")) == 0
     expect becomes_true(15s, () => newcomer.texts(css("h1")) == ["Operating map"])
   })
 }

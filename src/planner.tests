@@ -1,5 +1,5 @@
 import calls { Edit }
-import test_tabs { becomes_true, css, role }
+import test_tabs { becomes_true, css, role, wait }
 import server/scenarios
 import ./lab { decision, Lab, open_lab, rough, runs_at, smooth }
 import ./main { play }
@@ -172,5 +172,16 @@ test "the planner says which untested level would close the most gaps" with test
       "Francis at 11 kW If it's smooth, it closes 3 gaps: 16, 21, 24 kW",
       "Francis at 13 kW If it's smooth, it closes 2 gaps: 18, 26 kW",
     ]
+  })
+}
+
+test "a chart that's too wide for the window scrolls to the total that's asked for" with test_tabs {
+  play(() => {
+    lab = open_lab()
+    _ = lab.leader.send(Server.turbines.add(Details { name: "Pelton", lowest: 1, highest: 1_000 }))
+    tab = lab.ann.open_tab("/share?total=900")
+    wait(1s)
+    expect tab.bounding_box(css(".totals [aria-current]"))
+      .overlaps(tab.bounding_box(css(".totals")))
   })
 }

@@ -7,6 +7,7 @@ import widgets/toasts
 import widgets/tooltips
 import ../../src/account
 import ../../src/disputes
+import ../../src/people
 import ./sign_in { SignInAgain }
 
 // Goes around every screen.
@@ -67,13 +68,26 @@ view Navigation(is_leader: Bool) {
     <a href="/disputes" aria-current={current("disputes")}>
       <Icon name={icons.triangle_alert}/>
       "Disputes"
-      if @dispute_count is some(count) and count > 0 { <span class="badge danger">"{count}"</span> }
+      <Count of={@dispute_count}/>
     </a>
     <a href="/lab" aria-current={current("lab")}><Icon name={icons.settings_2}/>"Setup"</a>
-    if is_leader {
-      <a href="/people" aria-current={current("people")}><Icon name={icons.users}/>"People"</a>
-    }
+    if is_leader { <PeopleLink/> }
   </nav>
+}
+
+view PeopleLink() {
+  live everyone = Server.people.list()
+
+  <a href="/people" aria-current={current("people")}>
+    <Icon name={icons.users}/>
+    "People"
+    <Count of={@everyone?.count(person => person.role is :waiting and not person.is_disabled)}/>
+  </a>
+}
+
+// How many things a screen has that need attention.
+view Count(of: Int?) {
+  if of is some(count) and count > 0 { <span class="badge danger">"{count}"</span> }
 }
 
 // Carries the chosen pressure from one screen to the next.

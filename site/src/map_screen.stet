@@ -8,6 +8,9 @@ import ./level_strip { LevelCounts, LevelLegend, LevelStrip }
 import ./pressure_picker { NeedsSetup, PressurePicker }
 import ./scale { Scale }
 
+// On a wider one than this, a turbine could be out of sight until its chart was scrolled.
+const widest_shared_scale = 150
+
 // `turbine` and `power` say which level is open, so that other screens and people can link to one.
 view MapScreen(
   edit pressure: Pressure? = none,
@@ -31,9 +34,14 @@ view MapScreen(
     }
   </Heading>
   if @found is some(shown) and not shown.turbines.is_empty() {
-    scale = shared_scale(shown.turbines)
+    common_scale = shared_scale(shown.turbines)
     <LevelLegend/>
     for charted in shown.turbines {
+      scale = if common_scale.cell_count() <= widest_shared_scale {
+        common_scale
+      } else {
+        shared_scale([charted])
+      }
       chosen = if charted.id == @turbine { @power } else { none }
       <TurbineChart
         turbine={charted}

@@ -1,5 +1,6 @@
 // The leaders' list of accounts. For anyone else the query is refused, and they get the error page.
 import avatar { Avatar }
+import widgets/dialog
 import ../../src/people { Person }
 import ../../src/roles { Role }
 import ./layout { Field, Heading, Shell }
@@ -14,7 +15,7 @@ view PeopleScreen() at "/people" in Shell {
   <div class="columns">
     <section class="wide">
       <h2>"Accounts"</h2>
-      <ul class="list">
+      <ul class="list people">
         for person in @everyone.sorted_by(it => (it.is_disabled, it.role is not :waiting)) {
           <PersonRow person={person}/>
         }
@@ -61,6 +62,8 @@ view PersonRow(person: Person) {
   </li>
 }
 
+const leaders_powers = "They'll be able to dismiss rough reports, and to demote or disable you."
+
 view PersonButtons(person: Person) {
   (role, words, spoken) = match person.role {
     :waiting => (Role.engineer, "Let in", "Let {person.email} in")
@@ -71,7 +74,16 @@ view PersonButtons(person: Person) {
   <button
     class="small"
     aria-label={spoken}
-    on.click={await Server.people.set_role(person.id, role)}
+    on.click={
+      if role is not :leader
+          or await dialog.confirm(
+            "Make {person.name} a leader?",
+            detail: leaders_powers,
+            accept: "Make leader",
+          ) {
+        await Server.people.set_role(person.id, role)
+      }
+    }
   >
     {words}
   </button>

@@ -42,11 +42,13 @@ view PlannerScreen(
         <NearestTotals totals={@outlook.totals} wanted={made.total} on.pick={@total = value}/>
       </Suggestion>
     } else {
-      <p class="empty">"Enter a whole number of kilowatts, or choose a total from the chart."</p>
+      <p class="empty no-request">
+        "Enter a whole number of kilowatts, or choose a total from the chart."
+      </p>
     }
     <TotalsChart totals={@outlook.totals} chosen={@planned?.total} on.pick={@total = value}/>
-    if @planned is some(made) and not made.checked.is_empty() { <CheckedPairs plan={made}/> }
     <NextTests picks={@outlook.next_tests} pressure={shown.pressure}/>
+    if @planned is some(made) and not made.checked.is_empty() { <CheckedPairs plan={made}/> }
   } else {
     <NeedsSetup what="two turbines and a water pressure"/>
   }

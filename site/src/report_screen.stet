@@ -48,6 +48,8 @@ view ReportScreen(edit pressure: Pressure? = none, edit turbine: Text = "") at "
         on.pick={router.push(level_address(shown.pressure, chosen.id, value))}
       />
       <EntryForms turbine={chosen} pressure={shown.pressure}/>
+    } else {
+      <p class="empty">"Choose the turbine and the pressure that you tested."</p>
     }
   } else {
     <NeedsSetup what="a turbine and a water pressure"/>

@@ -20,9 +20,9 @@ pub fn Scale.height_of(self, efficiency: Percent) -> F64 {
   100.0 * (F64(efficiency) - F64(@floor)) / F64(100 - @floor)
 }
 
-// The round numbers to write along the axis.
+// The round numbers to write along the axis. A long one scrolls, so they never need be far apart.
 pub fn Scale.ticks(self) -> List<Int> {
-  step = [1, 2, 5, 10, 20, 50, 100].first_where(it => @cell_count() <= 12 * it) else 200
+  step = [1, 2, 5, 10].first_where(it => @cell_count() <= 12 * it) else 20
   var ticks = List<Int>()
   for tick in @first.ceil_div(step)..=(@last / step) { ticks.push(tick * step) }
   ticks
@@ -37,4 +37,4 @@ test "cells share the width, and bars rise from a round floor" {
 
 expect Scale(7, 7, []).ticks() == [7]
 expect Scale(13, 61, []).ticks() == [15, 20, 25, 30, 35, 40, 45, 50, 55, 60]
-expect Scale(2, 2_000, []).ticks().size == 10
+expect Scale(2, 2_000, []).ticks().size == 100

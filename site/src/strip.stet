@@ -15,6 +15,8 @@ pub data Cell {
   is_contested: Bool = false,
 }
 
+const least_cell_pixels = 4
+
 // Tab stops at one cell, and the arrow keys move among the rest.
 pub view Strip(label: Str, scale: Scale, cells: [Cell], chosen: Int? = none, on.pick: Int) {
   var id = page.uuid()
@@ -22,10 +24,20 @@ pub view Strip(label: Str, scale: Scale, cells: [Cell], chosen: Int? = none, on.
   live wanted = @focused else chosen
   live tab_stop = cells.find_where(cell => cell.value == @wanted) else 0
 
+  // A wide chart scrolls to the chosen cell, unless the person has just pressed that.
+  task show_chosen {
+    restart on chosen
+
+    value = chosen else return
+    if value == @focused or not scale.first <= value <= scale.last { return }
+    await next_draw()
+    Window.scroll("scroller-{@id}", least_cell_pixels * (value - scale.first - 30), 0)
+  }
+
   <div class="strip-frame">
     <div class="heights" aria-hidden="true"><span>"100%"</span><span>"{scale.floor}%"</span></div>
-    <div class="scroller">
-      <div class="plot" style.min-width="{4 * scale.cell_count()}px">
+    <div class="scroller" id="scroller-{@id}">
+      <div class="plot" style.min-width="{least_cell_pixels * scale.cell_count()}px">
         <div
           class="strip"
           role="toolbar"
