@@ -1,9 +1,16 @@
 import server/access_test { Customer }
 import server/scenarios { anonymous }
 import server/two_worlds
+import ../share/measures { Pressure }
 import ./account { joined, signed_in }
+import ./lab { open_lab, rough }
 import ./main { play }
 import ./people { invited }
+import ./turbines { Details }
+import ./pressures
+import ./survey
+import ./planner
+import ./runs
 
 // This finds each export by itself, and fails if someone can use one that isn't for their role.
 // The lab's members all work on the same data, so that's shared among them.
@@ -37,6 +44,23 @@ test "only a leader can tell what someone's email address is" with scenarios {
   })
 }
 
+test "someone who hasn't been let in can't tell what has been reported" with scenarios {
+  set_time_limit(5m)
+  two_worlds.run(play, worlds => {
+    (lab, newcomer) = (open_lab(), joined("wyn"))
+    _ = worlds.secretly(
+      owner: lab.ann,
+      outsiders: [newcomer, anonymous()],
+      () => lab.ann.post_call(rough(lab.francis, 15)),
+    )
+
+    // This takes too many arguments for the test to try each combination by itself.
+    for outsider in [newcomer, anonymous()] {
+      expect outsider.send(Server.runs.at_level(lab.francis, 200, 15)) fails _
+    }
+  })
+}
+
 // What a role may use is listed after `except`, so that a route that's added later is refused too.
 const not_for_newcomers = """
   /_calls/* except /_calls/account/* /_calls/reset/* /_calls/session /_calls/sign_out
@@ -52,6 +76,18 @@ fn set_up_users(name: Str) -> Customer {
   (newcomer, signed_out) = (joined("new-{name}"), joined("old-{name}"))
   expect signed_out.post("/_calls/sign_out", "").status() == 204
   (leaver, leaver_id) = invited("left-{name}", :leader)
+
+  // The test can't guess a listed pressure, so this shows it calls that work.
+  pressure = Pressure.of(200 + name.size) else panic("a name is short")
+  leader.send(Server.pressures.add(pressure, ""))
+  turbine_id = leader.send(Server.turbines.add(Details { name, lowest: 1, highest: 20 }))
+  for member in [copy engineer, copy leaver] {
+    member.send(rough(turbine_id, 15, pressure: pressure))
+    _ = member.send(Server.survey.at_pressure(pressure))
+    _ = member.send(Server.planner.plan(pressure, [turbine_id], 20))
+    _ = member.send(Server.planner.outlook(pressure, [turbine_id]))
+  }
+
   Customer {
     people: [copy engineer],
     staff: [copy leader],

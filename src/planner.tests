@@ -185,3 +185,12 @@ test "a chart that's too wide for the window scrolls to the total that's asked f
       .overlaps(tab.bounding_box(css(".totals")))
   })
 }
+
+test "a total that isn't a whole number gets no suggestion" with test_tabs {
+  play(() => {
+    tab = tested_lab().bo.open_tab("/share?total=25")
+    expect tab.count(css(".suggestion")) == 1
+    tab.type("Total power (kW)", "25.5")
+    expect tab.count(css(".suggestion")) == 0 and tab.is_visible(css(".no-request"))
+  })
+}

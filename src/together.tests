@@ -1,0 +1,133 @@
+// What happens between people: races, lost replies, old screens, people who leave, and crashes.
+import calls { Seen }
+import tasks
+import test_tabs { css, role }
+import server/scenarios { kill, start, wait }
+import ../share/measures { Measurement }
+import ./account { signed_in }
+import ./lab { decision, open_lab, rough, runs_at, smooth }
+import ./main { play }
+import ./people { invited }
+import ./planner
+import ./runs { Action }
+import ./turbines
+
+with scenarios
+
+test "a rough report that arrives as another is dismissed still stands" {
+  play(() => {
+    simulate(only: [], () => {
+      lab = open_lab()
+      for run in [smooth(lab.kaplan, 10), smooth(lab.francis, 15), rough(lab.francis, 15)] {
+        lab.ann.send(run)
+      }
+
+      racers = [
+        (copy lab.leader, decision(:dismiss, runs_at(lab.leader, lab.francis, 15)[0])),
+        (copy lab.bo, rough(lab.francis, 15)),
+        (copy lab.ann, smooth(lab.francis, 15)),
+      ]
+      replies = tasks.map_index(racers.size, i => racers[i].0.post_call(racers[i].1))
+      expect replies.all(reply => reply.status() == 200)
+
+      plan = lab.ann.send(Server.planner.plan(200, [], 25)) else panic("a total was asked for")
+      expect plan.best is none
+      expect plan.checked.map(it => "{it.first.level.smooth_count} to {it.first.level.rough_count}")
+        == ["2 to 1"]
+    })
+  })
+}
+
+test "of three people who set a run aside at once, exactly one does" {
+  play(() => {
+    simulate(only: [], () => {
+      (lab, (deputy, _)) = (open_lab(), invited("deputy", :leader))
+      lab.ann.send(smooth(lab.francis, 15))
+      run = runs_at(lab.ann, lab.francis, 15)[0]
+      racers = [
+        (copy lab.leader, decision(:dismiss, run)),
+        (deputy, decision(:dismiss, run)),
+        (copy lab.ann, decision(:withdraw, run)),
+      ]
+      replies = tasks.map_index(racers.size, i => racers[i].0.post_call(racers[i].1))
+      expect replies.count(reply => reply.status() == 200) == 1
+      expect runs_at(lab.bo, lab.francis, 15)[0].decisions.size == 1
+    })
+  })
+}
+
+test "a turbine is removed or gets its first run, but not both" {
+  play(() => {
+    simulate(only: [], () => {
+      lab = open_lab()
+      listed = lab.leader.send(Server.turbines.list())[0]
+      racers = [
+        (copy lab.leader, Server.turbines.remove(Seen.of(listed))),
+        (copy lab.ann, rough(lab.francis, 15)),
+      ]
+      replies = tasks.map_index(racers.size, i => racers[i].0.post_call(racers[i].1))
+      expect replies.count(reply => reply.status() == 200) == 1
+      expect replies.all(reply => reply.status() < 500)
+    })
+  })
+}
+
+test "a run is saved once, whatever the network does" with test_tabs {
+  play(() => {
+    lab = open_lab()
+    tab = lab.ann.open_tab("/?turbine={lab.francis}&power=15")
+    tab.type("Efficiency (%)", "90")
+    tab.click(role(:radio, "Rough"))
+    tab.set_network(each(:lost_request(1), :lost_reply(1), :repeat(5s)))
+    tab.click(role(:button, "Report"))
+    wait(45s)
+    expect runs_at(lab.bo, lab.francis, 15).size == 1 and tab.value("Efficiency (%)") == ""
+  })
+}
+
+test "a sweep is saved whole and once, even if the server crashes or its disk fails" {
+  play(() => {
+    lab = open_lab()
+    sweep = [14, 15].map(power => Measurement { power, efficiency: 90, smoothness: :rough })
+    reporting = Server.runs.report_sweep(lab.francis, 200, sweep)
+    same_call = lab.ann.with_header("idempotency-key", "first-sweep")
+    _ = simulate(() => same_call.post_call(reporting))
+    same_call.send(reporting)
+    expect [14, 15].all(power => runs_at(lab.bo, lab.francis, power).size == 1)
+  })
+}
+
+test "a leader whose dialog is out of date is told, and doesn't undo a restoring" with test_tabs {
+  play(() => {
+    (lab, (deputy, _)) = (open_lab(), invited("deputy", :leader))
+    lab.ann.send(rough(lab.francis, 15))
+    tab = lab.leader.open_tab("/?turbine={lab.francis}&power=15")
+    tab.click("Dismiss ann's rough run")
+    tab.type("Reason", "A loose sensor")
+    for action in [Action.dismiss, Action.restore] {
+      deputy.send(decision(action, runs_at(deputy, lab.francis, 15)[0]))
+    }
+
+    tab.click("Dismiss")
+    expect tab.has_text(css("body"), "changed since")
+    expect runs_at(lab.ann, lab.francis, 15)[0].status is :standing
+  })
+}
+
+test "a rough report outlasts a restart, a year, and its author's place in the lab" {
+  play(() => {
+    (lab, (cy, cy_id)) = (open_lab(), invited("cy"))
+    for run in [smooth(lab.kaplan, 10), smooth(lab.francis, 15)] { lab.ann.send(run) }
+    cy.send(rough(lab.francis, 15))
+    lab.leader.send(Server.people.set_role(cy_id, :waiting))
+    expect cy.send(smooth(lab.francis, 16)) fails e and e.code == "waiting"
+    lab.leader.send(Server.people.set_disabled(cy_id, true))
+
+    kill()
+    start([])
+    wait(8760h)
+    ann = signed_in("ann")
+    expect ann.send(Server.planner.plan(200, [], 25)) is some(plan) and plan.best is none
+    expect runs_at(ann, lab.francis, 15).map(run => run.author) == ["cy", "ann"]
+  })
+}
