@@ -1,0 +1,99 @@
+#!/usr/bin/env python3
+"""Runs the built server with a far larger lab than is likely, and checks its answers.
+
+Six turbines have the widest range that's allowed, and every level has been tested. The answers are
+compared with a plain search in exact fractions.
+"""
+import json
+import os
+import random
+import subprocess
+import time
+import urllib.request
+import uuid
+from fractions import Fraction
+from itertools import combinations
+
+URL = os.environ["URL"]
+LEADER = {"email": "leader@example.com", "password": "a-long-test-password"}
+POWERS = range(1, 1001)
+browser = urllib.request.build_opener(urllib.request.HTTPCookieProcessor())
+
+
+def call(name, /, **arguments):
+    headers = {"content-type": "application/json", "origin": URL, "idempotency-key": uuid.uuid4().hex}
+    request = urllib.request.Request(f"{URL}/_calls/{name}", json.dumps(arguments).encode(), headers)
+    began = time.monotonic()
+    with browser.open(request, timeout=60) as reply:
+        body = reply.read()
+    print(f"{name}: {time.monotonic() - began:.2f} s, {len(body)} bytes")
+    return json.loads(body or "null")
+
+
+def wait_for_server():
+    for _ in range(300):
+        try:
+            return browser.open(f"{URL}/healthz").close()
+        except OSError:
+            time.sleep(0.1)
+    raise SystemExit("the server didn't start")
+
+
+def add_turbine(name, rng):
+    """Returns the turbine's smooth levels, as efficiencies by power."""
+    details = {"name": name, "lowest": POWERS[0], "highest": POWERS[-1]}
+    turbine_id = call("turbines/add", details=details)
+    smooth = {power: rng.randint(6000, 9600) for power in POWERS if power > 50 and power % 10}
+    sweep = [
+        {
+            "power": power,
+            "efficiency": smooth.get(power, 9900) / 100,
+            "smoothness": "smooth" if power in smooth else "rough",
+            "note": "n" * 300,
+        }
+        for power in POWERS
+    ]
+    call("runs/report_sweep", turbine_id=turbine_id, pressure=200, sweep=sweep)
+    return smooth
+
+
+def least_water(turbines, total):
+    intakes = (
+        Fraction(power, one[power]) + Fraction(total - power, other[total - power])
+        for one, other in combinations(turbines.values(), 2)
+        for power in one
+        if total - power in other
+    )
+    return min(intakes, default=None)
+
+
+def water_taken(turbines, pair):
+    shares = [(share["turbine"], share["level"]["power"]) for share in (pair["first"], pair["second"])]
+    return sum(Fraction(power, turbines[name][power]) for name, power in shares)
+
+
+def check_lab():
+    call("account/sign_in", **LEADER)
+    call("pressures/add", pressure=200, label="")
+    rng = random.Random(1)
+    turbines = {name: add_turbine(name, rng) for name in "ABCDEF"}
+
+    for total in [101, 102, 1001, 1998, 2000]:
+        best = call("planner/plan", pressure=200, without=[], total=total).get("best")
+        assert (best and water_taken(turbines, best)) == least_water(turbines, total), total
+
+    totals = call("planner/outlook", pressure=200, without=[])["totals"]
+    gaps = [total["power"] for total in totals if total["supply"] in ("rough", "untested")]
+    assert gaps == [*range(2, 102), 1999, 2000], gaps
+    assert len(call("survey/at_pressure", asked=200)["turbines"]) == 6
+    assert len(call("logbook/spreadsheet", query={}).splitlines()) == 6001
+
+
+settings = {"ADMIN_EMAIL": LEADER["email"], "ADMIN_PASSWORD": LEADER["password"]}
+server = subprocess.Popen([os.environ["PROGRAM"]], env=os.environ | settings)
+try:
+    wait_for_server()
+    check_lab()
+finally:
+    server.terminate()
+    server.wait()
