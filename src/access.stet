@@ -39,12 +39,11 @@ pub fn State.save_turbine(edit self, _leader: Leader, id: Str, take turbine: Tur
     fail calls.invalid("Another turbine has that name.", field: "name")
   }
 
-  for run in @runs.all_with_key(it => it.turbine, id).values() {
-    if run.stands() and not turbine.has_level(run.report.power) {
-      fail calls.invalid(
-        "A run at {run.report.power} kW still stands, so the range has to include it."
-      )
-    }
+  its_runs = @runs.all_with_key(it => it.turbine, id).values()
+  if its_runs.first_where(run => run.stands() and not turbine.has_level(run.report.power))
+      is some(stranded) {
+    power = stranded.report.power
+    fail calls.invalid("A run at {power} kW still stands, so the range has to include it.")
   }
 
   @turbines.put(id, turbine)

@@ -116,14 +116,21 @@ pub State is saved_state.Stored {
   fn invariants(before: State, after: State, edit checks: saved_state.Checks) {
     State { turbines, pressures, runs, .. } = after
 
-    runs_fit = runs.all_changes(before.runs, (_, _, new_run) => {
-      run = new_run else return true
-      pressures.has(run.report.pressure)
-        and turbines.get(run.report.turbine_id) is some(turbine)
-        and (turbine.has_level(run.report.power) or not run.stands())
-    })
-
-    checks.guard_rule("a run is at a level and a pressure that the lab lists", runs_fit)
+    are_listed = runs.all_new_values(
+      before.runs,
+      run => (run.report.turbine_id, run.report.pressure),
+      ((turbine_id, pressure)) => turbines.has(turbine_id) and pressures.has(pressure),
+    )
+    are_in_range = runs.all_new_values(
+      before.runs,
+      run => (run.stands(), run.report.turbine_id, run.report.power),
+      ((stands, turbine_id, power)) => not stands
+        or turbines.get(turbine_id)?.has_level(power) == true,
+    )
+    runs_fit = are_listed and are_in_range
+    kept_runs_fit =
+      checks.keeps_rule("a run is at a level and a pressure that the lab lists", runs_fit)
+    proved require kept_runs_fit
 
     turbines_fit = turbines.all_changes(before.turbines, (id, _, new_turbine) => {
       its_runs = runs.all_with_key(it => it.turbine, id).values()
@@ -131,13 +138,17 @@ pub State is saved_state.Stored {
       its_runs.all(run => turbine.has_level(run.report.power) or not run.stands())
     })
 
-    checks.guard_rule("a turbine keeps the levels that its runs are at", turbines_fit)
+    kept_turbines_fit =
+      checks.keeps_rule("a turbine keeps the levels that its runs are at", turbines_fit)
+    proved require kept_turbines_fit
 
     pressures_stay = pressures.all_changes(before.pressures, (pressure, _, label) => {
       label is not none or runs.count_by(it => it.pressure, pressure) == 0
     })
 
-    checks.guard_rule("a pressure that has runs isn't removed", pressures_stay)
+    kept_pressures_stay =
+      checks.keeps_rule("a pressure that has runs isn't removed", pressures_stay)
+    proved require kept_pressures_stay
   }
 }
 
