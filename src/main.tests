@@ -29,3 +29,8 @@ test "every screen fits a phone" with scenarios, test_tabs {
     }
   })
 }
+
+test "the page survives a leader who presses things at random" with scenarios, test_tabs {
+  set_time_limit(3m)
+  play(() => open_busy_lab().0.open_tab(each("/", "/share?total=70")).run_random_steps(40))
+}

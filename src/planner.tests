@@ -172,6 +172,9 @@ test "the planner says which untested level would close the most gaps" with test
       "Francis at 11 kW If it's smooth, it closes 3 gaps: 16, 21, 24 kW",
       "Francis at 13 kW If it's smooth, it closes 2 gaps: 18, 26 kW",
     ]
+
+    tab.click("Francis at 11 kW")
+    expect tab.texts(css(".level-sheet hgroup")) == ["Francis at 11 kW 200 kPa"]
   })
 }
 

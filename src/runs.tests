@@ -216,3 +216,22 @@ test "a pasted sweep is only sent once every row can be read" with test_tabs {
     expect tab.value("Rows") == ""
   })
 }
+
+test "the level's form and a pasted sweep both report at the pressure that's chosen"
+    with test_tabs {
+  play(() => {
+    lab = open_lab()
+    lab.bo.send(smooth(lab.francis, 12))
+    tab = lab.ann.open_tab("/report?turbine={lab.francis}&pressure=300")
+    tab.click("Paste from a spreadsheet")
+    tab.type("Rows", "12,81,smooth")
+    tab.click("Report for Francis at 300 kPa")
+
+    tab.click("Francis, 12 kW: smooth, 81.00%")
+    tab.type("Efficiency (%)", "82")
+    tab.click(role(:radio, "Rough"))
+    tab.click(role(:button, "Report"))
+    expect tab.texts(css(".run .number")) == ["82.00%", "81.00%"]
+    expect runs_at(lab.ann, lab.francis, 12).map(run => run.author) == ["bo"]
+  })
+}

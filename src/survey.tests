@@ -80,3 +80,36 @@ test "a new lab's map says what's missing" with test_tabs {
     expect tab.is_visible("A lab leader has to list a turbine and a water pressure first.")
   })
 }
+
+test "turbines share an axis, unless it would be too wide to see" with test_tabs {
+  play(() => {
+    lab = open_lab()
+    tab = lab.ann.open_tab("/")
+    expect tab.texts(css(".axis")) == ["6 8 10 12 14 16 18 20", "6 8 10 12 14 16 18 20"]
+
+    // 10 kW is the sixth of 16 cells, and its number is under that cell's middle.
+    expect tab.attribute(css(".chart:last-of-type .axis span", text: "10"), "style")
+      == "left: 34.375%;"
+
+    _ = lab.leader.send(Server.turbines.add(Details { name: "Pelton", lowest: 900, highest: 902 }))
+    tab.reload()
+    expect tab.texts(css(".axis")).last() == "900 901 902"
+  })
+}
+
+test "a turbine that's out of service stays on the map, but can't be chosen for a load"
+    with test_tabs {
+  play(() => {
+    lab = open_lab()
+    retired = Details { name: "Pelton", lowest: 1, highest: 9, is_in_service: false }
+    id = lab.leader.send(Server.turbines.add(retired))
+    lab.ann.send(rough(id, 5))
+    tab = lab.ann.open_tab("/")
+    expect tab.texts(css(".chart header")).last()
+      == "Pelton Out of service 0 smooth · 8 untested · rough at 5 kW"
+
+    tab.click("Share")
+    box = role(:checkbox, "Pelton (out of service)")
+    expect tab.is_disabled(box) and not tab.is_checked(box)
+  })
+}
