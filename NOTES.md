@@ -38,3 +38,5 @@ Suggestions:
 - A run keeps standing when its author leaves the lab.
 - Of equally efficient pairs, the one that's suggested is on the turbine that was listed first, at its lowest power.
 - The planner offers up to three untested levels to try next: those that would close the most gaps, leaving out any that lies between two rough levels.
+- A pasted sweep has up to 1,000 runs, and is saved whole or not at all.
+- The chart of totals runs from the least to the most that two of the chosen turbines' ranges could give.
