@@ -16,17 +16,17 @@ with scenarios
 
 test "a rough report that arrives as another is dismissed still stands" {
   play(() => {
-    simulate(only: [], () => {
-      lab = open_lab()
-      for run in [smooth(lab.kaplan, 10), smooth(lab.francis, 15), rough(lab.francis, 15)] {
-        lab.ann.send(run)
-      }
+    lab = open_lab()
+    for run in [smooth(lab.kaplan, 10), smooth(lab.francis, 15), rough(lab.francis, 15)] {
+      lab.ann.send(run)
+    }
 
-      racers = [
-        (copy lab.leader, decision(:dismiss, runs_at(lab.leader, lab.francis, 15)[0])),
-        (copy lab.bo, rough(lab.francis, 15)),
-        (copy lab.ann, smooth(lab.francis, 15)),
-      ]
+    racers = [
+      (copy lab.leader, decision(:dismiss, runs_at(lab.leader, lab.francis, 15)[0])),
+      (copy lab.bo, rough(lab.francis, 15)),
+      (copy lab.ann, smooth(lab.francis, 15)),
+    ]
+    simulate(only: [], () => {
       replies = tasks.map_index(racers.size, i => racers[i].0.post_call(racers[i].1))
       expect replies.all(reply => reply.status() == 200)
 
@@ -40,15 +40,15 @@ test "a rough report that arrives as another is dismissed still stands" {
 
 test "of three people who set a run aside at once, exactly one does" {
   play(() => {
+    (lab, (deputy, _)) = (open_lab(), invited("deputy", :leader))
+    lab.ann.send(smooth(lab.francis, 15))
+    run = runs_at(lab.ann, lab.francis, 15)[0]
+    racers = [
+      (copy lab.leader, decision(:dismiss, run)),
+      (deputy, decision(:dismiss, run)),
+      (copy lab.ann, decision(:withdraw, run)),
+    ]
     simulate(only: [], () => {
-      (lab, (deputy, _)) = (open_lab(), invited("deputy", :leader))
-      lab.ann.send(smooth(lab.francis, 15))
-      run = runs_at(lab.ann, lab.francis, 15)[0]
-      racers = [
-        (copy lab.leader, decision(:dismiss, run)),
-        (deputy, decision(:dismiss, run)),
-        (copy lab.ann, decision(:withdraw, run)),
-      ]
       replies = tasks.map_index(racers.size, i => racers[i].0.post_call(racers[i].1))
       expect replies.count(reply => reply.status() == 200) == 1
       expect runs_at(lab.bo, lab.francis, 15)[0].decisions.size == 1
@@ -58,13 +58,13 @@ test "of three people who set a run aside at once, exactly one does" {
 
 test "a turbine is removed or gets its first run, but not both" {
   play(() => {
+    lab = open_lab()
+    listed = lab.leader.send(Server.turbines.list())[0]
+    racers = [
+      (copy lab.leader, Server.turbines.remove(Seen.of(listed))),
+      (copy lab.ann, rough(lab.francis, 15)),
+    ]
     simulate(only: [], () => {
-      lab = open_lab()
-      listed = lab.leader.send(Server.turbines.list())[0]
-      racers = [
-        (copy lab.leader, Server.turbines.remove(Seen.of(listed))),
-        (copy lab.ann, rough(lab.francis, 15)),
-      ]
       replies = tasks.map_index(racers.size, i => racers[i].0.post_call(racers[i].1))
       expect replies.count(reply => reply.status() == 200) == 1
       expect replies.all(reply => reply.status() < 500)
