@@ -21,6 +21,7 @@ Who may do what:
 Runs:
 - One rough report stands against any number of smooth ones, until a leader dismisses it.
 - Nobody reports a run in someone else's name.
+- A pasted row is never left out with no problem shown.
 - A run is never edited or deleted, and nor is the record of who withdrew, dismissed or restored it.
 - Every run is on a listed turbine, at a listed pressure. A standing run is within its turbine's range.
 
@@ -39,4 +40,5 @@ Suggestions:
 - Of equally efficient pairs, the one that's suggested is on the turbine that was listed first, at its lowest power.
 - The planner offers up to three untested levels to try next: those that would close the most gaps, leaving out any that lies between two rough levels.
 - A pasted sweep has up to 1,000 runs, and is saved whole or not at all.
+- Each pasted line is one run, so a note can't have a line break, and a smooth run can't have a cell that just says "rough". The first line is a heading if it begins with "Power", and has no digit and no cell that just says "smooth" or "rough".
 - The chart of totals runs from the least to the most that two of the chosen turbines' ranges could give.

@@ -8,47 +8,112 @@ pub data Pasted { runs: List<Measurement> = [], problems: List<Text> = [] }
 type BadRow { why: Text }
 
 // A row that can't be read is always a problem and is never skipped, since it may be a rough run.
+// Each line is read by itself, so that a stray quote can't turn the next run into part of a note.
 // `lowest` and `highest` are the turbine's range.
 pub fn read(text: Str, lowest: Int, highest: Int) -> Pasted {
-  separator: csv.Separator = if text.has('\t') { '\t' } else { csv.guess_separator(text) }
-  rows = csv.reader_with_blank_lines(text, separator).read_all() catch error {
-    return Pasted { problems: ["{error}"] }
+  // No line that has a number in it goes missing unnoticed, and no line is read twice.
+  claim if result.problems.is_empty() { result.runs.size >= text.lines().count(has_digit) }
+  claim result.runs.size + result.problems.size <= text.lines().size
+
+  // There's a rough run for each line that says so, in whichever column.
+  claim if result.problems.is_empty() {
+    result.runs.count(run => run.smoothness is :rough)
+      == text.lines().count(line => says_rough(line, separator_of(text)))
   }
 
+  separator = separator_of(text)
   var pasted = Pasted {}
-  for i, row in rows {
-    cells = row.map(cell => Text(unicode.trim(cell)))
-    if cells.all(cell => cell.is_empty()) or (i == 0 and is_heading(cells)) { continue }
-    run = read_row(cells, lowest, highest) catch bad {
+  for i, line in text.lines() {
+    invariant if pasted.problems.is_empty() {
+      pasted.runs.count(run => run.smoothness is :rough)
+        == text.lines()[..i].count(earlier => says_rough(earlier, separator))
+    }
+
+    found = read_line(line, separator, i == 0, lowest, highest) catch bad {
       pasted.problems.push("Row {i + 1}: {bad.why}")
       continue
     }
 
-    pasted.runs.push(run)
+    if found is some(run) { pasted.runs.push(run) }
   }
 
   pasted
 }
 
+spec fn says_rough(line: Str, separator: csv.Separator) -> Bool {
+  cells_in(line, separator) returns cells and any cell in cells { cell.lower_ascii() == "rough" }
+}
+
+fn separator_of(text: Str) -> csv.Separator {
+  if text.has('\t') { '\t' } else { csv.guess_separator(text) }
+}
+
+// Returns none for a blank line or the heading.
+fn read_line(
+  line: Str,
+  separator: csv.Separator,
+  is_first: Bool,
+  lowest: Int,
+  highest: Int,
+) -> Measurement? {
+  claim if succeeds {
+    (result?.smoothness == :rough) == says_rough(line, separator)
+  }
+
+  claim if succeeds and has_digit(line) { result is not none }
+
+  cells = cells_in(line, separator)
+  is_filler = cells.all(cell => cell.is_empty()) or (is_first and is_heading(cells))
+  if is_filler and not has_digit(line) { return none }
+  read_row(cells, lowest, highest)
+}
+
+fn cells_in(line: Str, separator: csv.Separator) -> List<Text> {
+  rows = csv.rows(line, separator) catch error {
+    fail BadRow {
+      why: match error.kind {
+        :unclosed_quote => "close the quote on the same line, or take it out."
+        :bare_quote | :text_after_quote => "put quotes around a whole cell, or leave them out."
+        else => "{error.kind.message()}."
+      },
+    }
+  }
+
+  row = rows.first() else return []
+  row.map(cell => Text(unicode.trim(cell)))
+}
+
+fn has_digit(line: Str) -> Bool { line.bytes.any(byte => byte.is_digit()) }
+
 fn is_heading(cells: [Text]) -> Bool {
-  cells.first() is some(first) and first.lower_ascii().starts_with("power")
+  cells.first() is some(first)
+    and first.lower_ascii().starts_with("power")
+    and cells.all(cell => read_verdict(cell) is none)
 }
 
 fn read_row(cells: [Text], lowest: Int, highest: Int) -> Measurement {
   [power, efficiency, verdict, ..] = cells
     else fail BadRow { why: "give a power, an efficiency, and smooth or rough." }
 
-  Measurement {
+  run = Measurement {
     power: read_power(power, lowest, highest)
       else fail BadRow { why: "“{power}” isn't a whole number of kW from {lowest} to {highest}." },
     efficiency: read_efficiency(efficiency)
       else fail BadRow { why: "“{efficiency}” isn't a percentage, with up to two decimals." },
-    smoothness: Smoothness.from_name(verdict.lower_ascii())
+    smoothness: read_verdict(verdict)
       else fail BadRow { why: "“{verdict}” should be smooth or rough." },
     note: Remark.of(cells[3..].filter(cell => not cell.is_empty()).join(", "))
       else fail BadRow { why: "keep the note to 300 characters." },
   }
+
+  if run.smoothness is :smooth and cells.any(cell => read_verdict(cell) == :rough) {
+    fail BadRow { why: "this says both smooth and rough. Give each run a line of its own." }
+  }
+
+  run
 }
+
+fn read_verdict(cell: Str) -> Smoothness? { Smoothness.from_name(cell.lower_ascii()) }
 
 fn read_power(text: Str, lowest: Int, highest: Int) -> Power? {
   number = try text.to_int()

@@ -38,3 +38,75 @@ test "a blank line still counts as a row, so that a problem is easy to find" {
 test "a quote that's never closed doesn't swallow the rows after it" {
   expect read("12,90,smooth,\"fine\n13,90,rough", 10, 20).problems.size == 1
 }
+
+test "nor does a quote that's closed on a later line, as by two ditto marks" {
+  pasted = read("12\t88.5\tsmooth\t\"ditto\n13\t87\trough\t\"", 10, 20)
+  expect pasted.runs.is_empty()
+  expect pasted.problems == [
+    "Row 1: close the quote on the same line, or take it out.",
+    "Row 2: close the quote on the same line, or take it out.",
+  ]
+}
+
+test "a note in quotes may have separators and quotes of its own" {
+  expect runs_in(`12,90,rough,"Hum, then a 2"" swing"`) == [`12|90.00|rough|Hum, then a 2" swing`]
+  expect read("12,90,smooth\n13,90,rough,2\" swing", 10, 20).problems
+    == ["Row 2: put quotes around a whole cell, or leave them out."]
+}
+
+test "a first row that begins with Power isn't a heading if it has a number or a verdict" {
+  expect read("Power 12, 88, rough\n13, 87, smooth", 10, 20).problems
+    == ["Row 1: “Power 12” isn't a whole number of kW from 10 to 20."]
+
+  first = each("Power, 88, rugh", "Power,, Rough", "Power 12 88 rough", "Power=12;88;rough")
+  expect read("{first}\n13, 87, smooth", 10, 20).problems[0].starts_with("Row 1:")
+}
+
+test "a heading may name the verdicts, but only the first row can be one" {
+  heading = `"Power","Efficiency","Smooth or rough"`
+  expect runs_in("{heading}\n13,87,smooth") == ["13|87.00|smooth|"]
+  expect read("13,87,smooth\n{heading}", 10, 20).problems.size == 1
+}
+
+test "a rough run that's on the same line as a smooth one isn't taken for its note" {
+  expect read("12\t88\tsmooth\t\t13\t87\tRough", 10, 20).problems
+    == ["Row 1: this says both smooth and rough. Give each run a line of its own."]
+  expect runs_in("12, 88, smooth, less rough than before")
+    == ["12|88.00|smooth|less rough than before"]
+}
+
+// What people put before and after a run's three cells.
+table Lead | text: Str {
+  bare     | ""
+  label    | "Power "
+  quote    | "\""
+  space    | " "
+}
+
+table Tail | text: Str {
+  blank    | ""
+  word     | "hum"
+  opening  | "\"ditto"
+  closing  | "ditto\""
+  ditto    | "\""
+  quoted   | "\"hum\""
+}
+
+test "whatever is around them, two rows are both read as they were typed, or there's a problem" {
+  gap = each("\t", ",", ";")
+  lines = Lead.all.flat_map(lead => Tail.all.map(tail => (lead.text, tail.text)))
+  for (first_lead, first_tail) in lines {
+    for (lead, tail) in lines {
+      first = "{first_lead}12{gap}88{gap}smooth{gap}{first_tail}"
+      second = "{lead}13{gap}87{gap}rough{gap}{tail}"
+      for (text, typed) in [
+        ("{first}\n{second}", "12 smooth, 13 rough"),
+        ("{second}\n{first}", "13 rough, 12 smooth"),
+      ] {
+        pasted = read(text, 10, 20)
+        expect not pasted.problems.is_empty()
+          or pasted.runs.map(run => "{run.power} {run.smoothness.name}").join(", ") == typed
+      }
+    }
+  }
+}
