@@ -30,6 +30,41 @@ pub spec fn is_reported(
   }
 }
 
+// The runs that stand on this turbine, at this pressure and power.
+pub spec fn standing_at(runs: [Run], pressure: Pressure, turbine_id: Str, power: Int) -> [Run] {
+  runs.filter(run => {
+    run.stands()
+      and run.report.pressure == pressure
+      and run.report.turbine_id == turbine_id
+      and run.report.power == power
+  })
+}
+
+// Whether this level has been tested, and all that it says is true of its standing runs.
+pub spec fn sums_up(level: Level, runs: [Run], pressure: Pressure) -> Bool {
+  own = standing_at(runs, pressure, level.turbine_id, level.power)
+  own.size > 0
+    and level.smooth_count == own.count(run => run.report.smoothness is :smooth)
+    and level.rough_count == own.count(run => run.report.smoothness is :rough)
+    and (level.smoothness is :rough) == (level.rough_count > 0)
+    and is_mean(level.efficiency.units, own.sum(run => run.report.efficiency.units), own.size)
+}
+
+// Whether `mean` is the whole number that's nearest to sum / count. A half is rounded up.
+pub spec fn is_mean(mean: Int, sum: Int, count: Int) -> Bool {
+  -count < 2 * (mean * count - sum) <= count
+}
+
+// By turbine and then by power, with none repeated.
+pub spec fn is_in_order(levels: [Level]) -> Bool {
+  every j, later in levels {
+    every earlier in levels[..j] {
+      earlier.turbine_id < later.turbine_id
+        or (earlier.turbine_id == later.turbine_id and earlier.power < later.power)
+    }
+  }
+}
+
 // The levels that have been tested at this pressure, in order of turbine and then power.
 pub fn tested_levels(runs: [Run], pressure: Pressure) -> List<Level> {
   // One rough report is enough to make a level rough, however many smooth ones it has.
@@ -51,7 +86,12 @@ pub fn tested_levels(runs: [Run], pressure: Pressure) -> List<Level> {
     }
   }
 
-  var levels = tallies(runs, pressure).map((place, tally) => Level {
+  // Each has the right counts and the right mean, and comes once.
+  claim every level: Level { result.has(level) == sums_up(level, runs, pressure) }
+  claim is_in_order(result)
+
+  found = tallies(runs, pressure)
+  var levels = found.map((place, tally) => Level {
     turbine_id: place.0,
     power: place.1,
     smoothness: if tally.rough_count > 0 { :rough } else { :smooth },
@@ -60,7 +100,29 @@ pub fn tested_levels(runs: [Run], pressure: Pressure) -> List<Level> {
     rough_count: tally.rough_count,
   })
 
-  levels.sort_by(level => (level.turbine_id[..], level.power))
+  prove every level in levels { sums_up(level, runs, pressure) }
+  prove every level: Level {
+    if sums_up(level, runs, pressure) { levels.has(level) }
+  } by {
+    prove found.has((level.turbine_id, level.power))
+    prove any other in levels {
+      other.turbine_id == level.turbine_id and other.power == level.power
+    }
+
+    prove every other in levels {
+      if other.turbine_id == level.turbine_id and other.power == level.power { other == level }
+    } by {
+      one_summary(level, other, runs, pressure)
+    }
+  }
+
+  prove levels.all_distinct(level => (level.turbine_id, level.power))
+
+  levels.sort_with((a, b) => {
+    if a.turbine_id == b.turbine_id { a.power < b.power } else { a.turbine_id < b.turbine_id }
+  })
+
+  prove levels.all_distinct(level => (level.turbine_id, level.power))
   levels
 }
 
@@ -70,16 +132,20 @@ data Tally { smooth_count: Size = 0, rough_count: Size = 0, efficiency_sum: Perc
 type Tallies = Map<(Text, Power), Tally>
 
 fn Tally.mean_efficiency(self) -> Efficiency {
+  claim is_mean(result.units, @efficiency_sum.units, @smooth_count + @rough_count)
+
   mean = @efficiency_sum.div(@smooth_count + @rough_count, :half_up)
   Efficiency.of(mean) else panic("a mean is between the least and the greatest")
 }
 
 fn tallies(runs: [Run], pressure: Pressure) -> Tallies {
   claim are_tallied(runs, pressure, result)
+  claim are_added_up(runs, pressure, result)
 
   var found = Tallies()
   for done, run in runs {
     invariant are_tallied(runs[..done], pressure, found)
+    invariant are_added_up(runs[..done], pressure, found)
 
     report = run.report
     if not run.stands() or report.pressure != pressure { continue }
@@ -108,4 +174,22 @@ spec fn are_tallied(runs: [Run], pressure: Pressure, found: Tallies) -> Bool {
         found.has((run.report.turbine_id, run.report.power))
       }
     }
+}
+
+spec fn are_added_up(runs: [Run], pressure: Pressure, found: Tallies) -> Bool {
+  every place: (Text, Power) {
+    own = standing_at(runs, pressure, place.0, place.1)
+    tally = found.get(place) else Tally {}
+    tally.smooth_count + tally.rough_count == own.size
+      and tally.smooth_count == own.count(run => run.report.smoothness is :smooth)
+      and tally.rough_count == own.count(run => run.report.smoothness is :rough)
+      and tally.efficiency_sum.units == own.sum(run => run.report.efficiency.units)
+  }
+}
+
+// The runs leave no choice of what a level says.
+proof fn one_summary(a: Level, b: Level, runs: [Run], pressure: Pressure) {
+  require sums_up(a, runs, pressure), sums_up(b, runs, pressure)
+  require a.turbine_id == b.turbine_id, a.power == b.power
+  claim a == b
 }

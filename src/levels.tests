@@ -56,3 +56,12 @@ test "levels come in order, and each turbine's are its own" {
   runs = [run(10, :rough, turbine_id: "b"), run(10, :smooth), run(9, :smooth)]
   expect summary(runs) == ["a9 smooth 90.00", "a10 smooth 90.00", "b10 rough 90.00"]
 }
+
+test "the mean takes in rough runs and repeats, and is rounded once, at the end" {
+  expect summary([run(10, :smooth, 90), run(10, :smooth, 90), run(10, :rough, 60)])
+    == ["a10 rough 80.00"]
+  expect summary([run(10, :smooth, 90.01), run(10, :smooth, 90), run(10, :smooth, 90)])
+    == ["a10 smooth 90.00"]
+  expect summary(List.filled(1_000, run(10, :smooth, 100))) == ["a10 smooth 100.00"]
+  expect summary(List.filled(1_000, run(10, :smooth, 0.01))) == ["a10 smooth 0.01"]
+}
