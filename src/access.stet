@@ -28,7 +28,13 @@ pub fn as_leader(user: User) -> Leader {
 // ## Turbines
 
 // By id, in the order that they were listed.
-pub fn State.all_turbines(self, _member: Member) -> Map<Text, Turbine> { @turbines.all().to_map() }
+pub fn State.all_turbines(self, _member: Member) -> Map<Text, Turbine> {
+  claim every id: Text { result.get(id) == @listed_turbine(id) }
+
+  @turbines.all().to_map()
+}
+
+pub spec fn State.listed_turbine(self, id: Str) -> Turbine? { @turbines.row(id) }
 
 pub fn State.turbine(self, _member: Member, id: Str) -> Turbine {
   @turbines.get(id) else fail calls.not_found("That turbine isn't on the lab's list any more.")
@@ -71,10 +77,21 @@ pub fn State.pressure_label(self, _member: Member, pressure: Pressure) -> Pressu
 // The pressure that was asked for, or else the lowest. It's none if none has been listed.
 pub fn State.choose_pressure(self, member: Member, asked: Pressure?) -> Pressure? {
   claim if succeeds and asked is not none { result == asked }
+  claim succeeds == @can_choose(asked)
+  claim if succeeds { result == @chosen_pressure(asked) }
 
   pressure = asked else return @pressures.all().keys().first()
   _ = @pressure_label(member, pressure)
   pressure
+}
+
+pub spec fn State.can_choose(self, asked: Pressure?) -> Bool {
+  pressure = asked else return true
+  @pressures.row(pressure) is not none
+}
+
+pub spec fn State.chosen_pressure(self, asked: Pressure?) -> Pressure? {
+  if asked is none { @pressures.entries().first()?.0 } else { asked }
 }
 
 pub fn State.save_pressure(
@@ -117,8 +134,35 @@ pub fn State.runs_at(self, _member: Member, pressure: Pressure) -> List<Run> {
     any id: Text { @runs.row(id) == run }
   }
 
-  @runs.all_with_key(it => it.pressure, pressure).values()
+  // Nor does any come twice, which would tilt a mean.
+  claim result == @saved_runs().filter(run => run.report.pressure == pressure)
+
+  rows = @runs.all_with_key(it => it.pressure, pressure).to_list()
+
+  // Two lists with the same rows, both in the order of their ids, are the same list.
+  spec wanted = @runs.entries().filter(row => row.1.report.pressure == pressure)
+  prove every j in 0..rows.size {
+    every i in 0..j { rows[i].0 < rows[j].0 }
+  }
+
+  prove every j in 0..wanted.size {
+    every i in 0..j { wanted[i].0 < wanted[j].0 }
+  }
+
+  prove every row in rows {
+    any other in wanted { identical(row, other) }
+  }
+
+  prove every row in wanted {
+    any other in rows { identical(row, other) }
+  }
+
+  proof same_members_sorted(rows, wanted, (a, b) => a.0 < b.0)
+  rows.map(row => row.1)
 }
+
+// Every run in the store, oldest first.
+pub spec fn State.saved_runs(self) -> List<Run> { @runs.entries().map(entry => entry.1) }
 
 // Whether a saved run that stands found this turbine smooth, or rough, at this pressure and power.
 pub spec fn State.has_report(

@@ -1,7 +1,8 @@
 // The levels that the lab's runs disagree about, which are the ones that a leader should look at.
 import server/backend { User }
 import ../share/measures { Pressure }
-import ./levels { Level, tested_levels }
+import ./findings { levels_at }
+import ./levels { Level }
 import ./runs { runs_at_level, ShownRun }
 import ./state { as_member, Member, State }
 
@@ -27,7 +28,7 @@ export query count(user: User, db: State) -> Int { disputed_levels(db, as_member
 fn disputed_levels(db: State, member: Member) -> List<(Pressure, Level)> {
   var found = List<(Pressure, Level)>()
   for pressure, _ in db.all_pressures(member) {
-    for level in tested_levels(db.runs_at(member, pressure), pressure) {
+    for level in levels_at(db, member, pressure) {
       if level.rough_count > 0 and level.smooth_count > 0 { found.push((pressure, level)) }
     }
   }

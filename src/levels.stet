@@ -57,12 +57,13 @@ pub spec fn is_mean(mean: Int, sum: Int, count: Int) -> Bool {
 
 // By turbine and then by power, with none repeated.
 pub spec fn is_in_order(levels: [Level]) -> Bool {
-  every j, later in levels {
-    every earlier in levels[..j] {
-      earlier.turbine_id < later.turbine_id
-        or (earlier.turbine_id == later.turbine_id and earlier.power < later.power)
-    }
+  every j in 0..levels.size {
+    every i in 0..j { comes_before(levels[i], levels[j]) }
   }
+}
+
+pub spec fn comes_before(a: Level, b: Level) -> Bool {
+  a.turbine_id < b.turbine_id or (a.turbine_id == b.turbine_id and a.power < b.power)
 }
 
 // The levels that have been tested at this pressure, in order of turbine and then power.
