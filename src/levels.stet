@@ -47,12 +47,12 @@ pub spec fn sums_up(level: Level, runs: [Run], pressure: Pressure) -> Bool {
     and level.smooth_count == own.count(run => run.report.smoothness is :smooth)
     and level.rough_count == own.count(run => run.report.smoothness is :rough)
     and (level.smoothness is :rough) == (level.rough_count > 0)
-    and is_mean(level.efficiency.units, own.sum(run => run.report.efficiency.units), own.size)
+    and is_rounded(level.efficiency.units, own.sum(run => run.report.efficiency.units), own.size)
 }
 
-// Whether `mean` is the whole number that's nearest to sum / count. A half is rounded up.
-pub spec fn is_mean(mean: Int, sum: Int, count: Int) -> Bool {
-  -count < 2 * (mean * count - sum) <= count
+// Whether `shown` is the whole number that's nearest to top / bottom. A half is rounded up.
+pub spec fn is_rounded(shown: Int, top: Int, bottom: Int) -> Bool {
+  -bottom < 2 * (shown * bottom - top) <= bottom
 }
 
 // By turbine and then by power, with none repeated.
@@ -133,7 +133,7 @@ data Tally { smooth_count: Size = 0, rough_count: Size = 0, efficiency_sum: Perc
 type Tallies = Map<(Text, Power), Tally>
 
 fn Tally.mean_efficiency(self) -> Efficiency {
-  claim is_mean(result.units, @efficiency_sum.units, @smooth_count + @rough_count)
+  claim is_rounded(result.units, @efficiency_sum.units, @smooth_count + @rough_count)
 
   mean = @efficiency_sum.div(@smooth_count + @rough_count, :half_up)
   Efficiency.of(mean) else panic("a mean is between the least and the greatest")

@@ -1,6 +1,6 @@
 // Finds the ways for two turbines to share a load, and the most efficient of those that are smooth.
 import ../share/measures { Percent }
-import ./levels { Level }
+import ./levels { is_rounded, Level }
 
 pub data Pair { first: Level, second: Level }
 
@@ -29,8 +29,16 @@ pub fn Pair.takes_less_water_than(self, other: Pair) -> Bool {
 
 // The power that the pair gives, over the power that it takes in, rounded for people to read.
 pub fn Pair.efficiency(self) -> Percent {
+  claim is_joint_efficiency(result, @first, @second)
+
   intake = @intake()
   Percent.units((@first.power + @second.power) * intake.bottom).div(intake.top, :half_up)
+}
+
+// Whether this is (a + b) / (a/ea + b/eb), to the nearest hundredth.
+pub spec fn is_joint_efficiency(shown: Percent, a: Level, b: Level) -> Bool {
+  (ea, eb) = (a.efficiency.units, b.efficiency.units)
+  is_rounded(shown.units, (a.power + b.power) * ea * eb, a.power * eb + b.power * ea)
 }
 
 // Whether a/ea + b/eb < c/ec + d/ed, with both sides multiplied by all four efficiencies. Of two

@@ -1,12 +1,14 @@
 // Suggests how two turbines could share a load.
 import server/backend { User }
-import ../share/measures { Percent, Pressure, Smoothness }
-import ./levels { Level, tested_levels }
+import ../share/measures { Percent, Power, Pressure, Smoothness }
+import ./findings { is_finding, is_safe, levels_at }
+import ./levels { Level }
 import ./next_tests { NextTest }
-import ./pairs { best_pair, can_share, Pair, pairs_for }
+import ./pairs { best_pair, can_share, is_joint_efficiency, Pair, pairs_for, takes_less_water }
 import ./records { Turbine }
+import ./roles { Role }
 import ./state { as_member, Member, State }
-import ./totals { Total }
+import ./totals { can_supply, Total }
 
 // One turbine's part of a load.
 pub data Share { turbine: Text, level: Level }
@@ -33,14 +35,61 @@ export query plan(
     total == made.total
       and (pressure is none or pressure == made.pressure)
       and can_share(best.first.level, best.second.level, made.total)
-      and is_safe(db, made.pressure, best.first.level)
-      and is_safe(db, made.pressure, best.second.level)
+      and is_safe(db, made.pressure, best.first.level.turbine_id, best.first.level.power)
+      and is_safe(db, made.pressure, best.second.level.turbine_id, best.second.level.power)
+      and is_true_sharing(db, made.pressure, without, best)
+  }
+
+  // Every member gets an answer, at any listed pressure.
+  claim succeeds == (user.role >= Role.engineer.rank() and db.can_choose(pressure))
+  claim if succeeds {
+    result?.pressure == if total is none { none } else { db.chosen_pressure(pressure) }
+  }
+
+  // Nobody is told that there's no pair when there is one.
+  claim if succeeds and result is some(made) {
+    total == made.total
+      and (made.best is not none) == has_safe_pair(db, made.pressure, without, made.total)
+  }
+
+  // No smooth pair is more efficient, by the means of the saved runs.
+  claim if succeeds and result is some(made) and made.best is some(best) {
+    every a: Level {
+      every b: Level {
+        if is_usable(db, made.pressure, without, a)
+            and is_usable(db, made.pressure, without, b)
+            and can_share(a, b, made.total) {
+          not takes_less_water(a, b, best.first.level, best.second.level)
+        }
+      }
+    }
+  }
+
+  // The pairs that are listed as checked are real, and none is missing.
+  claim if succeeds and result is some(made) {
+    every pair in made.checked {
+      is_true_sharing(db, made.pressure, without, pair)
+        and pair.first.level.power + pair.second.level.power == made.total
+    }
+  }
+
+  claim if succeeds and result is some(made) {
+    every pair: Pair {
+      if is_usable(db, made.pressure, without, pair.first)
+          and is_usable(db, made.pressure, without, pair.second)
+          and pair.first.turbine_id < pair.second.turbine_id
+          and pair.first.power + pair.second.power == made.total {
+        any listed in made.checked {
+          listed.first.level == pair.first and listed.second.level == pair.second
+        }
+      }
+    }
   }
 
   member = as_member(user)
   (chosen, wanted) = (try db.choose_pressure(member, pressure), try total)
   turbines = turbines_to_pair(db, member, without)
-  usable = usable_levels(db, member, chosen, turbines)
+  usable = usable_levels(db, member, chosen, without, turbines)
   Plan {
     pressure: chosen,
     total: wanted,
@@ -55,7 +104,7 @@ export query outlook(user: User, db: State, pressure: Pressure?, without: List<T
   chosen = db.choose_pressure(member, pressure) else return Outlook {}
   turbines = turbines_to_pair(db, member, without)
   (least, most) = reach(turbines.values()) else return Outlook {}
-  usable = usable_levels(db, member, chosen, turbines)
+  usable = usable_levels(db, member, chosen, without, turbines)
   charted = totals.chart(usable, least, most)
   gaps = charted.filter(total => total.supply is not :smooth(_)).map(total => total.power)
   Outlook { totals: charted, next_tests: next_tests.pick(turbines, usable, gaps) }
@@ -68,28 +117,76 @@ fn reach(turbines: [Turbine]) -> (Int, Int)? {
   (lowest + next_lowest, highest + next_highest)
 }
 
-// Someone has run this level smoothly at this pressure, and no rough report stands against it.
-spec fn is_safe(db: State, pressure: Pressure, level: Level) -> Bool {
-  db.has_report(pressure, level.turbine_id, level.power, :smooth)
-    and not db.has_report(pressure, level.turbine_id, level.power, :rough)
+// The turbine is listed, in service and ticked.
+spec fn may_pair(db: State, without: [Text], turbine_id: Str) -> Bool {
+  db.listed_turbine(turbine_id) is some(turbine)
+    and turbine.is_in_service
+    and not without.has(turbine_id)
+}
+
+spec fn is_usable(db: State, pressure: Pressure, without: [Text], level: Level) -> Bool {
+  may_pair(db, without, level.turbine_id) and is_finding(db, pressure, level)
+}
+
+// Whether the saved runs show that two turbines could supply this total without shaking.
+spec fn has_safe_pair(db: State, pressure: Pressure, without: [Text], total: Int) -> Bool {
+  any one: (Text, Power) {
+    any other: (Text, Power) {
+      one.0 != other.0
+        and one.1 + other.1 == total
+        and may_pair(db, without, one.0)
+        and may_pair(db, without, other.0)
+        and is_safe(db, pressure, one.0, one.1)
+        and is_safe(db, pressure, other.0, other.1)
+    }
+  }
+}
+
+// People go by the name, so it has to be that of the level's own turbine.
+spec fn is_true_share(db: State, pressure: Pressure, without: [Text], share: Share) -> Bool {
+  is_usable(db, pressure, without, share.level)
+    and db.listed_turbine(share.level.turbine_id)?.name == share.turbine
+}
+
+spec fn is_true_sharing(db: State, pressure: Pressure, without: [Text], pair: Sharing) -> Bool {
+  (a, b) = (pair.first.level, pair.second.level)
+  is_true_share(db, pressure, without, pair.first)
+    and is_true_share(db, pressure, without, pair.second)
+    and a.turbine_id != b.turbine_id
+    and (pair.smoothness is :smooth) == (a.smoothness is :smooth and b.smoothness is :smooth)
+    and is_joint_efficiency(pair.efficiency, a, b)
 }
 
 fn turbines_to_pair(db: State, member: Member, without: [Text]) -> Map<Text, Turbine> {
+  claim are_chosen(db, without, result)
+
   db.all_turbines(member).filter((id, turbine) => turbine.is_in_service and not without.has(id))
+}
+
+spec fn are_chosen(db: State, without: [Text], turbines: Map<Text, Turbine>) -> Bool {
+  every id: Text {
+    turbines.get(id) == if may_pair(db, without, id) { db.listed_turbine(id) } else { none }
+  }
 }
 
 fn usable_levels(
   db: State,
   member: Member,
   pressure: Pressure,
+  without: [Text],
   turbines: Map<Text, Turbine>,
 ) -> List<Level> {
+  proved require are_chosen(db, without, turbines)
+  claim every level: Level { result.has(level) == is_usable(db, pressure, without, level) }
   claim every level in result {
-    if level.smoothness is :smooth { is_safe(db, pressure, level) }
+    if level.smoothness is :smooth { is_safe(db, pressure, level.turbine_id, level.power) }
   }
 
-  tested = tested_levels(db.runs_at(member, pressure), pressure)
-  tested.filter(level => turbines.has(level.turbine_id))
+  claim every total: Int {
+    can_supply(result, total) == has_safe_pair(db, pressure, without, total)
+  }
+
+  levels_at(db, member, pressure).filter(level => turbines.has(level.turbine_id))
 }
 
 fn ranked(take found: List<Pair>) -> List<Pair> {
