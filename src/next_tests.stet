@@ -5,10 +5,18 @@ import ./records { Turbine }
 // `closes` has the totals that it would make possible, in rising order.
 pub data NextTest { turbine_id: Text, turbine: Text, power: Int, closes: List<Int> }
 
+pub spec fn NextTest.is_on(self, turbine: Turbine) -> Bool {
+  @turbine == turbine.name and turbine.lowest <= @power <= turbine.highest
+}
+
 const most_to_offer = 3
 
 // Each pick is judged on the gaps that the earlier ones leave, so that they don't overlap.
 pub fn pick(turbines: Map<Text, Turbine>, levels: [Level], gaps: [Int]) -> List<NextTest> {
+  claim every next in result {
+    turbines.get(next.turbine_id) is some(turbine) and next.is_on(turbine)
+  }
+
   var picked = List<NextTest>(), open_gaps = Set.of(gaps)
   while picked.size < most_to_offer {
     best = candidates(turbines, levels, open_gaps).max_by(it => it.closes.size) else break
@@ -20,6 +28,10 @@ pub fn pick(turbines: Map<Text, Turbine>, levels: [Level], gaps: [Int]) -> List<
 }
 
 fn candidates(turbines: Map<Text, Turbine>, levels: [Level], gaps: Set<Int>) -> List<NextTest> {
+  claim every next in result {
+    turbines.get(next.turbine_id) is some(turbine) and next.is_on(turbine)
+  }
+
   var found = List<NextTest>()
   for turbine_id, turbine in turbines {
     own_levels = levels.filter(level => level.turbine_id == turbine_id)

@@ -100,6 +100,37 @@ export query plan(
 
 // Every total that two of the turbines could reach, if all their levels were smooth.
 export query outlook(user: User, db: State, pressure: Pressure?, without: List<Text>) -> Outlook {
+  claim succeeds == (user.role >= Role.engineer.rank() and db.can_choose(pressure))
+
+  // A total is a gap exactly when the saved runs have no smooth pair for it.
+  claim if succeeds and db.chosen_pressure(pressure) is some(at) {
+    every total in result.totals {
+      (total.supply is :smooth(_)) == has_safe_pair(db, at, without, total.power)
+    }
+  }
+
+  // No gap is hidden by being left off the chart.
+  claim if succeeds and db.chosen_pressure(pressure) is not none {
+    every power: Int {
+      if is_within_reach(db, without, power) {
+        any total in result.totals { total.power == power }
+      }
+    }
+  }
+
+  claim if succeeds {
+    every i in 1..result.totals.size { result.totals[i].power == result.totals[i - 1].power + 1 }
+  }
+
+  // Nobody is sent to the wrong turbine for a test, or to a power that's outside its range.
+  claim if succeeds {
+    every next in result.next_tests {
+      may_pair(db, without, next.turbine_id)
+        and db.listed_turbine(next.turbine_id) is some(turbine)
+        and next.is_on(turbine)
+    }
+  }
+
   member = as_member(user)
   chosen = db.choose_pressure(member, pressure) else return Outlook {}
   turbines = turbines_to_pair(db, member, without)
@@ -112,6 +143,14 @@ export query outlook(user: User, db: State, pressure: Pressure?, without: List<T
 
 // The least and the most that two of these turbines can give together.
 fn reach(turbines: [Turbine]) -> (Int, Int)? {
+  claim every j in 0..turbines.size {
+    every i in 0..j {
+      result is some((least, most))
+        and least <= turbines[i].lowest + turbines[j].lowest
+        and turbines[i].highest + turbines[j].highest <= most
+    }
+  }
+
   [lowest, next_lowest, ..] = turbines.map(turbine => turbine.lowest).sorted() else return none
   [.., next_highest, highest] = turbines.map(turbine => turbine.highest).sorted() else return none
   (lowest + next_lowest, highest + next_highest)
@@ -138,6 +177,20 @@ spec fn has_safe_pair(db: State, pressure: Pressure, without: [Text], total: Int
         and may_pair(db, without, other.0)
         and is_safe(db, pressure, one.0, one.1)
         and is_safe(db, pressure, other.0, other.1)
+    }
+  }
+}
+
+// Whether the ranges of two turbines could give this total.
+spec fn is_within_reach(db: State, without: [Text], total: Int) -> Bool {
+  any one: Text {
+    any other: Text {
+      one != other
+        and may_pair(db, without, one)
+        and may_pair(db, without, other)
+        and db.listed_turbine(one) is some(a)
+        and db.listed_turbine(other) is some(b)
+        and a.lowest + b.lowest <= total <= a.highest + b.highest
     }
   }
 }
