@@ -182,6 +182,20 @@ pub spec fn State.has_report(
   }
 }
 
+pub spec fn State.saved_run(self, id: Str) -> Run? { @runs.row(id) }
+
+// How many saved runs are the same as this one in every way. A sweep may have such repeats.
+pub spec fn State.copies_of(self, run: Run) -> Int {
+  @runs.sum(saved => if saved == run { 1 } else { 0 })
+}
+
+// Whether the lab lists this pressure, and this turbine with a range that has this power.
+pub spec fn State.lists_level(self, turbine_id: Str, pressure: Pressure, power: Int) -> Bool {
+  @pressures.row(pressure) is not none
+    and @turbines.row(turbine_id) is some(turbine)
+    and turbine.lowest <= power <= turbine.highest
+}
+
 pub fn State.add_run(edit self, member: Member, id: Str, take report: Report) {
   @check_level(member, report)
   @runs.insert(id, Run { report })

@@ -5,6 +5,7 @@ import server/backend { Tx, User }
 import ../share/measures { Efficiency, Measurement, Power, Pressure, Remark, Smoothness, Sweep }
 import ./account { name_of }
 import ./records { Report, Run }
+import ./roles { Role }
 import ./state { as_member, Member, State }
 
 pub type Action = records.Action
@@ -86,6 +87,29 @@ export mutation report(
   pressure: Pressure,
   measurement: Measurement,
 ) {
+  // No member's report is turned away, if it's at a level that the lab lists.
+  claim succeeds
+    == (user.role >= Role.engineer.rank()
+      and (old db).lists_level(turbine_id, pressure, measurement.power))
+
+  // It's saved once, just as it was sent, and no other run comes or goes.
+  claim if succeeds {
+    every run: Run {
+      db.copies_of(run)
+        == (old db).copies_of(run)
+          + if is_as_sent(run, user.id, old tx.now, turbine_id, pressure, measurement) {
+            1
+          } else {
+            0
+          }
+    }
+  }
+
+  // So the level is rough on the map and to the planner, as soon as someone says so.
+  claim if succeeds {
+    db.has_report(pressure, turbine_id, measurement.power, measurement.smoothness)
+  }
+
   add(edit db, edit tx, as_member(user), turbine_id, pressure, measurement)
 }
 
@@ -98,10 +122,48 @@ export mutation report_sweep(
   pressure: Pressure,
   sweep: Sweep,
 ) {
+  claim succeeds
+    == (user.role >= Role.engineer.rank()
+      and every sent in sweep { (old db).lists_level(turbine_id, pressure, sent.power) })
+
+  // Each run is saved just as it was sent, and as often, and no other comes or goes.
+  claim if succeeds {
+    every run: Run {
+      db.copies_of(run)
+        == (old db).copies_of(run)
+          + sweep.count(sent => is_as_sent(run, user.id, old tx.now, turbine_id, pressure, sent))
+    }
+  }
+
+  claim if succeeds {
+    every sent in sweep {
+      db.has_report(pressure, turbine_id, sent.power, sent.smoothness)
+    }
+  }
+
   member = as_member(user)
   for measurement in sweep {
     add(edit db, edit tx, member, turbine_id, pressure, measurement)
   }
+}
+
+spec fn is_as_sent(
+  run: Run,
+  author_id: Str,
+  now: Moment,
+  turbine_id: Str,
+  pressure: Pressure,
+  sent: Measurement,
+) -> Bool {
+  run.decisions.is_empty()
+    and run.report.author_id == author_id
+    and run.report.reported_at == now
+    and run.report.turbine_id == turbine_id
+    and run.report.pressure == pressure
+    and run.report.power == sent.power
+    and run.report.efficiency == sent.efficiency
+    and run.report.smoothness == sent.smoothness
+    and run.report.note == sent.note
 }
 
 fn add(
