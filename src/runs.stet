@@ -4,7 +4,7 @@ import unicode
 import server/backend { Tx, User }
 import ../share/measures { Efficiency, Measurement, Power, Pressure, Remark, Smoothness, Sweep }
 import ./account { name_of }
-import ./records { Report, Run }
+import ./records { Decision, Report, Run }
 import ./roles { Role }
 import ./state { as_member, Member, State }
 
@@ -195,6 +195,25 @@ export mutation decide(
   action: Action,
   reason: Remark,
 ) {
+  claim succeeds
+    == ((old db).saved_run(seen.value.id) is some(run)
+      and run.decisions.size == seen.value.decision_count
+      and may_decide(old db, user, action, run)
+      and (action is :withdraw or not unicode.trim(reason).is_empty()))
+
+  // The decision goes on the record of the run that was meant, and of no other.
+  claim if succeeds {
+    (old db).saved_run(seen.value.id) is some(was)
+      and db.saved_run(seen.value.id) is some(now)
+      and now.decisions.last() == Decision { action, by_id: user.id, at: old tx.now, reason }
+      and now.decisions.size == was.decisions.size + 1
+      and now.stands() == (action is :restore)
+  }
+
+  claim every other: Text {
+    other == seen.value.id or db.saved_run(other) == (old db).saved_run(other)
+  }
+
   member = as_member(user)
   id = seen.value.id
   seen.check_unchanged(RunVersion { id, decision_count: db.run(member, id).decisions.size })
@@ -203,4 +222,15 @@ export mutation decide(
   }
 
   db.decide(member, tx, id, action, reason)
+}
+
+// This is from NOTES.md, and shares nothing with the table in access.stet that it checks.
+spec fn may_decide(db: State, user: User, action: Action, run: Run) -> Bool {
+  Report { author_id, turbine_id, pressure, power, smoothness, .. } = run.report
+  (is_member, is_leader) = (user.role >= Role.engineer.rank(), user.role >= Role.leader.rank())
+  match action {
+    :withdraw => is_member and author_id == user.id and smoothness is :smooth and run.stands()
+    :dismiss => is_leader and run.stands()
+    :restore => is_leader and not run.stands() and db.lists_level(turbine_id, pressure, power)
+  }
 }
