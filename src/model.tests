@@ -1,0 +1,210 @@
+// Compares the whole server with a plain list of runs. The model is written from NOTES.md, and has
+// to stay apart from the server's own arithmetic. It covers what no claim does, such as ties, the
+// order of lists and the reason for a gap.
+import calls { Edit }
+import server/scenarios { kill, start }
+import ../share/measures { Measurement, Percent, Pressure, Smoothness }
+import ./disputes
+import ./lab { decision, Lab, open_lab }
+import ./main { play }
+import ./planner { Sharing }
+import ./runs { Action }
+import ./survey
+import ./turbines { Details }
+
+// In the order that they're listed, which isn't that of their names.
+table Rig | label: Str | lowest: Int | highest: Int {
+  francis | "Francis"  | 10          | 20
+  kaplan  | "Kaplan"   | 5           | 15
+  bulb    | "Bulb"     | 9           | 12
+}
+
+// With so few choices, levels are often run twice, and pairs often tie.
+type TestedPower = Int where 10 <= it <= 12
+
+table Grade | hundredths: Int {
+  poor      | 6_000
+  good      | 9_000
+  better    | 9_001
+}
+
+table Head | pressure: Pressure {
+  low      | 200
+  high     | 300
+}
+
+table Feel | smoothness: Smoothness {
+  quiet    | :smooth
+  humming  | :smooth
+  shaking  | :rough
+}
+
+data Trial { rig: Rig, head: Head, power: TestedPower, grade: Grade, feel: Feel }
+data ModelRun { trial: Trial, stands: Bool = true }
+data Model { runs: List<ModelRun> = [], retired: Set<Rig> = Set() }
+
+// `flip` dismisses a run that stands, and restores one that doesn't.
+type Step = report(Trial) | flip(u8) | switch_service(Rig) | crash
+type Steps = List<Step> where it.size <= 16
+
+data Spot { rig: Rig, power: Int, smooth_count: Int, rough_count: Int, hundredths: Int }
+data Split { first: Spot, second: Spot }
+
+fn Model.spots(self, head: Head) -> List<Spot> {
+  var found = List<Spot>()
+  for rig in Rig.all {
+    for power in rig.lowest..=rig.highest {
+      own = @runs
+        .filter(run => run.stands)
+        .map(run => run.trial)
+        .filter(trial => trial.rig == rig and trial.head == head and trial.power == power)
+      if own.is_empty() { continue }
+      rough_count = own.count(trial => trial.feel is :shaking)
+      hundredths = (2 * own.sum(trial => trial.grade.hundredths) + own.size) / (2 * own.size)
+      found.push(Spot { rig, power, smooth_count: own.size - rough_count, rough_count, hundredths })
+    }
+  }
+
+  found
+}
+
+// The smooth ones first, then the more efficient, and then by turbine and power.
+fn splits(spots: [Spot], total: Int) -> List<Split> {
+  var found = spots.flat_map(first => spots.map(second => Split { first, second })).filter(it => {
+    Int(it.first.rig) < Int(it.second.rig) and it.first.power + it.second.power == total
+  })
+
+  found.sort_by(split => (not split.is_smooth(), -split.efficiency()))
+  found
+}
+
+fn Split.is_smooth(self) -> Bool { @first.rough_count + @second.rough_count == 0 }
+
+// In hundredths of a percent. It takes just one division, so pairs that tie get the same float.
+fn Split.efficiency(self) -> F64 {
+  (a, b) = (@first, @second)
+  F64((a.power + b.power) * a.hundredths * b.hundredths)
+    / F64(a.power * b.hundredths + b.power * a.hundredths)
+}
+
+fn Split.percent(self) -> Percent {
+  Percent.units(@efficiency().round().to_int() else panic("it's at most 10,000"))
+}
+
+fn Split.words(self) -> Text {
+  verdict = if @is_smooth() { "smooth" } else { "rough" }
+  "{@first.rig.label} {@first.power} + {@second.rig.label} {@second.power} {verdict} {@percent()}"
+}
+
+fn words(pair: Sharing) -> Text {
+  Sharing { first, second, smoothness, efficiency } = pair
+  shares = "{first.turbine} {first.level.power} + {second.turbine} {second.level.power}"
+  "{shares} {smoothness.name} {efficiency}"
+}
+
+// `ids` has each Rig's.
+fn take_step(lab: Lab, ids: [Text], edit model: Model, step: Step) {
+  match step {
+    :report(trial) => {
+      lab.ann.send(Server.runs.report(ids[Int(trial.rig)], trial.head.pressure, Measurement {
+        power: trial.power,
+        efficiency: Percent.units(trial.grade.hundredths),
+        smoothness: trial.feel.smoothness,
+        note: "{model.runs.size}",
+      }))
+
+      model.runs.push(ModelRun { trial })
+    }
+    :flip(back) => if not model.runs.is_empty() {
+      number = model.runs.size - 1 - Int(back) % model.runs.size
+      edit run = model.runs[number]
+      Trial { rig, head, power, .. } = run.trial
+      shown = lab.leader.send(Server.runs.at_level(ids[Int(rig)], head.pressure, power))
+      meant = shown.first_where(it => it.note == "{number}") else panic("the run is missing")
+      lab.leader.send(decision(if run.stands { Action.dismiss } else { Action.restore }, meant))
+      run.stands = not run.stands
+    }
+    :switch_service(rig) => {
+      was = copy lab.leader.send(Server.turbines.list())[Int(rig)].details
+      now = Details { ..was, is_in_service: model.retired.has(rig) }
+      _ = lab.leader.send(Server.turbines.change(ids[Int(rig)], Edit.of(was, now)))
+      if now.is_in_service { model.retired.swap_remove(rig) } else { model.retired.add(rig) }
+    }
+    :crash => {
+      kill()
+      start([])
+    }
+  }
+}
+
+fn compare_map(lab: Lab, model: Model, head: Head) {
+  map = lab.bo.send(Server.survey.at_pressure(head.pressure)) else panic("it's a listed pressure")
+  expect map.turbines.map(it => it.details.name) == Rig.all.map(rig => Text(rig.label))
+  expect model.spots(head) == Rig.all.flat_map(rig => map.turbines[Int(rig)].levels.map(it => Spot {
+    rig,
+    power: it.power,
+    smooth_count: it.smooth_count,
+    rough_count: it.rough_count,
+    hundredths: it.efficiency.units,
+  }))
+}
+
+fn compare_disputes(lab: Lab, model: Model) {
+  disputed = Head.all
+    .flat_map(head => model.spots(head).map(spot => (head.pressure, spot)))
+    .filter(((_, spot)) => spot.smooth_count > 0 and spot.rough_count > 0)
+    .sorted_by(((_, spot)) => -spot.smooth_count)
+  expect lab.bo.send(Server.disputes.count()) == disputed.size
+  expect lab.bo.send(Server.disputes.list())
+      .map(it => "{it.pressure} {it.turbine} {it.level.power} {it.reports.size}")
+    == disputed.map(((at, spot)) => "{at} {spot.rig.label} {spot.power} {spot.rough_count}")
+}
+
+fn compare_planner(lab: Lab, ids: [Text], model: Model, head: Head, unticked: Rig?) {
+  without = Rig.all.filter(rig => rig == unticked).map(rig => ids[Int(rig)])
+  rigs = Rig.all.filter(rig => rig != unticked and not model.retired.has(rig))
+  spots = model.spots(head).filter(spot => rigs.has(spot.rig))
+  for total in 20..=24 {
+    plan = lab.bo.send(Server.planner.plan(head.pressure, without, total))
+      else panic("a total was asked for")
+    ranked = splits(spots, total)
+    expect plan.checked.map(words) == ranked.map(split => split.words())
+    expect plan.best.map(words) == ranked.first_where(it => it.is_smooth()).map(it => it.words())
+  }
+
+  couples = rigs.flat_map(a => rigs.filter(b => a != b).map(b => (a, b)))
+  least = couples.map(((a, b)) => a.lowest + b.lowest).min() else 1
+  most = couples.map(((a, b)) => a.highest + b.highest).max() else 0
+  charted = lab.bo.send(Server.planner.outlook(head.pressure, without)).totals
+  expect charted.map(total => total.power) == List.filled_by(most - least + 1, i => least + i)
+  for total in charted {
+    expect total.supply == match splits(spots, total.power).first() {
+      none => :untested
+      some(best) => if best.is_smooth() { :smooth(best.percent()) } else { :rough }
+    }
+  }
+}
+
+test "the server agrees with a plain list of runs" (
+  opening: [Trial; 24],
+  steps: Steps,
+  unticked: Rig,
+) with scenarios {
+  set_time_limit(3m)
+  play(() => {
+    lab = open_lab()
+    bulb = lab.leader.send(Server.turbines.add(Details { name: "Bulb", lowest: 9, highest: 12 }))
+    ids = [lab.francis, lab.kaplan, bulb]
+    var model = Model {}
+    for stage in [opening.map(trial => Step.report(trial)), steps] {
+      for step in stage { take_step(lab, ids, edit model, step) }
+
+      compare_disputes(lab, model)
+      for head in Head.all {
+        compare_map(lab, model, head)
+        compare_planner(lab, ids, model, head, none)
+        compare_planner(lab, ids, model, head, unticked)
+      }
+    }
+  })
+}
