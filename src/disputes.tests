@@ -36,6 +36,8 @@ test "a dispute lasts until every rough report at its level has been dismissed" 
     }
 
     expect tab.texts(css(".dispute hgroup")) == [kaplan] and tab.texts(css("nav .badge")) == ["1"]
+    tab.click("Kaplan at 9 kW")
+    expect tab.texts(css(".level-sheet hgroup")) == ["Kaplan at 9 kW 300 kPa"]
   })
 }
 

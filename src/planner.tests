@@ -108,6 +108,44 @@ test "the planner says why there's no pair" with test_tabs {
   })
 }
 
+test "turbines that are unticked leave both the suggestion and the chart" with test_tabs {
+  play(() => {
+    lab = tested_lab()
+    for name in ["Pelton", "Bulb"] {
+      id = lab.leader.send(Server.turbines.add(Details { name, lowest: 1, highest: 2 }))
+      lab.ann.send(smooth(id, 1, if name == "Pelton" { 90 } else { 80 }))
+    }
+
+    tab = lab.bo.open_tab("/share?total=21")
+    expect tab.is_visible("Run Francis at 20 kW and Pelton at 1 kW")
+    tab.click(role(:checkbox, "Pelton"))
+    expect tab.is_visible("Run Francis at 20 kW and Bulb at 1 kW")
+    tab.click(role(:checkbox, "Bulb"))
+    expect tab.is_visible("No smooth pair supplies 21 kW at 200 kPa")
+    expect tab.name_of(css(".totals [aria-current]")) == "21 kW: no tested pair"
+    expect not tab.is_checked(role(:checkbox, each("Pelton", "Bulb")))
+
+    tab.click(role(:checkbox, "Bulb"))
+    expect tab.is_visible("Run Francis at 20 kW and Bulb at 1 kW")
+  })
+}
+
+test "each of the planner's links opens the level that it names, at the chosen pressure"
+    with test_tabs {
+  play(() => {
+    tab = tested_lab().bo.open_tab("/share?total=25&pressure=300")
+    (links, level) = each(
+      (".share a", "Francis at 18 kW"),
+      (".share a", "Kaplan at 7 kW"),
+      ("tbody a", "Francis at 18 kW"),
+      ("tbody a", "Kaplan at 7 kW"),
+      (".next-tests a", "Francis at 10 kW"),
+    )
+    tab.click(css(links, text: level))
+    expect tab.texts(css(".level-sheet hgroup")) == ["{level} 300 kPa"]
+  })
+}
+
 test "the pressure that's chosen on the map goes to the planner too" with test_tabs {
   play(() => {
     tab = tested_lab().bo.open_tab("/")

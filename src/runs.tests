@@ -217,6 +217,23 @@ test "a pasted sweep is only sent once every row can be read" with test_tabs {
   })
 }
 
+test "every pasted row is saved as it was typed, even where a level was run again" with test_tabs {
+  play(() => {
+    lab = open_lab()
+    tab = lab.ann.open_tab("/report?turbine={lab.francis}")
+    tab.click("Paste from a spreadsheet")
+    tab.type("Rows", "12\t88.5\tsmooth\t\"ditto\n13\t87\trough\t\"")
+    expect tab.count(css(".preview li")) == 2 and tab.is_disabled("Report for Francis at 200 kPa")
+
+    tab.type("Rows", "12,80,smooth\n12,81.5,rough,Knocks\n12,80,smooth\n12,80,smooth")
+    expect tab.texts(css(".preview")) == ["4 runs, with rough ones at 12 kW."]
+    tab.click("Report for Francis at 200 kPa")
+    saved = runs_at(lab.bo, lab.francis, 12).reversed()
+    expect saved.map(run => "{run.efficiency},{run.smoothness.name},{run.note}")
+      == ["80.00,smooth,", "81.50,rough,Knocks", "80.00,smooth,", "80.00,smooth,"]
+  })
+}
+
 test "the level's form and a pasted sweep both report at the pressure that's chosen"
     with test_tabs {
   play(() => {
