@@ -8,6 +8,7 @@ The brief is silent on these. Each says what the app does today.
 - **What is a pair's efficiency?** The power that it gives, divided by the water power that it takes. That isn't the mean of its two efficiencies, which can rank pairs differently.
 - **Is a level smooth once its only report, a rough one, has been dismissed?** No, it's untested, since nobody has seen it run smoothly.
 - **May one turbine carry the whole load while the other stands still?** No. A pair is two different turbines, each at a tested level.
+- **May a pasted note span several lines?** No, it's shown as a problem. It can't be told from two stray quotes with a rough run between them.
 - **Which units?** Whole kilowatts from 1 to 1,000 for a turbine, whole kilopascals from 1 to 20,000, and efficiencies from 0.01% to 100%.
 
 ## Rules that always hold
@@ -20,6 +21,7 @@ Who may do what:
 
 Runs:
 - One rough report stands against any number of smooth ones, until a leader dismisses it.
+- A member's report at a listed level and pressure is accepted, and saved as it was sent.
 - Nobody reports a run in someone else's name.
 - A pasted row is never left out with no problem shown.
 - A run is never edited or deleted, and nor is the record of who withdrew, dismissed or restored it.
@@ -28,7 +30,8 @@ Runs:
 Suggestions:
 - A suggested pair is on two different turbines, and uses only levels that were tested at the chosen pressure and are smooth there.
 - Its whole-number powers add up exactly to the request.
-- No smooth pair for that request is more efficient.
+- A pair is suggested whenever there's a smooth one, and no smooth pair for that request is more efficient.
+- The name beside a level is that of its own turbine.
 - The chart shows a total as a gap exactly when no smooth pair adds up to it.
 
 ## Other rules that you'd notice
@@ -40,5 +43,5 @@ Suggestions:
 - Of equally efficient pairs, the one that's suggested is on the turbine that was listed first, at its lowest power.
 - The planner offers up to three untested levels to try next: those that would close the most gaps, leaving out any that lies between two rough levels.
 - A pasted sweep has up to 1,000 runs, and is saved whole or not at all.
-- Each pasted line is one run, so a note can't have a line break, and a smooth run can't have a cell that just says "rough". The first line is a heading if it begins with "Power", and has no digit and no cell that just says "smooth" or "rough".
+- Each pasted line is one run, and a smooth run can't have a cell that just says "rough". The first line is a heading if it begins with "Power", and has no digit and no cell that just says "smooth" or "rough".
 - The chart of totals runs from the least to the most that two of the chosen turbines' ranges could give.

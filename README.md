@@ -25,24 +25,42 @@ Of every change that the server can make:
 - A run and its history are never edited or deleted.
 - Only a leader changes the lists of turbines and pressures. No change leaves a run without its turbine or its pressure, or a standing run outside its turbine's range.
 
-Of the answers that it works out:
-- A suggested pair is on two turbines, and adds up exactly to the request. At the chosen pressure, each of its levels has a saved smooth run that stands, and no rough report that does. This is proved from the saved rows to the server's reply.
-- A level is rough exactly when one of its standing runs is, and no tested level is left out.
-- Among the levels that it's given, the search finds a smooth pair whenever there is one, and no other takes less water for that total. On the same levels, the chart has a gap exactly where there's no smooth pair.
+Of reporting and deciding:
+- A report or a sweep is accepted exactly when its author has been let in, and each run is at a level and a pressure that the lab lists. Each run is then saved just as it was sent, and as many times, and no other is added or lost.
+- A withdrawal, a dismissal or a restoring is accepted exactly when NOTES.md allows it and the screen was up to date. It then takes effect on that run, and on no other.
 
-The proofs take Stet's store and sign-in on trust.
+Of the answers, from the saved rows to the server's reply:
+- The map has every listed turbine, with its name and range. A level is rough exactly when a rough report stands there, and smooth exactly when a smooth run stands and no rough one does. Its counts and its mean efficiency are those of its standing runs.
+- A suggested pair is on two turbines that are in service and ticked, and adds up exactly to the request. At the chosen pressure, each of its levels has a smooth run that stands, and no rough report that does.
+- A pair is suggested whenever there is such a pair, and none is more efficient by its levels' means.
+- The list of checked pairs has every pair of tested levels on those turbines that adds up to the request, and no other. Each is rightly called smooth or rough, and it and the suggestion have the right percentage.
+- The chart has every total that two of those turbines' ranges could give, and a gap exactly where there's no smooth pair.
+- The name beside a level is that of its own turbine, in a suggestion, a checked pair, a test to try next and a dispute. A test to try is within its turbine's range.
+- Anyone who has been let in gets the map, the plan and the chart at any listed pressure, and nobody else does.
+
+Of pasted rows:
+- Unless a problem is shown, there's a run for every line that has a digit, and a rough run for every line with a cell that says "rough". Splitting a line into cells, reading its figures and accepting a good row are only tested.
+
+Where the proofs stop:
+- They take Stet's store and sign-in on trust, and end at the reply. What the page sends and draws is only tested.
+- They don't cover a call that panics or runs out of time, which gets an error and saves nothing.
+- The rules about changes cover this build's. Of rows that another release saved, a start only checks that each run has its turbine, level and pressure.
+
+## What's checked on every change, but not proved
+- No two turbines have the same name.
+- Only a leader sets someone else's name.
 
 ## What's only tested
-- Choosing which levels go to the search and the chart (those of turbines that are in service and ticked), and the chart's range.
-- A level's mean efficiency, the percentage that's shown for a pair, the order of the checked pairs, the reason for a gap, and the tests to try next.
-- That strangers and people who are waiting see nothing, and that only leaders manage accounts. The lab's tables are private to one module, whose readers all take a `Member`, which only someone who has been let in can get.
-- Races, lost replies, old screens, crashes and restarts, in src/together.tests.
-- All of the page, including its charts, and the reading of pasted rows. Its tests compare figures with answers that were worked out by hand.
+- Which of two equally efficient pairs is suggested, the order of the turbines and of the checked pairs, the reason for a gap, the heights of the chart's bars, that the chart is no wider than it needs to be, and that every dispute is listed. src/model.tests compares these, and the proved answers too, with a plain model on generated labs.
+- Which tests to try next, the logbook, the list of a level's runs, and that a leader's changes to the lists are saved as they were typed.
+- That strangers and people who are waiting see nothing in any other reply or in a refusal, and that only leaders manage accounts. The lab's tables are private to one module, whose readers all take a `Member`, which only someone who has been let in can get.
+- That a refused sweep saves none of its runs. Races, lost replies, old screens, crashes and restarts are in src/together.tests.
+- The rest of the page, including its charts. Its tests compare figures with answers that were worked out by hand.
 
 The chart's work grows with the square of the number of tested levels at one pressure. test/large_lab.py has 6,000, where it took 0.4 s.
 
 ## Finding your way
-src/ is the server. Start at state.stet, which has the tables and their rules, and access.stet, which says who may do what. levels.stet, pairs.stet and totals.stet are the arithmetic, and planner.stet joins them up. site/ is the page, which starts in site/src/app.stet. share/ has the units that both use.
+src/ is the server. Start at state.stet, which has the tables and their rules, and access.stet, which says who may do what. levels.stet, pairs.stet and totals.stet are the arithmetic. findings.stet ties the levels to the saved runs, and planner.stet joins them all up. site/ is the page, which starts in site/src/app.stet. share/ has the units that both use.
 
 The page uses Stet's look, data table, dialogs, tabs, toasts and tooltips. Stet has no chart, so site/src/strip.stet draws those. A wide one scrolls, and doesn't use extra/zoomable, which is for pictures and takes the arrow keys that move among a chart's cells here.
 
