@@ -133,10 +133,18 @@ data Tally { smooth_count: Size = 0, rough_count: Size = 0, efficiency_sum: Perc
 type Tallies = Map<(Text, Power), Tally>
 
 fn Tally.mean_efficiency(self) -> Efficiency {
+  proved require @has_mean()
+  claim never panics
   claim is_rounded(result.units, @efficiency_sum.units, @smooth_count + @rough_count)
 
   mean = @efficiency_sum.div(@smooth_count + @rough_count, :half_up)
   Efficiency.of(mean) else panic("a mean is between the least and the greatest")
+}
+
+// It has a run, and each added from 0.01% to 100% to its sum.
+spec fn Tally.has_mean(self) -> Bool {
+  count = @smooth_count + @rough_count
+  0 < count <= @efficiency_sum.units <= 10_000 * count
 }
 
 fn tallies(runs: [Run], pressure: Pressure) -> Tallies {
@@ -168,7 +176,7 @@ spec fn are_tallied(runs: [Run], pressure: Pressure, found: Tallies) -> Bool {
   (every place, tally in found {
     (tally.rough_count > 0) == is_reported(runs, pressure, place.0, place.1, :rough)
       and (tally.smooth_count > 0) == is_reported(runs, pressure, place.0, place.1, :smooth)
-      and tally.rough_count + tally.smooth_count > 0
+      and tally.has_mean()
   })
     and every run in runs {
       if run.stands() and run.report.pressure == pressure {
