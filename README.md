@@ -39,7 +39,7 @@ Of the answers, from the saved rows to the server's reply:
 - Anyone who has been let in gets the map, the plan and the chart at any listed pressure, and nobody else does.
 
 Of pasted rows:
-- Unless a problem is shown, there's a run for every line that has a digit, and a rough run for every line with a cell that says "rough". Splitting a line into cells, reading its figures and accepting a good row are only tested.
+- Unless a problem is shown, there are at least as many runs as lines that have a digit, and just as many rough runs as lines with a cell that says "rough". Splitting a line into cells, reading its figures and accepting a good row are only tested.
 
 Where the proofs stop:
 - They take Stet's store and sign-in on trust, and end at the reply. What the page sends and draws is only tested.
