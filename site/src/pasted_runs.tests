@@ -75,6 +75,17 @@ test "a rough run that's on the same line as a smooth one isn't taken for its no
     == ["12|88.00|smooth|less rough than before"]
 }
 
+test "nor is any other run that shares a line, as when two pastes meet" {
+  line = each(
+    "12\t88\trough\t\t13\t87\trough",
+    "12,88,rough,knock13,87,rough",
+    "12,88,smooth,13,87,smooth",
+    "12\t88\tsmooth\t13, 87, rough",
+  )
+  expect read(line, 10, 20).problems
+    == ["Row 1: this has more than one run. Give each run a line of its own."]
+}
+
 // What people put before and after a run's three cells.
 table Lead | text: Str {
   bare     | ""
