@@ -121,3 +121,47 @@ test "whatever is around them, two rows are both read as they were typed, or the
     }
   }
 }
+
+table Gap   | text: Str {
+  tab       | "\t"
+  comma     | ","
+  spaced    | ", "
+  semicolon | ";"
+}
+
+table Note | text: Str {
+  empty    | ""
+  word     | "hum"
+  figure   | "knocks at 2 Hz"
+  list     | "hum; knock; rattle; whine"
+  verdict  | "less rough than before"
+}
+
+type ListedPower = Int where 10 <= it <= 20
+
+data TypedRun { power: ListedPower, efficiency: Efficiency, smoothness: Smoothness, note: Note? }
+
+fn TypedRun.text(self, gap: Gap) -> Text {
+  figures = "{@power}{gap.text}{@efficiency}{gap.text}{@smoothness.name}"
+  if @note is some(note) { "{figures}{gap.text}{note.text}" } else { figures }
+}
+
+fn are_read_as_typed(pasted: Pasted, typed: [TypedRun]) -> Bool {
+  pasted.runs.map(run => (run.power, run.efficiency, run.smoothness))
+    == typed.map(run => (Power(run.power), run.efficiency, run.smoothness))
+}
+
+// Pastes can meet anywhere, and needn't come from the same program.
+test "however two pastes are joined, every run is read, or there's a problem" (
+  first: TypedRun,
+  second: TypedRun,
+) {
+  for first_gap in Gap.all {
+    for second_gap in Gap.all {
+      for joint in ["\n", "", " ", "\t", "\t\t", ",", ";"] {
+        pasted = read("{first.text(first_gap)}{joint}{second.text(second_gap)}", 10, 20)
+        expect not pasted.problems.is_empty() or are_read_as_typed(pasted, [first, second])
+      }
+    }
+  }
+}
