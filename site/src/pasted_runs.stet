@@ -110,7 +110,24 @@ fn read_row(cells: [Text], lowest: Int, highest: Int) -> Measurement {
     fail BadRow { why: "this says both smooth and rough. Give each run a line of its own." }
   }
 
+  if hides_run(run.note) {
+    fail BadRow { why: "this has more than one run. Give each run a line of its own." }
+  }
+
   run
+}
+
+// Whether a figure is followed by a verdict, as in "13, 87, rough". A run that has been pasted onto
+// the end of another needn't have the same separator.
+fn hides_run(note: Str) -> Bool {
+  var follows_figure = false
+  for piece in note.replace(";", ",").replace("|", ",").split(',') {
+    cell = unicode.trim(piece)
+    if follows_figure and read_verdict(cell) is not none { return true }
+    follows_figure = cell.bytes.last() is some('0'..='9' | '%')
+  }
+
+  false
 }
 
 fn read_verdict(cell: Str) -> Smoothness? { Smoothness.from_name(cell.lower_ascii()) }

@@ -86,6 +86,11 @@ test "nor is any other run that shares a line, as when two pastes meet" {
     == ["Row 1: this has more than one run. Give each run a line of its own."]
 }
 
+test "a note may still have a figure and the word rough" {
+  note = each("Rough, and loud", "at 2 Hz, rough, then quiet", "smooth until 14, rough after")
+  expect runs_in("12\t88\trough\t{note}") == ["12|88.00|rough|{note}"]
+}
+
 // What people put before and after a run's three cells.
 table Lead | text: Str {
   bare     | ""
