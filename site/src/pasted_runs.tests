@@ -13,6 +13,10 @@ test "rows may have tabs, commas or semicolons, and a heading" {
   expect runs_in(text) == ["10|91.50|smooth|", "20|80.00|rough|Hum, then a knock"]
 }
 
+test "semicolons in a note don't make a good row unreadable" {
+  expect runs_in("11,81,rough,hum; knock; rattle") == ["11|81.00|rough|hum; knock; rattle"]
+}
+
 expect runs_in(" \n").is_empty()
 
 test "each row that can't be read is named, even the first" {
