@@ -174,3 +174,10 @@ test "however two pastes are joined, every run is read, or there's a problem" (
     }
   }
 }
+
+test "good rows are always read as they were typed" (typed: List<TypedRun>) {
+  for gap in Gap.all {
+    pasted = read(typed.map(run => run.text(gap)).join("\n"), 10, 20)
+    expect pasted.problems.is_empty() and are_read_as_typed(pasted, typed)
+  }
+}
