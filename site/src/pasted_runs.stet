@@ -44,8 +44,18 @@ spec fn says_rough(line: Str, separator: csv.Separator) -> Bool {
   cells_in(line, separator) returns cells and any cell in cells { cell.lower_ascii() == "rough" }
 }
 
+// The punctuation in a note can mislead a guess, so it's passed over if it finds no verdict.
 fn separator_of(text: Str) -> csv.Separator {
-  if text.has('\t') { '\t' } else { csv.guess_separator(text) }
+  if text.has('\t') { return '\t' }
+  guess = csv.guess_separator(text)
+  choices: [csv.Separator] = [guess, ',', ';']
+  choices.first_where(separator => text.lines().any(line => has_verdict(line, separator)))
+    else guess
+}
+
+fn has_verdict(line: Str, separator: csv.Separator) -> Bool {
+  cells = cells_in(line, separator) catch _ { return false }
+  cells.get(2) is some(cell) and read_verdict(cell) is not none
 }
 
 // Returns none for a blank line or the heading.
