@@ -252,3 +252,21 @@ test "the level's form and a pasted sweep both report at the pressure that's cho
     expect runs_at(lab.ann, lab.francis, 12).map(run => run.author) == ["bo"]
   })
 }
+
+test "a pasted sweep outlasts a look at the other tab, and at a level's runs" with test_tabs {
+  play(() => {
+    lab = open_lab()
+    tab = lab.ann.open_tab("/report?turbine={lab.francis}")
+    tab.click("Paste from a spreadsheet")
+    tab.type("Rows", "12,81,rough")
+    tab.click("One run")
+    tab.click("Paste from a spreadsheet")
+    expect tab.value("Rows") == "12,81,rough"
+
+    tab.click("Francis, 12 kW: untested")
+    expect tab.texts(css(".level-sheet hgroup")) == ["Francis at 12 kW 200 kPa"]
+    tab.click("Close")
+    tab.click("Report for Francis at 200 kPa")
+    expect runs_at(lab.bo, lab.francis, 12).size == 1
+  })
+}
