@@ -27,7 +27,7 @@ fn take_detour(lab: Lab, tab: BrowserTab, detour: Detour) {
     :other_tab => for form in Form.all { tab.click(form.title) }
     :level => {
       tab.click("Francis, 12 kW: untested")
-      if tab.address().starts_with("/report") { tab.click("Close") } else { tab.back() }
+      tab.click("Close")
     }
     :other_pressure => for pressure in ["300 kPa", "200 kPa"] { tab.click(pressure) }
     :other_turbine => for name in ["Kaplan", "Francis"] { tab.type("Turbine", name) }

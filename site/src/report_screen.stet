@@ -1,14 +1,14 @@
 // Where an engineer reports runs, one at a time or a whole sweep at once.
 import calls
-import router
 import widgets/tabs
 import widgets/toasts
-import ../../share/measures { Measurement, Pressure, Sweep }
+import ../../share/measures { Measurement, Power, Pressure, Sweep }
 import ../../src/pressures
 import ../../src/runs
 import ../../src/survey { TurbineSurvey }
 import ./layout { Field, Heading, Shell }
-import ./map_screen { level_address, shared_scale, TurbineChart }
+import ./level_sheet { LevelSheet }
+import ./map_screen { shared_scale, TurbineChart }
 import ./pasted_runs { Pasted }
 import ./pressure_picker { NeedsSetup, PressurePicker }
 import ./run_fields { RunFields }
@@ -42,17 +42,34 @@ view ReportScreen(edit pressure: Pressure? = none, edit turbine: Text = "") at "
       </select>
     </label>
     if shown.turbines.first_where(it => it.id == @turbine) is some(chosen) {
-      <TurbineChart
-        turbine={chosen}
-        scale={shared_scale([chosen])}
-        on.pick={router.push(level_address(shown.pressure, chosen.id, value))}
-      />
+      <KnownLevels turbine={chosen} pressure={shown.pressure}/>
       <EntryForms turbine={chosen} pressure={shown.pressure}/>
     } else {
       <p class="empty">"Choose the turbine and the pressure that you tested."</p>
     }
   } else {
     <NeedsSetup what="a turbine and a water pressure"/>
+  }
+}
+
+// A level opens here, since leaving for the map would throw away what has been typed.
+view KnownLevels(turbine: TurbineSurvey, pressure: Pressure) {
+  var open_power: Power? = none
+
+  <TurbineChart
+    turbine={turbine}
+    scale={shared_scale([turbine])}
+    chosen={@open_power}
+    on.pick={@open_power = Power.of(value)}
+  />
+  if @open_power is some(power) {
+    <LevelSheet
+      turbine={turbine}
+      pressure={pressure}
+      power={power}
+      on.move={@open_power = Power.of(value)}
+      on.close={@open_power = none}
+    />
   }
 }
 
@@ -70,10 +87,13 @@ view EntryForms(turbine: TurbineSurvey, pressure: Pressure) {
     view label(tab) { {tab.label} }
   </tabs.Tabs>
   <tabs.Panel id="entry" class="entry">
-    match @entry {
-      :one_run => <OneRunForm turbine={turbine} pressure={pressure} place={@place}/>
-      :sweep => <SweepForm turbine={turbine} pressure={pressure} place={@place}/>
-    }
+    // A form that's hidden keeps its typing, and one that isn't drawn doesn't.
+    <div hidden={@entry is not :one_run}>
+      <OneRunForm turbine={turbine} pressure={pressure} place={@place}/>
+    </div>
+    <div hidden={@entry is not :sweep}>
+      <SweepForm turbine={turbine} pressure={pressure} place={@place}/>
+    </div>
   </tabs.Panel>
 }
 
