@@ -40,6 +40,7 @@ Suggestions:
 - A turbine or a pressure that has runs can't be removed. A leader can take a turbine out of service, which keeps it on the map and open to reports, but out of every pair.
 - Dismissing or restoring a run takes a reason, which the whole lab can read. A leader may dismiss a smooth run too, or one of their own.
 - A run keeps standing when its author leaves the lab.
+- A screen shows the lowest pressure until another is chosen. Opening a level, choosing a turbine to report on or asking for a total keeps it at its pressure, whatever is listed later.
 - Of equally efficient pairs, the one that's suggested is on the turbine that was listed first, at its lowest power.
 - The planner offers up to three untested levels to try next: those that would close the most gaps, leaving out any that lies between two rough levels.
 - A pasted sweep has up to 1,000 runs, and is saved whole or not at all.

@@ -5,7 +5,7 @@ import ../../src/survey { Survey, TurbineSurvey }
 import ./layout { Heading, Shell }
 import ./level_sheet { LevelSheet }
 import ./level_strip { LevelCounts, LevelLegend, LevelStrip }
-import ./pressure_picker { NeedsSetup, PressurePicker }
+import ./pressure_picker { NeedsSetup, pinned, PressurePicker }
 import ./scale { Scale }
 
 // On a wider one than this, a turbine could be out of sight until its chart was scrolled.
@@ -20,9 +20,8 @@ view MapScreen(
   live all_pressures = await Server.pressures.list()
   live found = await Server.survey.at_pressure(@pressure)
 
-  // The pressure goes in the address too, or listing a lower one would change an open level.
-  fn open_level(at: Pressure, turbine_id: Str, level: Int) {
-    (@pressure, @turbine, @power) = (some(at), Text(turbine_id), Power.of(level))
+  fn open_level(shown: Pressure, turbine_id: Str, level: Int) {
+    (@pressure, @turbine, @power) = (pinned(@pressure, shown), Text(turbine_id), Power.of(level))
   }
 
   <Heading

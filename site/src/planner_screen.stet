@@ -5,7 +5,7 @@ import ../../src/pressures
 import ../../src/survey { TurbineSurvey }
 import ./checked_pairs { CheckedPairs }
 import ./layout { Heading, Shell }
-import ./pressure_picker { NeedsSetup, PressurePicker }
+import ./pressure_picker { NeedsSetup, pinned, PressurePicker }
 import ./suggestion { Suggestion }
 import ./totals_chart { NearestTotals, NextTests, TotalsChart }
 
@@ -20,6 +20,12 @@ view PlannerScreen(
   live surveyed = await Server.survey.at_pressure(@pressure)
   live planned = await Server.planner.plan(@pressure, ids_in(@without), @total)
   live outlook = await Server.planner.outlook(@pressure, ids_in(@without))
+
+  task pin_pressure {
+    run while @total is not none
+
+    if @surveyed is some(shown) { @pressure = pinned(@pressure, shown.pressure) }
+  }
 
   <Heading
     title="Share a load"

@@ -17,6 +17,10 @@ pub view PressurePicker(listed: [ListedPressure], chosen: Pressure, on.pick: Pre
   </div>
 }
 
+// The pressure to put in the address once work begins, so that listing a lower one can't change it.
+// A choice comes first, since `shown` is still the old pressure until the server has answered.
+pub fn pinned(chosen: Pressure?, shown: Pressure) -> Pressure? { chosen else shown }
+
 // Takes a screen's place until the lab has what that screen needs.
 pub view NeedsSetup(what: Str) {
   <div class="empty">

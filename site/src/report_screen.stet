@@ -10,7 +10,7 @@ import ./layout { Field, Heading, Shell }
 import ./level_sheet { LevelSheet }
 import ./map_screen { shared_scale, TurbineChart }
 import ./pasted_runs { Pasted }
-import ./pressure_picker { NeedsSetup, PressurePicker }
+import ./pressure_picker { NeedsSetup, pinned, PressurePicker }
 import ./run_fields { RunFields }
 import ./spans { spans }
 
@@ -32,11 +32,9 @@ view ReportScreen(edit pressure: Pressure? = none, edit turbine: Text = "") at "
     }
   </Heading>
   if @surveyed is some(shown) and not shown.turbines.is_empty() {
-    // Choosing a turbine fixes the pressure too, so that a new one on the list can't take its
-    // place.
     <label class="form-width">
       "Turbine"
-      <select value={@turbine} on.change={(@turbine, @pressure) = (value, some(shown.pressure))}>
+      <select value={@turbine} on.change={(@turbine, @pressure) = (value, pinned(@pressure, shown.pressure))}>
         <option value="">"Choose one"</option>
         for listed in shown.turbines { <option value={listed.id}>{listed.details.name}</option> }
       </select>
