@@ -89,11 +89,28 @@ def check_lab():
     assert len(call("logbook/spreadsheet", query={}).splitlines()) == 6001
 
 
+def check_disputes():
+    """Every level of one more turbine has a smooth run and a rough one, at each of 16 pressures."""
+    turbine_id = call("turbines/add", details={"name": "G", "lowest": POWERS[0], "highest": POWERS[-1]})
+    pressures = range(300, 316)
+    for pressure in pressures:
+        call("pressures/add", pressure=pressure, label="")
+        for smoothness in ["smooth", "rough"]:
+            run = {"efficiency": 90, "smoothness": smoothness}
+            sweep = [run | {"power": power, "note": f"{pressure} {power}"} for power in POWERS]
+            call("runs/report_sweep", turbine_id=turbine_id, pressure=pressure, sweep=sweep)
+
+    notes = [[run["note"] for run in dispute["reports"]] for dispute in call("disputes/list")]
+    assert notes == [[f"{pressure} {power}"] for pressure in pressures for power in POWERS]
+    return turbine_id
+
+
 settings = {"ADMIN_EMAIL": LEADER["email"], "ADMIN_PASSWORD": LEADER["password"]}
 server = subprocess.Popen([os.environ["PROGRAM"]], env=os.environ | settings)
 try:
     wait_for_server()
     check_lab()
+    check_disputes()
 finally:
     server.terminate()
     server.wait()
