@@ -2,21 +2,25 @@
 """Runs the built server with a far larger lab than is likely, and checks its answers.
 
 Six turbines have the widest range that's allowed, and every level has been tested. The answers are
-compared with a plain search in exact fractions.
+compared with a plain search in exact fractions. A seventh is disputed at every level. Then each of
+the server's queries has to answer in time.
 """
 import json
 import os
 import random
+import re
 import subprocess
 import time
 import urllib.request
 import uuid
 from fractions import Fraction
 from itertools import combinations
+from pathlib import Path
 
 URL = os.environ["URL"]
 LEADER = {"email": "leader@example.com", "password": "a-long-test-password"}
 POWERS = range(1, 1001)
+MOST_SECONDS = 10  # The slowest call takes well under one.
 browser = urllib.request.build_opener(urllib.request.HTTPCookieProcessor())
 
 
@@ -24,7 +28,7 @@ def call(name, /, **arguments):
     headers = {"content-type": "application/json", "origin": URL, "idempotency-key": uuid.uuid4().hex}
     request = urllib.request.Request(f"{URL}/_calls/{name}", json.dumps(arguments).encode(), headers)
     began = time.monotonic()
-    with browser.open(request, timeout=60) as reply:
+    with browser.open(request, timeout=MOST_SECONDS) as reply:
         body = reply.read()
     print(f"{name}: {time.monotonic() - began:.2f} s, {len(body)} bytes")
     return json.loads(body or "null")
@@ -105,12 +109,44 @@ def check_disputes():
     return turbine_id
 
 
+def every_query(turbine_id):
+    """Returns arguments for each query that the server exports, so that a new one can't be missed."""
+    logbook = {"query": {"search": "n", "filter": "pressure:200", "sort": "turbine"}}
+    queries = {
+        "account/me": {},
+        "disputes/count": {},
+        "disputes/list": {},
+        "logbook/page": logbook,
+        "logbook/spreadsheet": logbook,
+        "people/list": {},
+        "planner/outlook": {"pressure": 200, "without": []},
+        "planner/plan": {"pressure": 200, "without": [], "total": 1001},
+        "pressures/list": {},
+        "runs/at_level": {"turbine_id": turbine_id, "pressure": 300, "power": 1},
+        "survey/at_pressure": {"asked": 200},
+        "turbines/list": {},
+    }
+    sources = (Path(__file__).resolve().parent.parent / "src").glob("*.stet")
+    exported = {
+        f"{source.stem}/{name}"
+        for source in sources
+        for name in re.findall(r"^export query (\w+)", source.read_text("utf-8"), re.MULTILINE)
+    }
+    assert queries.keys() == exported, queries.keys() ^ exported
+    return queries
+
+
+def check_speed(turbine_id):
+    for name, arguments in every_query(turbine_id).items():
+        call(name, **arguments)
+
+
 settings = {"ADMIN_EMAIL": LEADER["email"], "ADMIN_PASSWORD": LEADER["password"]}
 server = subprocess.Popen([os.environ["PROGRAM"]], env=os.environ | settings)
 try:
     wait_for_server()
     check_lab()
-    check_disputes()
+    check_speed(check_disputes())
 finally:
     server.terminate()
     server.wait()
