@@ -1,9 +1,9 @@
 // The levels that the lab's runs disagree about, which are the ones that a leader should look at.
 import server/backend { User }
-import ../share/measures { Pressure }
+import ../share/measures { Power, Pressure }
 import ./findings { is_finding, levels_at }
 import ./levels { Level }
-import ./runs { runs_at_level, ShownRun }
+import ./runs { shown_run, ShownRun }
 import ./state { as_member, Member, State }
 
 // `reports` are the rough ones that stand, newest first.
@@ -20,12 +20,13 @@ export query list(user: User, db: State) -> List<Dispute> {
   }
 
   member = as_member(user)
+  reports = rough_reports(db, member)
   found = disputed_levels(db, member).map(((pressure, level)) => Dispute {
     turbine: db.turbine(member, level.turbine_id).name,
     pressure,
     level,
-    reports: runs_at_level(db, member, level.turbine_id, pressure, level.power)
-      .filter(run => run.smoothness is :rough and run.status is :standing),
+    reports: (reports.get((level.turbine_id, pressure, level.power))
+      else panic("a disputed level has a rough report")).reversed(),
   })
 
   found.sorted_by(dispute => -dispute.level.smooth_count)
@@ -41,6 +42,19 @@ fn disputed_levels(db: State, member: Member) -> List<(Pressure, Level)> {
     for level in levels_at(db, member, pressure) {
       if level.rough_count > 0 and level.smooth_count > 0 { found.push((pressure, level)) }
     }
+  }
+
+  found
+}
+
+// Those that stand, oldest first, by turbine id, pressure and power. This reads the runs just once,
+// since a lab can have as many disputes as it has levels.
+fn rough_reports(db: State, member: Member) -> Map<(Text, Pressure, Power), List<ShownRun>> {
+  var found = Map<(Text, Pressure, Power), List<ShownRun>>()
+  for id, run in db.all_runs(member) {
+    if run.report.smoothness is :smooth or not run.stands() { continue }
+    place = (run.report.turbine_id, run.report.pressure, run.report.power)
+    found.get_or_insert(place, []).push(shown_run(db, member, id, run))
   }
 
   found

@@ -30,7 +30,7 @@ pub data ShownRun {
   allowed: List<Action>,  // what this member may do to it
 }
 
-fn shown_run(db: State, member: Member, id: Str, run: Run) -> ShownRun {
+pub fn shown_run(db: State, member: Member, id: Str, run: Run) -> ShownRun {
   Report { author_id, reported_at, power, efficiency, smoothness, note, .. } = run.report
   ShownRun {
     id,
@@ -59,16 +59,7 @@ export query at_level(
   pressure: Pressure,
   power: Power,
 ) -> List<ShownRun> {
-  runs_at_level(db, as_member(user), turbine_id, pressure, power)
-}
-
-pub fn runs_at_level(
-  db: State,
-  member: Member,
-  turbine_id: Str,
-  pressure: Pressure,
-  power: Power,
-) -> List<ShownRun> {
+  member = as_member(user)
   var found = List<ShownRun>()
   for id, run in db.runs_on(member, turbine_id) {
     if run.report.pressure == pressure and run.report.power == power {
