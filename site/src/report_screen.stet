@@ -34,7 +34,10 @@ view ReportScreen(edit pressure: Pressure? = none, edit turbine: Text = "") at "
   if @surveyed is some(shown) and not shown.turbines.is_empty() {
     <label class="form-width">
       "Turbine"
-      <select value={@turbine} on.change={(@turbine, @pressure) = (value, pinned(@pressure, shown.pressure))}>
+      <select
+        value={@turbine}
+        on.change={(@turbine, @pressure) = (value, pinned(@pressure, shown.pressure))}
+      >
         <option value="">"Choose one"</option>
         for listed in shown.turbines { <option value={listed.id}>{listed.details.name}</option> }
       </select>
