@@ -118,7 +118,11 @@ pub fn State.run(self, _member: Member, id: Str) -> Run {
 }
 
 // These two are by id, oldest first.
-pub fn State.all_runs(self, _member: Member) -> Map<Text, Run> { @runs.all().to_map() }
+pub fn State.all_runs(self, _member: Member) -> Map<Text, Run> {
+  claim every id: Text { result.get(id) == @saved_run(id) }
+
+  @runs.all().to_map()
+}
 
 pub fn State.runs_on(self, _member: Member, turbine_id: Str) -> Map<Text, Run> {
   @runs.all_with_key(it => it.turbine, turbine_id).to_map()

@@ -9,6 +9,9 @@ import ./state { as_member, Member, State }
 // `reports` are the rough ones that stand, newest first.
 pub data Dispute { turbine: Text, pressure: Pressure, level: Level, reports: List<ShownRun> }
 
+// A turbine's id, a pressure and a power.
+type Place = (Text, Pressure, Power)
+
 // Those with the most smooth runs come first.
 export query list(user: User, db: State) -> List<Dispute> {
   // A leader dismisses by what this shows, so its name and its counts have to be the level's own.
@@ -16,6 +19,14 @@ export query list(user: User, db: State) -> List<Dispute> {
     every dispute in result {
       is_finding(db, dispute.pressure, dispute.level)
         and db.listed_turbine(dispute.level.turbine_id)?.name == dispute.turbine
+    }
+  }
+
+  // Nor is a run from anywhere else listed under it, to be dismissed by mistake.
+  claim if succeeds {
+    every dispute in result {
+      place = (dispute.level.turbine_id, dispute.pressure, dispute.level.power)
+      every shown in dispute.reports { is_rough_at(db, shown.id, place) }
     }
   }
 
@@ -47,10 +58,14 @@ fn disputed_levels(db: State, member: Member) -> List<(Pressure, Level)> {
   found
 }
 
-// Those that stand, oldest first, by turbine id, pressure and power. This reads the runs just once,
-// since a lab can have as many disputes as it has levels.
-fn rough_reports(db: State, member: Member) -> Map<(Text, Pressure, Power), List<ShownRun>> {
-  var found = Map<(Text, Pressure, Power), List<ShownRun>>()
+// Those that stand, oldest first. This reads the runs just once, since a lab can have as many
+// disputes as it has levels.
+fn rough_reports(db: State, member: Member) -> Map<Place, List<ShownRun>> {
+  claim every place, reports in result {
+    every shown in reports { is_rough_at(db, shown.id, place) }
+  }
+
+  var found = Map<Place, List<ShownRun>>()
   for id, run in db.all_runs(member) {
     if run.report.smoothness is :smooth or not run.stands() { continue }
     place = (run.report.turbine_id, run.report.pressure, run.report.power)
@@ -58,4 +73,13 @@ fn rough_reports(db: State, member: Member) -> Map<(Text, Pressure, Power), List
   }
 
   found
+}
+
+spec fn is_rough_at(db: State, run_id: Str, place: Place) -> Bool {
+  db.saved_run(run_id) is some(run)
+    and run.stands()
+    and run.report.smoothness is :rough
+    and run.report.turbine_id == place.0
+    and run.report.pressure == place.1
+    and run.report.power == place.2
 }
