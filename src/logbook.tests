@@ -52,6 +52,16 @@ test "each filter and order picks the right runs" {
   })
 }
 
+test "a search or a filter that's far longer than anyone needs is refused" {
+  play(() => {
+    lab = logged_lab()
+    many = List.filled_by(3_000, i => "pressure:{i}").join(",")
+    query = each(Query { search: many }, Query { filter: many }, Query { sort: many })
+    expect lab.bo.send(Server.logbook.page(query)) fails e and e.kind is :invalid
+    expect lab.bo.send(Server.logbook.spreadsheet(query)) fails e and e.kind is :invalid
+  })
+}
+
 test "a download has the runs that are shown, and no note that would run as a formula"
     with test_tabs {
   play(() => {
