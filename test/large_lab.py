@@ -3,7 +3,7 @@
 
 Six turbines have the widest range that's allowed, and every level has been tested. The answers are
 compared with a plain search in exact fractions. A seventh is disputed at every level. Then each of
-the server's queries has to answer in time.
+the server's queries has to answer in time, or to refuse in time if an argument is enormous.
 """
 import json
 import os
@@ -11,6 +11,7 @@ import random
 import re
 import subprocess
 import time
+import urllib.error
 import urllib.request
 import uuid
 from fractions import Fraction
@@ -136,9 +137,26 @@ def every_query(turbine_id):
     return queries
 
 
+def inflated(value):
+    """Yields the value with each text or list in it, in turn, as large as a request can carry."""
+    items = [f"pressure:{number}" for number in range(100_000)]
+    if isinstance(value, str):
+        yield from (separator.join(items) for separator in ", ")
+    elif isinstance(value, list):
+        yield items[:50_000]
+    elif isinstance(value, dict):
+        for key, part in value.items():
+            yield from (value | {key: large} for large in inflated(part))
+
+
 def check_speed(turbine_id):
     for name, arguments in every_query(turbine_id).items():
         call(name, **arguments)
+        for large in inflated(arguments):
+            try:
+                call(name, **large)
+            except urllib.error.HTTPError as refusal:
+                assert refusal.code in (400, 413), (name, refusal.code)
 
 
 settings = {"ADMIN_EMAIL": LEADER["email"], "ADMIN_PASSWORD": LEADER["password"]}
