@@ -45,4 +45,5 @@ Suggestions:
 - The planner offers up to three untested levels to try next: those that would close the most gaps, leaving out any that lies between two rough levels.
 - A pasted sweep has up to 1,000 runs, and is saved whole or not at all.
 - Each pasted line is one run. So a smooth run can't have a cell that just says "rough", and no note can have a figure and then a verdict, as in "87, rough". The first line is a heading if it begins with "Power", and has no digit and no cell that just says "smooth" or "rough".
+- A search of the logbook has up to 500 characters, and its filters up to 16,000 bytes, which is some 400 turbines.
 - The chart of totals runs from the least to the most that two of the chosen turbines' ranges could give.

@@ -1,4 +1,5 @@
 // Every run that has been reported, to search or to download.
+import calls
 import csv
 import fields
 import text_search
@@ -53,7 +54,20 @@ export query spreadsheet(user: User, db: State, query: Query) -> Text {
   sheet.take_text()
 }
 
+// The work of reading a query grows with the square of its length. These leave room to search for a
+// whole note with its turbine and its author, and to tick hundreds of turbines and pressures.
+const max_search_chars = 500
+const max_choice_bytes = 16_000
+
 fn matching(db: State, member: Member, query: Query) -> List<Entry> {
+  if query.search.char_count() > max_search_chars {
+    fail calls.invalid("Keep a search to {max_search_chars} characters.")
+  }
+
+  if query.filter.size + query.sort.size > max_choice_bytes {
+    fail calls.invalid("That's too many filters.")
+  }
+
   var found = entries(db, member)
   for word in query.search_words() {
     found.retain(entry => text_search.contains("{entry.turbine} {entry.author} {entry.note}", word))

@@ -62,6 +62,22 @@ test "a search or a filter that's far longer than anyone needs is refused" {
   })
 }
 
+test "there's room to search for a whole run, with 200 turbines and 200 pressures ticked" {
+  play(() => {
+    (lab, note) = (open_lab(), "ø".repeat(300))
+    knock = Measurement { power: 10, efficiency: 80, smoothness: :rough, note }
+    lab.ann.send(Server.runs.report(lab.francis, 200, knock))
+    ticks = List.filled_by(200, i => "turbine:{i.hex(32)},pressure:{19_000 + i}").join(",")
+    query = Query {
+      search: "{"Francis".pad_end(40)} {"ann".pad_end(100)} {note}",
+      filter: "{ticks},turbine:{lab.francis},pressure:200",
+      sort: "-efficiency",
+    }
+
+    expect lab.bo.send(Server.logbook.page(query)).total == 1
+  })
+}
+
 test "a download has the runs that are shown, and no note that would run as a formula"
     with test_tabs {
   play(() => {
