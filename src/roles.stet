@@ -14,6 +14,10 @@ pub table Role.rank(self) -> Int {
   :leader   => 5
 }
 
+// Every claim about who may do what compares with these ranks, so none would notice a slip in them.
+// A new account has rank 0, which mustn't let it in.
+claim 0 == Role.waiting.rank() < Role.engineer.rank() < Role.leader.rank()
+
 pub fn with_rank(rank: Int) -> Role {
   Role.all.filter(role => role.rank() <= rank).max_by(role => role.rank()) else :waiting
 }
