@@ -77,6 +77,10 @@ fn set_up_users(name: Str) -> Customer {
   expect signed_out.post("/_calls/sign_out", "").status() == 204
   (leaver, leaver_id) = invited("left-{name}", :leader)
 
+  // The test lets a leaver use what's shared, which here is the whole lab.
+  (disabled, disabled_id) = invited("gone-{name}", :leader)
+  leader.send(Server.people.set_disabled(disabled_id, true))
+
   // The test can't guess a listed pressure, so this shows it calls that work.
   pressure = Pressure.of(200 + name.size) else panic("a name is short")
   leader.send(Server.pressures.add(pressure, ""))
@@ -95,6 +99,7 @@ fn set_up_users(name: Str) -> Customer {
     refused: [
       (signed_out, "/_calls/account/me"),
       (newcomer, not_for_newcomers),
+      (disabled, not_for_newcomers),
       (engineer, not_for_engineers),
     ],
     leavers: [(leaver, leader.new_call(Server.people.set_disabled(leaver_id, true)))],
