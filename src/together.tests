@@ -72,6 +72,21 @@ test "a turbine is removed or gets its first run, but not both" {
   })
 }
 
+test "of two leaders who demote or disable each other at once, one is still a leader" {
+  play(() => {
+    ((cy, cy_id), (di, di_id)) = (invited("cy", :leader), invited("di", :leader))
+    racers = [
+      (cy, Server.people.set_role(di_id, :engineer)),
+      (di, each(Server.people.set_role(cy_id, :engineer), Server.people.set_disabled(cy_id, true))),
+    ]
+    simulate(only: [], () => {
+      replies = tasks.map_index(racers.size, i => racers[i].0.post_call(racers[i].1))
+      expect replies.count(reply => reply.status() == 200) == 1
+      expect racers.count(racer => racer.0.post_call(Server.people.list()).status() == 200) == 1
+    })
+  })
+}
+
 test "a run is saved once, whatever the network does" with test_tabs {
   play(() => {
     lab = open_lab()
