@@ -175,7 +175,8 @@ fn compare_planner(lab: Lab, ids: [Text], model: Model, head: Head, unticked: Ri
   couples = rigs.flat_map(a => rigs.filter(b => a != b).map(b => (a, b)))
   least = couples.map(((a, b)) => a.lowest + b.lowest).min() else 1
   most = couples.map(((a, b)) => a.highest + b.highest).max() else 0
-  charted = lab.bo.send(Server.planner.outlook(head.pressure, without)).totals
+  outlook = lab.bo.send(Server.planner.outlook(head.pressure, without))
+  charted = outlook.totals
   expect charted.map(total => total.power) == List.filled_by(most - least + 1, i => least + i)
   for total in charted {
     expect total.supply == match splits(spots, total.power).first() {
@@ -183,6 +184,37 @@ fn compare_planner(lab: Lab, ids: [Text], model: Model, head: Head, unticked: Ri
       some(best) => if best.is_smooth() { :smooth(best.percent()) } else { :rough }
     }
   }
+
+  expect outlook.next_tests.map(it => "{it.turbine} {it.power} {it.closes}")
+    == tests_to_try(rigs, spots)
+}
+
+// Tries each level in turn, and takes the first that would supply the most totals that are new.
+fn tests_to_try(rigs: [Rig], spots: [Spot]) -> List<Text> {
+  smooth = spots.filter(spot => spot.rough_count == 0)
+  var supplied =
+    smooth.flat_map(a => smooth.filter(b => b.rig != a.rig).map(b => a.power + b.power))
+  var picked = List<Text>()
+  for _ in 0..3 {
+    var best = "", most = List<Int>()
+    for rig in rigs {
+      own = spots.filter(spot => spot.rig == rig)
+      for power in rig.lowest..=rig.highest {
+        nearest = [own.last_where(it => it.power < power), own.first_where(it => it.power > power)]
+        is_hemmed_in = nearest.all(it => it is some(spot) and spot.rough_count > 0)
+        if is_hemmed_in or own.any(spot => spot.power == power) { continue }
+        totals = smooth.filter(spot => spot.rig != rig).map(spot => spot.power + power)
+        closes = Set.of(totals.filter(total => not supplied.has(total))).keys().sorted()
+        if closes.size > most.size { (best, most) = ("{rig.label} {power} {closes}", closes) }
+      }
+    }
+
+    if most.is_empty() { break }
+    picked.push(best)
+    supplied.append(most)
+  }
+
+  picked
 }
 
 test "the server agrees with a plain list of runs" (
