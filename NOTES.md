@@ -9,6 +9,11 @@ The brief is silent on these. Each says what the app does today.
 - **Is a level smooth once its only report, a rough one, has been dismissed?** No, it's untested, since nobody has seen it run smoothly.
 - **May one turbine carry the whole load while the other stands still?** No. A pair is two different turbines, each at a tested level.
 - **May a pasted note span several lines?** No, it's shown as a problem. It can't be told from two stray quotes with a rough run between them.
+- **Should a pasted efficiency of 0.88 be refused?** It's taken as 0.88%, so a column of fractions makes its levels look very inefficient. A heading's units aren't read either, so "Power (MW)" is taken as kW.
+- **May a leader restore a smooth run that its author withdrew?** Yes, with a reason. A level can then be suggested on a run that its author has disowned. The alternative is to restore only what a leader dismissed.
+- **May two people have the same name?** Yes. People choose their own, and runs show only the name, so a second "Ann" can't be told from the first. Only the People screen has their addresses.
+- **Should the Report screen make people choose a pressure?** It starts at the last screen's, or else the lowest, and its button names it. Someone who overlooks that reports at the wrong pressure.
+- **How large may a lab be?** There's no limit on turbines, or on a member's runs or calls, and runs are never deleted. With 20 turbines of 1,000 tested levels at one pressure, Share's chart takes 6 s and its checked pairs are 70 MB. With 32, a request for a total fails. Labs like that would need the pairs sent a page at a time, and a faster chart.
 - **Which units?** Whole kilowatts from 1 to 1,000 for a turbine, whole kilopascals from 1 to 20,000, and efficiencies from 0.01% to 100%.
 
 ## Rules that always hold
@@ -22,7 +27,7 @@ Who may do what:
 Runs:
 - One rough report stands against any number of smooth ones, until a leader dismisses it.
 - A member's report at a listed level and pressure is accepted, and saved as it was sent.
-- Nobody reports a run in someone else's name.
+- Nobody reports a run under someone else's account.
 - A pasted row is never left out with no problem shown.
 - A run is never edited or deleted, and nor is the record of who withdrew, dismissed or restored it.
 - Every run is on a listed turbine, at a listed pressure. A standing run is within its turbine's range.
@@ -42,7 +47,8 @@ Suggestions:
 - A run keeps standing when its author leaves the lab.
 - A screen shows the lowest pressure until another is chosen. Opening a level, choosing a turbine to report on or asking for a total keeps it at its pressure, whatever is listed later.
 - Of equally efficient pairs, the one that's suggested is on the turbine that was listed first, at its lowest power.
-- The planner offers up to three untested levels to try next: those that would close the most gaps, leaving out any that lies between two rough levels.
+- The planner offers up to three untested levels to try next: those that would close the most gaps, leaving out any whose nearest tested levels on both sides are rough.
+- What's typed on the Report screen stays through a change of tab, turbine or pressure, and while a level is open.
 - A pasted sweep has up to 1,000 runs, and is saved whole or not at all.
 - Each pasted line is one run. So a smooth run can't have a cell that just says "rough", and no note can have a figure and then a verdict, as in "87, rough". The first line is a heading if it begins with "Power", and has no digit and no cell that just says "smooth" or "rough".
 - A search of the logbook has up to 500 characters, and its filters up to 16,000 bytes, which is some 400 turbines.

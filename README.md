@@ -36,10 +36,11 @@ Of the answers, from the saved rows to the server's reply:
 - The list of checked pairs has every pair of tested levels on those turbines that adds up to the request, and no other. Each is rightly called smooth or rough, and it and the suggestion have the right percentage.
 - The chart has every total that two of those turbines' ranges could give, and a gap exactly where there's no smooth pair.
 - The name beside a level is that of its own turbine, in a suggestion, a checked pair, a test to try next and a dispute. A test to try is within its turbine's range.
+- Each run that's listed under a dispute has the id of a rough report that stands at that level and pressure.
 - Anyone who has been let in gets the map, the plan and the chart at any listed pressure, and nobody else does.
 
 Of pasted rows:
-- Unless a problem is shown, there are at least as many runs as lines that have a digit, and just as many rough runs as lines with a cell that says "rough". Splitting a line into cells, reading its figures and accepting a good row are only tested.
+- Unless a problem is shown, there are at least as many runs as lines that have a digit, and just as many rough runs as lines with a cell that says "rough". Splitting a line into cells, reading its figures, accepting a good row and noticing a second run on the same line are only tested.
 
 Where the proofs stop:
 - They take Stet's store and sign-in on trust, and end at the reply. What the page sends and draws is only tested.
@@ -51,13 +52,14 @@ Where the proofs stop:
 - Only a leader sets someone else's name.
 
 ## What's only tested
-- Which of two equally efficient pairs is suggested, the order of the turbines and of the checked pairs, the reason for a gap, the heights of the chart's bars, that the chart is no wider than it needs to be, and that every dispute is listed. src/model.tests compares these, and the proved answers too, with a plain model on generated labs.
-- Which tests to try next, the logbook, the list of a level's runs, and that a leader's changes to the lists are saved as they were typed.
+- Which of two equally efficient pairs is suggested, the order of the turbines and of the checked pairs, the reason for a gap, the heights of the chart's bars, that the chart is no wider than it needs to be, that every dispute is listed with all its reports, and which tests to try next. src/model.tests compares these, and the proved answers too, with a plain model on generated labs.
+- The logbook, the list of a level's runs, what's shown of each run, and that a leader's changes to the lists are saved as they were typed.
 - That strangers and people who are waiting see nothing in any other reply or in a refusal, and that only leaders manage accounts. The lab's tables are private to one module, whose readers all take a `Member`, which only someone who has been let in can get.
 - That a refused sweep saves none of its runs. Races, lost replies, old screens, crashes and restarts are in src/together.tests.
+- That a screen keeps the pressure that was chosen, and that the Report screen keeps what was typed.
 - The rest of the page, including its charts. Its tests compare figures with answers that were worked out by hand.
 
-The chart's work grows with the square of the number of tested levels at one pressure. test/large_lab.py has 6,000, where it took 0.4 s.
+The chart's work grows with the square of the number of tested levels at one pressure. test/large_lab.py has 6,000, where it took 0.4 s, and NOTES.md has figures for more. That script also has 16,000 disputes, and requires every query to answer or refuse within 10 s, even if an argument is enormous.
 
 ## Finding your way
 src/ is the server. Start at state.stet, which has the tables and their rules, and access.stet, which says who may do what. levels.stet, pairs.stet and totals.stet are the arithmetic. findings.stet ties the levels to the saved runs, and planner.stet joins them all up. site/ is the page, which starts in site/src/app.stet. share/ has the units that both use.
