@@ -1,7 +1,7 @@
 // The Report screen saves a run where its engineer meant it, and keeps what they've typed.
 import calls { Seen }
 import test_tabs { BrowserTab, css, role }
-import server/scenarios { wait }
+import server/scenarios { becomes_true, wait }
 import ./lab { Lab, open_lab, smooth }
 import ./main { play }
 import ./pressures { ListedPressure }
@@ -77,6 +77,62 @@ test "a lab's only pressure is chosen already, and stays so when another is list
     expect tab.value("Power (kW)") == "12" and tab.value("Efficiency (%)") == "81"
     tab.click("Report for Francis at 200 kPa")
     expect tested(lab) == ["200 kPa 12 kW 81.00% rough"]
+  })
+}
+
+// Each place on the screen that saves a run.
+type Way = one_run | sweep | level
+
+// Reports 12 kW as rough on Francis, if the screen offers that way to do it.
+fn try_to_report(tab: BrowserTab, way: Way) {
+  tab.type("Turbine", "Francis")
+  match way {
+    :one_run => if tab.is_visible("Power (kW)") {
+      type_run(tab, "12", "81", "Rough")
+      tab.press_in("Power (kW)", "enter")
+    }
+    :sweep => if tab.is_visible("Paste from a spreadsheet") {
+      tab.click("Paste from a spreadsheet")
+      tab.type("Rows", "12,81,rough")
+      tab.click(css("form:has(textarea) button"))
+    }
+    :level => if becomes_true(10s, () => tab.is_visible("Francis, 12 kW: untested")) {
+      tab.click("Francis, 12 kW: untested")
+      tab.type(css(".level-sheet [name=efficiency]"), "81")
+      tab.click(css(".level-sheet [value=rough]"))
+      tab.click(role(:button, "Report"))
+    }
+  }
+
+  wait(10s)
+}
+
+test "no other screen chooses the pressure for Report, whatever its own address says" {
+  set_time_limit(3m)
+  play(() => {
+    lab = open_lab()
+    path = each("/", "/share", "/logbook", "/disputes", "/lab", "/account")
+    tab = lab.ann.open_tab("{path}?pressure=300")
+    tab.click(role(:link, "Report"))
+    for way in Way.all { try_to_report(tab, way) }
+    expect tested(lab).is_empty() and tab.count(css(".chart")) == 0
+  })
+}
+
+test "a run is saved at the last pressure that was named or pressed, and else not at all" {
+  set_time_limit(3m)
+  play(() => {
+    (lab, named, pressed) = (open_lab(), each(none, some(200)), each(none, some(300)))
+    tab = lab.ann.open_tab(if named is some(it) { "/report?pressure={it}" } else { "/report" })
+
+    // The old pressure's levels are all that the page has until the server answers.
+    tab.set_network(:late_reply(5s), only: "survey/at_pressure")
+    if pressed is some(it) { tab.click("{it} kPa") }
+    try_to_report(tab, each(Way.all))
+    match (pressed, named) {
+      (some(it), _) | (none, some(it)) => expect tested(lab) == ["{it} kPa 12 kW 81.00% rough"]
+      (none, none) => expect tested(lab).is_empty()
+    }
   })
 }
 
