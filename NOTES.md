@@ -12,7 +12,6 @@ The brief is silent on these. Each says what the app does today.
 - **Should a pasted efficiency of 0.88 be refused?** It's taken as 0.88%, so a column of fractions makes its levels look very inefficient. A heading's units aren't read either, so "Power (MW)" is taken as kW.
 - **May a leader restore a smooth run that its author withdrew?** Yes, with a reason. A level can then be suggested on a run that its author has disowned. The alternative is to restore only what a leader dismissed.
 - **May two people have the same name?** Yes. People choose their own, and runs show only the name, so a second "Ann" can't be told from the first. Only the People screen has their addresses.
-- **Should the Report screen make people choose a pressure?** It starts at the last screen's, or else the lowest, and its button names it. Someone who overlooks that reports at the wrong pressure.
 - **How large may a lab be?** There's no limit on turbines, or on a member's runs or calls, and runs are never deleted. With 20 turbines of 1,000 tested levels at one pressure, Share's chart takes 6 s and its checked pairs are 70 MB. With 32, a request for a total fails. Labs like that would need the pairs sent a page at a time, and a faster chart.
 - **Which units?** Whole kilowatts from 1 to 1,000 for a turbine, whole kilopascals from 1 to 20,000, and efficiencies from 0.01% to 100%.
 
@@ -27,6 +26,7 @@ Who may do what:
 Runs:
 - One rough report stands against any number of smooth ones, until a leader dismisses it.
 - A member's report at a listed level and pressure is accepted, and saved as it was sent.
+- Report saves a run only at a pressure that was chosen for it, or that was the lab's only one.
 - Nobody reports a run under someone else's account.
 - A pasted row is never left out with no problem shown.
 - A run is never edited or deleted, and nor is the record of who withdrew, dismissed or restored it.
@@ -45,7 +45,8 @@ Suggestions:
 - A turbine or a pressure that has runs can't be removed. A leader can take a turbine out of service, which keeps it on the map and open to reports, but out of every pair.
 - Dismissing or restoring a run takes a reason, which the whole lab can read. A leader may dismiss a smooth run too, or one of their own.
 - A run keeps standing when its author leaves the lab.
-- A screen shows the lowest pressure until another is chosen. Opening a level, choosing a turbine to report on or asking for a total keeps it at its pressure, whatever is listed later.
+- Map and Share show the last screen's pressure, or else the lowest, until another is chosen. Opening a level or asking for a total keeps them at their pressure, whatever is listed later.
+- Report opens with no pressure chosen, unless its address names one or the lab lists only one. Until there is one, it asks for it, and has no levels and no forms. The choice then stays, whatever is listed later.
 - Of equally efficient pairs, the one that's suggested is on the turbine that was listed first, at its lowest power.
 - The planner offers up to three untested levels to try next: those that would close the most gaps, leaving out any whose nearest tested levels on both sides are rough.
 - What's typed on the Report screen stays through a change of tab, turbine or pressure, and while a level is open.

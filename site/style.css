@@ -71,6 +71,11 @@
 .preview:empty { display: none }
 .hint { font-size: 0.85rem }
 .form-width { max-width: 28rem }
+.run-place { display: flex; flex-wrap: wrap; gap: 1rem }
+.run-place > label { flex: 0 1 22.5rem }
+.run-place legend { margin-bottom: 0.375rem }
+.run-place fieldset { min-width: 0; margin: 0; padding: 0; border: 0 }
+.awaited-chart { height: 10.5rem }
 .field-row { display: grid; grid-template-columns: repeat(auto-fit, minmax(9rem, 1fr)); gap: 1rem }
 
 /* Signing in */

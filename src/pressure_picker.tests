@@ -41,10 +41,14 @@ test "work stays at the pressure that was chosen, or else shown, when it began" 
     begin(tab, start)
     wait(5s)
 
-    // A screen that has been given no pressure shows the lowest.
+    // Map and Share show the lowest pressure if they've been given none.
     lab.leader.send(Server.pressures.add(100, ""))
     wait(5s)
     expect tab.count(css(".pressure-picker button")) == 3
-    expect shown_pressure(tab) == (chosen else "200 kPa")
+    if start is :pick_turbine and chosen is none {
+      expect tab.count(css(".pressure-picker [aria-pressed=true]")) == 0
+    } else {
+      expect shown_pressure(tab) == (chosen else "200 kPa")
+    }
   })
 }

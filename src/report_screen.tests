@@ -83,20 +83,24 @@ test "a lab's only pressure is chosen already, and stays so when another is list
 // Each place on the screen that saves a run.
 type Way = one_run | sweep | level
 
-// Reports 12 kW as rough on Francis, if the screen offers that way to do it.
+fn is_offered(tab: BrowserTab, target: Str) -> Bool {
+  becomes_true(10s, () => tab.is_visible(target))
+}
+
+// Reports 12 kW as rough on Francis, as soon as the screen offers that way to do it, if it does.
 fn try_to_report(tab: BrowserTab, way: Way) {
   tab.type("Turbine", "Francis")
   match way {
-    :one_run => if tab.is_visible("Power (kW)") {
+    :one_run => if is_offered(tab, "Power (kW)") {
       type_run(tab, "12", "81", "Rough")
       tab.press_in("Power (kW)", "enter")
     }
-    :sweep => if tab.is_visible("Paste from a spreadsheet") {
+    :sweep => if is_offered(tab, "Paste from a spreadsheet") {
       tab.click("Paste from a spreadsheet")
       tab.type("Rows", "12,81,rough")
       tab.click(css("form:has(textarea) button"))
     }
-    :level => if becomes_true(10s, () => tab.is_visible("Francis, 12 kW: untested")) {
+    :level => if is_offered(tab, "Francis, 12 kW: untested") {
       tab.click("Francis, 12 kW: untested")
       tab.type(css(".level-sheet [name=efficiency]"), "81")
       tab.click(css(".level-sheet [value=rough]"))
@@ -126,8 +130,12 @@ test "a run is saved at the last pressure that was named or pressed, and else no
     tab = lab.ann.open_tab(if named is some(it) { "/report?pressure={it}" } else { "/report" })
 
     // The old pressure's levels are all that the page has until the server answers.
-    tab.set_network(:late_reply(5s), only: "survey/at_pressure")
-    if pressed is some(it) { tab.click("{it} kPa") }
+    if pressed is some(it) {
+      if each(false, true) { tab.type("Turbine", "Francis") }
+      tab.set_network(:late_reply(5s), only: "survey/at_pressure")
+      tab.click("{it} kPa")
+    }
+
     try_to_report(tab, each(Way.all))
     match (pressed, named) {
       (some(it), _) | (none, some(it)) => expect tested(lab) == ["{it} kPa 12 kW 81.00% rough"]
@@ -184,6 +192,30 @@ test "after any detour, what was typed is still in its field or is quoted in a n
     tab.type(form.field, typed)
     take_detour(lab, tab, each(Detour.all))
     tab.click(form.title)
-    expect tab.value(form.field) == typed or tab.has_text(css("body"), "You had typed: “{typed}”")
+    expect is_kept(tab, form, typed)
   })
+}
+
+test "typing outlasts a link to the map and back, in whichever order the choices are made" {
+  set_time_limit(3m)
+  play(() => {
+    (tab, form, typed) = (open_lab().ann.open_tab("/report"), each(Form.all), "12,81,rough")
+    choose_place(tab, is_turbine_first: each(false, true))
+    tab.click(form.title)
+    tab.type(form.field, typed)
+    for link in ["Map", "Report"] { tab.click(role(:link, link)) }
+    choose_place(tab, is_turbine_first: each(false, true))
+    tab.click(form.title)
+    expect is_kept(tab, form, typed)
+  })
+}
+
+fn choose_place(tab: BrowserTab, is_turbine_first: Bool) {
+  if is_turbine_first { tab.type("Turbine", "Francis") }
+  tab.click("300 kPa")
+  if not is_turbine_first { tab.type("Turbine", "Francis") }
+}
+
+fn is_kept(tab: BrowserTab, form: Form, typed: Str) -> Bool {
+  tab.value(form.field) == typed or tab.has_text(css("body"), "You had typed: “{typed}”")
 }

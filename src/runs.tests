@@ -203,7 +203,7 @@ test "the report screen saves a run for the turbine and the pressure that are ch
 test "a pasted sweep is only sent once every row can be read" with test_tabs {
   play(() => {
     lab = open_lab()
-    tab = lab.ann.open_tab("/report?turbine={lab.francis}")
+    tab = lab.ann.open_tab("/report?turbine={lab.francis}&pressure=200")
     tab.click("Paste from a spreadsheet")
     tab.type("Rows", "10,80,smooth\n12,81,shaky\n11,82,rough")
     expect tab.texts(css(".preview")) == ["Row 2: “shaky” should be smooth or rough."]
@@ -220,7 +220,7 @@ test "a pasted sweep is only sent once every row can be read" with test_tabs {
 test "every pasted row is saved as it was typed, even where a level was run again" with test_tabs {
   play(() => {
     lab = open_lab()
-    tab = lab.ann.open_tab("/report?turbine={lab.francis}")
+    tab = lab.ann.open_tab("/report?turbine={lab.francis}&pressure=200")
     tab.click("Paste from a spreadsheet")
     tab.type("Rows", "12\t88.5\tsmooth\t\"ditto\n13\t87\trough\t\"")
     expect tab.count(css(".preview li")) == 2 and tab.is_disabled("Report for Francis at 200 kPa")
@@ -256,7 +256,7 @@ test "the level's form and a pasted sweep both report at the pressure that's cho
 test "a pasted sweep outlasts a look at the other tab, and at a level's runs" with test_tabs {
   play(() => {
     lab = open_lab()
-    tab = lab.ann.open_tab("/report?turbine={lab.francis}")
+    tab = lab.ann.open_tab("/report?turbine={lab.francis}&pressure=200")
     tab.click("Paste from a spreadsheet")
     tab.type("Rows", "12,81,rough")
     tab.click("One run")

@@ -61,7 +61,7 @@ view Navigation(is_leader: Bool) {
     <a href={at_same_pressure("/share")} aria-current={current("share")}>
       <Icon name={icons.scale}/>"Share"
     </a>
-    <a href={at_same_pressure("/report")} aria-current={current("report")}>
+    <a href={report_address()} aria-current={current("report")}>
       <Icon name={icons.clipboard_pen}/>"Report"
     </a>
     <a href="/logbook" aria-current={current("logbook")}><Icon name={icons.book_open}/>"Logbook"</a>
@@ -93,6 +93,11 @@ view Count(of: Int?) {
 // Carries the chosen pressure from one screen to the next.
 fn at_same_pressure(path: Href) -> Href {
   if router.query("pressure") is some(pressure) { "{path}?pressure={pressure}" } else { path }
+}
+
+// A pressure that was looked at on another screen needn't be the one that a run was made at.
+fn report_address() -> Href {
+  if current("report") is none { "/report" } else { at_same_pressure("/report") }
 }
 
 // The `aria-current` of a link to the screens whose paths begin with `section`.

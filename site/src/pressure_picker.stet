@@ -1,7 +1,7 @@
 import ../../share/measures { Pressure }
 import ../../src/pressures { ListedPressure }
 
-pub view PressurePicker(listed: [ListedPressure], chosen: Pressure, on.pick: Pressure) {
+pub view PressurePicker(listed: [ListedPressure], chosen: Pressure?, on.pick: Pressure) {
   <div class="segmented pressure-picker" role="group" aria-label="Water pressure">
     for pressure in listed {
       <button

@@ -1,5 +1,6 @@
 // Where an engineer reports runs, one at a time or a whole sweep at once.
 import calls
+import router
 import widgets/tabs
 import widgets/toasts
 import ../../share/measures { Measurement, Power, Pressure, Sweep }
@@ -10,7 +11,7 @@ import ./layout { Field, Heading, Shell }
 import ./level_sheet { LevelSheet }
 import ./map_screen { shared_scale, TurbineChart }
 import ./pasted_runs { Pasted }
-import ./pressure_picker { NeedsSetup, pinned, PressurePicker }
+import ./pressure_picker { NeedsSetup, PressurePicker }
 import ./run_fields { RunFields }
 import ./spans { spans }
 
@@ -19,37 +20,62 @@ table Entry | label: Str {
   sweep     | "Paste from a spreadsheet"
 }
 
+// `pressure` is none until it has been chosen. Runs are saved at it, and never at the survey's, which
+// is the lowest until then, and the old one until the server has answered.
 view ReportScreen(edit pressure: Pressure? = none, edit turbine: Text = "") at "/report" in Shell {
   live all_pressures = await Server.pressures.list()
   live surveyed = await Server.survey.at_pressure(@pressure)
+  live turbines = @surveyed?.turbines else []
+
+  // It goes in the address like any other choice, so that it stays if another is listed.
+  task choose_only_pressure {
+    run while @pressure is none and @all_pressures.size == 1 and not @turbines.is_empty()
+
+    @pressure = @all_pressures[0].kilopascals
+  }
+
+  // Typing only comes back to the very address that it was left at, so `pressure` always goes first.
+  fn choose_pressure(picked: Pressure) {
+    if @pressure is none and @turbine != "" {
+      router.replace("/report?pressure={picked}&turbine={@turbine}")
+    } else {
+      @pressure = picked
+    }
+  }
 
   <Heading
     title="Report runs"
     about="Each run is pooled with the rest of the lab's as soon as it's saved."
-  >
-    if @surveyed is some(shown) {
-      <PressurePicker listed={@all_pressures} chosen={shown.pressure} on.pick={@pressure = value}/>
-    }
-  </Heading>
-  if @surveyed is some(shown) and not shown.turbines.is_empty() {
-    <label class="form-width">
-      "Turbine"
-      <select
-        value={@turbine}
-        on.change={(@turbine, @pressure) = (value, pinned(@pressure, shown.pressure))}
-      >
-        <option value="">"Choose one"</option>
-        for listed in shown.turbines { <option value={listed.id}>{listed.details.name}</option> }
-      </select>
-    </label>
-    if shown.turbines.first_where(it => it.id == @turbine) is some(chosen) {
-      <KnownLevels turbine={chosen} pressure={shown.pressure}/>
-      <EntryForms turbine={chosen} pressure={shown.pressure}/>
-    } else {
-      <p class="empty">"Choose the turbine and the pressure that you tested."</p>
-    }
-  } else {
+  />
+  if @turbines.is_empty() {
     <NeedsSetup what="a turbine and a water pressure"/>
+  } else {
+    <div class="run-place">
+      <label>
+        "Turbine"
+        <select value={@turbine} on.change={@turbine = value}>
+          <option value="">"Choose one"</option>
+          for listed in @turbines { <option value={listed.id}>{listed.details.name}</option> }
+        </select>
+      </label>
+      <fieldset>
+        <legend>"Pressure"</legend>
+        <PressurePicker listed={@all_pressures} chosen={@pressure} on.pick={choose_pressure(value)}/>
+      </fieldset>
+    </div>
+    match (@turbines.first_where(it => it.id == @turbine), @pressure) {
+      (some(chosen), some(kilopascals)) => {
+        if @surveyed?.pressure == kilopascals {
+          <KnownLevels turbine={chosen} pressure={kilopascals}/>
+        } else {
+          <div class="skeleton awaited-chart"></div>
+        }
+        <EntryForms turbine={chosen} pressure={kilopascals}/>
+      }
+      (some(_), none) => <p class="empty">"Choose the pressure that you tested."</p>
+      (none, some(_)) => <p class="empty">"Choose the turbine that you tested."</p>
+      (none, none) => <p class="empty">"Choose the turbine and the pressure that you tested."</p>
+    }
   }
 }
 
