@@ -159,6 +159,7 @@ type Detour =
   | other_turbine
   | no_turbine
   | map
+  | own_link
   | reload
   | colleague
 
@@ -175,6 +176,10 @@ fn take_detour(lab: Lab, tab: BrowserTab, detour: Detour) {
     :map => {
       tab.click(role(:link, "Map"))
       tab.back()
+    }
+    :own_link => {
+      tab.click(role(:link, "Report"))
+      tab.type("Turbine", "Francis")
     }
     :reload => tab.reload()
     :colleague => lab.bo.send(smooth(lab.francis, 15))
