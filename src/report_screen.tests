@@ -117,7 +117,11 @@ test "no other screen chooses the pressure for Report, whatever its own address 
     lab = open_lab()
     path = each("/", "/share", "/logbook", "/disputes", "/lab", "/account")
     tab = lab.ann.open_tab("{path}?pressure=300")
-    tab.click(role(:link, "Report"))
+
+    // The second press comes while the other screen is still showing.
+    tab.set_network(:late_reply(2s), only: "survey/at_pressure")
+    for _ in 0..2 { tab.click(role(:link, "Report")) }
+    wait(5s)
     for way in Way.all { try_to_report(tab, way) }
     expect tested(lab).is_empty() and tab.count(css(".chart")) == 0
   })
@@ -177,10 +181,7 @@ fn take_detour(lab: Lab, tab: BrowserTab, detour: Detour) {
       tab.click(role(:link, "Map"))
       tab.back()
     }
-    :own_link => {
-      tab.click(role(:link, "Report"))
-      tab.type("Turbine", "Francis")
-    }
+    :own_link => tab.click(role(:link, "Report"))
     :reload => tab.reload()
     :colleague => lab.bo.send(smooth(lab.francis, 15))
   }
