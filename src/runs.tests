@@ -1,8 +1,10 @@
 import calls { Edit }
 import test_tabs { becomes_true, css, role }
 import server/scenarios
-import ./lab { decision, open_lab, rough, runs_at, smooth }
+import ./lab { decision, Lab, open_lab, rough, runs_at, smooth }
 import ./main { play }
+import ./planner
+import ./survey
 import ./pressures { ListedPressure }
 import ./turbines { Details, ListedTurbine }
 
@@ -84,6 +86,45 @@ test "a dismissal takes a reason, and stays on record when the run is restored" 
 
     // The run stands as it did at first, but a dismissal from back then mustn't undo the restoring.
     expect lab.leader.send(decision(:dismiss, newest)) fails e and e.code == "changed_elsewhere"
+  })
+}
+
+test "a withdrawn run can't be restored, but its author can report it afresh" with test_tabs {
+  play(() => {
+    lab = open_lab()
+    for run in [smooth(lab.francis, 15), smooth(lab.kaplan, 10)] { lab.ann.send(run) }
+    lab.ann.send(decision(:withdraw, runs_at(lab.ann, lab.francis, 15)[0]))
+
+    office = lab.leader.open_tab("/?turbine={lab.francis}&power=15")
+    expect office.texts(css(".run"))
+      == ["Smooth 90.00% ann, now Withdrawn by ann, now: A loose sensor"]
+    withdrawn = runs_at(lab.leader, lab.francis, 15)[0]
+    expect lab.leader.send(decision(:restore, withdrawn)) fails e and e.kind is :forbidden
+    expect runs_at(lab.leader, lab.francis, 15) == [withdrawn]
+    expect lab.bo.send(Server.planner.plan(200, [], 25)) is some(plan) and plan.best is none
+
+    lab.ann.send(smooth(lab.francis, 15))
+    best = lab.bo.send(Server.planner.plan(200, [], 25))?.best else panic("there's a smooth pair")
+    expect (best.first.level.power, best.second.level.power) == (15, 10) and best.efficiency == 90
+  })
+}
+
+test "a leader can restore a run of their own that they dismissed, but not one that they withdrew" {
+  play(() => {
+    Lab { leader, francis, .. } = open_lab()
+    for power in [15, 16] { leader.send(smooth(francis, power)) }
+    leader.send(decision(:withdraw, runs_at(leader, francis, 15)[0]))
+    leader.send(decision(:dismiss, runs_at(leader, francis, 16)[0]))
+    expect leader.send(decision(:restore, runs_at(leader, francis, 15)[0])) fails e
+      and e.kind is :forbidden
+
+    leader.send(decision(:restore, runs_at(leader, francis, 16)[0]))
+    map = leader.send(Server.survey.at_pressure(200)) else panic("it's a listed pressure")
+    expect map.turbines[0].levels.map(it => "{it.power} {it.smoothness.name}") == ["16 smooth"]
+
+    leader.send(decision(:withdraw, runs_at(leader, francis, 16)[0]))
+    expect leader.send(decision(:restore, runs_at(leader, francis, 16)[0])) fails e
+      and e.kind is :forbidden
   })
 }
 
