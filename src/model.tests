@@ -8,7 +8,7 @@ import ./disputes
 import ./lab { decision, Lab, open_lab }
 import ./main { play }
 import ./planner { Sharing }
-import ./runs { Action }
+import ./runs { Action, ShownRun }
 import ./survey
 import ./turbines { Details }
 
@@ -40,11 +40,12 @@ table Feel | smoothness: Smoothness {
 }
 
 data Trial { rig: Rig, head: Head, power: TestedPower, grade: Grade, feel: Feel }
-data ModelRun { trial: Trial, stands: Bool = true }
+data ModelRun { trial: Trial, stands: Bool = true, is_withdrawn: Bool = false }
 data Model { runs: List<ModelRun> = [], retired: Set<Rig> = Set() }
 
-// `flip` dismisses a run that stands, and restores one that doesn't.
-type Step = report(Trial) | flip(u8) | switch_service(Rig) | crash
+// `flip` dismisses a run that stands, and tries to restore one that doesn't. In `withdraw`, its
+// author tries to take one back, and the leader then flips it.
+type Step = report(Trial) | flip(u8) | withdraw(u8) | switch_service(Rig) | crash
 type Steps = List<Step> where it.size <= 16
 
 data Spot { rig: Rig, power: Int, smooth_count: Int, rough_count: Int, hundredths: Int }
@@ -115,14 +116,20 @@ fn take_step(lab: Lab, ids: [Text], edit model: Model, step: Step) {
 
       model.runs.push(ModelRun { trial })
     }
-    :flip(back) => if not model.runs.is_empty() {
+    :flip(back) | :withdraw(back) => if not model.runs.is_empty() {
       number = model.runs.size - 1 - Int(back) % model.runs.size
       edit run = model.runs[number]
-      Trial { rig, head, power, .. } = run.trial
-      shown = lab.leader.send(Server.runs.at_level(ids[Int(rig)], head.pressure, power))
-      meant = shown.first_where(it => it.note == "{number}") else panic("the run is missing")
-      lab.leader.send(decision(if run.stands { Action.dismiss } else { Action.restore }, meant))
-      run.stands = not run.stands
+      if step is :withdraw(_) {
+        reply = lab.ann.post_call(decision(:withdraw, find_run(lab, ids, run.trial, number)))
+        is_allowed = run.stands and run.trial.feel is not :shaking
+        expect reply.status() == if is_allowed { 200 } else { 403 }
+        if is_allowed { (run.stands, run.is_withdrawn) = (false, true) }
+      }
+
+      action = if run.stands { Action.dismiss } else { Action.restore }
+      reply = lab.leader.post_call(decision(action, find_run(lab, ids, run.trial, number)))
+      expect reply.status() == if run.is_withdrawn { 403 } else { 200 }
+      if not run.is_withdrawn { run.stands = not run.stands }
     }
     :switch_service(rig) => {
       was = copy lab.leader.send(Server.turbines.list())[Int(rig)].details
@@ -135,6 +142,13 @@ fn take_step(lab: Lab, ids: [Text], edit model: Model, step: Step) {
       start([])
     }
   }
+}
+
+// Each run's note is its number.
+fn find_run(lab: Lab, ids: [Text], trial: Trial, number: Int) -> ShownRun {
+  Trial { rig, head, power, .. } = trial
+  shown = lab.leader.send(Server.runs.at_level(ids[Int(rig)], head.pressure, power))
+  shown.first_where(it => it.note == "{number}") else panic("the run is missing")
 }
 
 fn compare_map(lab: Lab, model: Model, head: Head) {

@@ -222,6 +222,8 @@ spec fn may_decide(db: State, user: User, action: Action, run: Run) -> Bool {
   match action {
     :withdraw => is_member and author_id == user.id and smoothness is :smooth and run.stands()
     :dismiss => is_leader and run.stands()
-    :restore => is_leader and not run.stands() and db.lists_level(turbine_id, pressure, power)
+    :restore => is_leader
+      and run.decisions.last()?.action == :dismiss
+      and db.lists_level(turbine_id, pressure, power)
   }
 }

@@ -109,6 +109,14 @@ pub State is saved_state.Stored {
     kept_only_withdraws =
       tx.keeps_rule("an engineer can only withdraw their own run", only_withdraws or is_leader)
     proved require kept_only_withdraws
+
+    // Nor may it be dismissed, since it could then be restored.
+    stays_withdrawn = runs.all_changes(before.runs, (_, old_run, new_run) => {
+      old_run?.status() != :withdrawn or new_run?.status() == :withdrawn
+    })
+
+    kept_stays_withdrawn = tx.keeps_rule("a withdrawn run stays withdrawn", stays_withdrawn)
+    proved require kept_stays_withdrawn
   }
 
   // These are also tested on all the rows that a new release starts with. A run can be left without

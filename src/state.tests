@@ -21,7 +21,7 @@ fn force(edit lab: State, id: Str, action: Action, by_id: Str) {
   _ = lab.runs.update(id, run => run.decisions.push(decision))
 }
 
-// Ann has reported three runs, and Lee has dismissed the last.
+// Ann has reported four runs. She has withdrawn one, and Lee has dismissed another.
 fn sample_state() -> State {
   var sample = State {}
   sample.turbines.insert("francis", francis)
@@ -30,6 +30,8 @@ fn sample_state() -> State {
   sample.runs.insert("rough", Run { report: report_by("ann", :rough) })
   sample.runs.insert("dismissed", Run { report: report_by("ann") })
   force(edit sample, "dismissed", :dismiss, "lee")
+  sample.runs.insert("withdrawn", Run { report: report_by("ann") })
+  force(edit sample, "withdrawn", :withdraw, "ann")
   sample
 }
 
@@ -96,6 +98,11 @@ test "an engineer can only withdraw their own run" {
     "ann",
     lab => force(edit lab, "dismissed", each(:restore, :withdraw), "ann"),
   )
+}
+
+test "a withdrawn run stays withdrawn" {
+  expect is_allowed("lee", lab => force(edit lab, "dismissed", :restore, "lee"))
+  expect not is_allowed("lee", lab => force(edit lab, "withdrawn", each(:restore, :dismiss), "lee"))
 }
 
 test "a run is at a level and a pressure that the lab lists" {
