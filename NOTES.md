@@ -10,7 +10,6 @@ The brief is silent on these. Each says what the app does today.
 - **May one turbine carry the whole load while the other stands still?** No. A pair is two different turbines, each at a tested level.
 - **May a pasted note span several lines?** No, it's shown as a problem. It can't be told from two stray quotes with a rough run between them.
 - **Should a pasted efficiency of 0.88 be refused?** It's taken as 0.88%, so a column of fractions makes its levels look very inefficient. A heading's units aren't read either, so "Power (MW)" is taken as kW.
-- **May a leader restore a smooth run that its author withdrew?** Yes, with a reason. A level can then be suggested on a run that its author has disowned. The alternative is to restore only what a leader dismissed.
 - **May two people have the same name?** Yes. People choose their own, and runs show only the name, so a second "Ann" can't be told from the first. Only the People screen has their addresses.
 - **How large may a lab be?** There's no limit on turbines, or on a member's runs or calls, and runs are never deleted. With 20 turbines of 1,000 tested levels at one pressure, Share's chart takes 6 s and its checked pairs are 70 MB. With 32, a request for a total fails. Labs like that would need the pairs sent a page at a time, and a faster chart.
 - **Which units?** Whole kilowatts from 1 to 1,000 for a turbine, whole kilopascals from 1 to 20,000, and efficiencies from 0.01% to 100%.
@@ -25,6 +24,7 @@ Who may do what:
 
 Runs:
 - One rough report stands against any number of smooth ones, until a leader dismisses it.
+- A run that is withdrawn never stands again. Only a dismissed run can be restored.
 - A member's report at a listed level and pressure is accepted, and saved as it was sent.
 - Report saves a run only at a pressure that was chosen for it, or that was the lab's only one.
 - Nobody reports a run under someone else's account.
@@ -44,6 +44,7 @@ Suggestions:
 - No two turbines have the same name, whatever its case.
 - A turbine or a pressure that has runs can't be removed. A leader can take a turbine out of service, which keeps it on the map and open to reports, but out of every pair.
 - Dismissing or restoring a run takes a reason, which the whole lab can read. A leader may dismiss a smooth run too, or one of their own.
+- A run's last decision says whether it stands. So one that an earlier release restored after a withdrawal still stands, and can be dismissed, restored or withdrawn like any other.
 - A run keeps standing when its author leaves the lab.
 - Map and Share show the last screen's pressure, or else the lowest, until another is chosen. Opening a level or asking for a total keeps them at their pressure, whatever is listed later.
 - Report opens with no pressure chosen, unless its address names one or the lab lists only one. Until there is one, it asks for it, and has no levels and no forms. The choice then stays, whatever is listed later.

@@ -220,23 +220,24 @@ pub fn Member.refusal(self, action: Action, run: Run) -> Str? {
   claim if @is_leader and action is :dismiss and run.stands() { result is none }
 
   is_author = run.report.author_id == @id
-  decision_rules(action, run.stands(), run.report.smoothness, is_author, @is_leader)
+  decision_rules(action, run.status(), run.report.smoothness, is_author, @is_leader)
 }
 
 // The first row that matches wins.
 table decision_rules(
   action: Action,
-  stands: Bool,
+  status: Status,
   smoothness: Smoothness,
   is_author: Bool,
   is_leader: Bool,
 ) -> Str? {
-  :dismiss or :restore  | _     | _      | _     | false => "Only a lab leader can do that."
-  :restore              | true  | _      | _     | _     => "That run already stands."
-  :withdraw or :dismiss | false | _      | _     | _     => "That run has already been set aside."
-  :withdraw             | _     | :rough | _     | _     => "A rough report stands until a leader dismisses it."
-  :withdraw             | _     | _      | false | _     => "You can only withdraw your own run."
-  _                     | _     | _      | _     | _     => none
+  :restore              | :withdrawn               | _      | _     | _     => "A withdrawal is final. Its author can report the run afresh."
+  :dismiss or :restore  | _                        | _      | _     | false => "Only a lab leader can do that."
+  :restore              | :standing                | _      | _     | _     => "That run already stands."
+  :withdraw or :dismiss | :withdrawn or :dismissed | _      | _     | _     => "That run has already been set aside."
+  :withdraw             | _                        | :rough | _     | _     => "A rough report stands until a leader dismisses it."
+  :withdraw             | _                        | _      | false | _     => "You can only withdraw your own run."
+  _                     | _                        | _      | _     | _     => none
 }
 
 fn State.check_level(self, member: Member, report: Report) {

@@ -45,7 +45,8 @@ pub data Run { report: Report, decisions: List<Decision> = [] }
 pub type Status = standing | withdrawn | dismissed
 
 pub fn Run.status(self) -> Status {
-  // The rules, the map and the planner all rely on this, so only its own claims would notice a slip.
+  // The rules, the map and the planner all rely on this, so only its own claims would notice a
+  // slip.
   claim (result is :standing)
     == (@decisions.is_empty() or @decisions[@decisions.size - 1].action is :restore)
   claim (result is :withdrawn)

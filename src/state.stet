@@ -8,7 +8,7 @@ import server/members
 import server/saved_state
 import server/store
 import ../share/measures { Pressure, Remark, Smoothness }
-import ./records { Action, Decision, PressureLabel, Report, Run, Turbine, UserName }
+import ./records { Action, Decision, PressureLabel, Report, Run, Status, Turbine, UserName }
 import ./roles { Role }
 
 pub type State {

@@ -1,5 +1,6 @@
 // These tests break each rule on purpose. The mutations never do, so nothing else would notice if a
 // rule were weakened or removed.
+import ./runs { shown_run, ShownRun }
 
 const francis = Turbine { name: "Francis", lowest: 10, highest: 20 }
 
@@ -124,4 +125,31 @@ test "a turbine or a pressure isn't taken from under its runs" {
 
   expect not is_allowed("lee", lab => lab.turbines.remove("francis"))
   expect not is_allowed("lee", lab => lab.pressures.remove(200))
+}
+
+// ## Data from an earlier release
+
+// Decides as the server would, under its rules, and returns the run as it's then shown.
+fn decide_as(edit lab: State, user_id: Str, id: Str, action: Action) -> ShownRun {
+  (before, role) = (copy lab, role_of(user_id))
+  member = Member { id: user_id, is_leader: role is :leader }
+  var tx = saved_state.fake_tx(user_id, Moment.epoch(), role.rank())
+  lab.decide(member, tx, id, action, "A reason")
+  saved_state.run_rules(before, lab, edit tx)
+  expect tx.broken_rule is none
+  shown_run(lab, member, id, lab.run(member, id))
+}
+
+test "a run that was withdrawn and then restored still stands, until it's withdrawn again" {
+  var lab = sample_state()
+  force(edit lab, "withdrawn", :restore, "lee")
+  lee = Member { id: "lee", is_leader: true }
+  shown = shown_run(lab, lee, "withdrawn", lab.run(lee, "withdrawn"))
+  expect shown.status is :standing and shown.allowed == [:dismiss]
+  expect shown.decisions.map(it => it.action) == [:withdraw, :restore]
+
+  expect decide_as(edit lab, "lee", "withdrawn", :dismiss).allowed == [:restore]
+  expect decide_as(edit lab, "lee", "withdrawn", :restore).status is :standing
+  expect decide_as(edit lab, "ann", "withdrawn", :withdraw).status is :withdrawn
+  expect decide_as(edit lab, "lee", "withdrawn", :restore) fails e and e.kind is :forbidden
 }

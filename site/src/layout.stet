@@ -95,8 +95,8 @@ fn at_same_pressure(path: Href) -> Href {
   if router.query("pressure") is some(pressure) { "{path}?pressure={pressure}" } else { path }
 }
 
-// A pressure that was looked at on another screen needn't be the one that a run was made at. Report's
-// own choices stay, and with them what has been typed.
+// A pressure that was looked at on another screen needn't be the one that a run was made at.
+// Report's own choices stay, and with them what has been typed.
 fn report_address() -> Href {
   is_showing = router.shown_url().starts_with("/report")  // and not just on its way
   if is_showing { router.with_current_query("/report") } else { "/report" }

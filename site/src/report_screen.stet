@@ -20,8 +20,8 @@ table Entry | label: Str {
   sweep     | "Paste from a spreadsheet"
 }
 
-// `pressure` is none until it has been chosen. Runs are saved at it, and never at the survey's, which
-// is the lowest until then, and the old one until the server has answered.
+// `pressure` is none until it has been chosen. Runs are saved at it, and never at the survey's,
+// which is the lowest until then, and the old one until the server has answered.
 view ReportScreen(edit pressure: Pressure? = none, edit turbine: Text = "") at "/report" in Shell {
   live all_pressures = await Server.pressures.list()
   live surveyed = await Server.survey.at_pressure(@pressure)
@@ -34,7 +34,8 @@ view ReportScreen(edit pressure: Pressure? = none, edit turbine: Text = "") at "
     @pressure = @all_pressures[0].kilopascals
   }
 
-  // Typing only comes back to the very address that it was left at, so `pressure` always goes first.
+  // Typing only comes back to the very address that it was left at, so `pressure` always goes
+  // first.
   fn choose_pressure(picked: Pressure) {
     if @pressure is none and @turbine != "" {
       router.replace("/report?pressure={picked}&turbine={@turbine}")
@@ -60,7 +61,11 @@ view ReportScreen(edit pressure: Pressure? = none, edit turbine: Text = "") at "
       </label>
       <fieldset>
         <legend>"Pressure"</legend>
-        <PressurePicker listed={@all_pressures} chosen={@pressure} on.pick={choose_pressure(value)}/>
+        <PressurePicker
+          listed={@all_pressures}
+          chosen={@pressure}
+          on.pick={choose_pressure(value)}
+        />
       </fieldset>
     </div>
     match (@turbines.first_where(it => it.id == @turbine), @pressure) {

@@ -19,10 +19,11 @@ table past_tense(action: Action) -> Str {
 }
 
 table consequence(action: Action, smoothness: Smoothness) -> Str {
-  :restore | :rough  => "Its level will be rough, and out of every suggestion."
-  :restore | :smooth => "It will count toward its level again."
-  _        | :rough  => "Unless another rough report stands, any smooth run at this level will let it be suggested."
-  _        | :smooth => "It will stay on record, but won't count toward its level."
+  :withdraw | _       => "It will stay on record, but will never count again. You can report it afresh."
+  :restore  | :rough  => "Its level will be rough, and out of every suggestion."
+  :restore  | :smooth => "It will count toward its level again."
+  _         | :rough  => "Unless another rough report stands, any smooth run at this level will let it be suggested."
+  _         | :smooth => "It will stay on record, but won't count toward its level."
 }
 
 pub view SmoothnessBadge(smoothness: Smoothness) {
