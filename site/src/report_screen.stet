@@ -68,18 +68,21 @@ view ReportScreen(edit pressure: Pressure? = none, edit turbine: Text = "") at "
         />
       </fieldset>
     </div>
-    match (@turbines.first_where(it => it.id == @turbine), @pressure) {
-      (some(chosen), some(kilopascals)) => {
+    if @turbines.first_where(it => it.id == @turbine) is some(chosen) {
+      if @pressure is some(kilopascals) {
         if @surveyed?.pressure == kilopascals {
           <KnownLevels turbine={chosen} pressure={kilopascals}/>
         } else {
           <div class="skeleton awaited-chart"></div>
         }
         <EntryForms turbine={chosen} pressure={kilopascals}/>
+      } else {
+        <p class="empty">"Choose the pressure that you tested."</p>
       }
-      (some(_), none) => <p class="empty">"Choose the pressure that you tested."</p>
-      (none, some(_)) => <p class="empty">"Choose the turbine that you tested."</p>
-      (none, none) => <p class="empty">"Choose the turbine and the pressure that you tested."</p>
+    } else if @pressure is none {
+      <p class="empty">"Choose the turbine and the pressure that you tested."</p>
+    } else {
+      <p class="empty">"Choose the turbine that you tested."</p>
     }
   }
 }
