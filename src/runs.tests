@@ -258,6 +258,28 @@ test "a pasted sweep is only sent once every row can be read" with test_tabs {
   })
 }
 
+test "a pasted fraction saves nothing, though the form for one run takes so little" with test_tabs {
+  play(() => {
+    lab = open_lab()
+    tab = lab.ann.open_tab("/report?turbine={lab.francis}&pressure=200")
+    tab.click("Paste from a spreadsheet")
+    tab.type("Rows", "12,88,smooth\n13,0.87,rough")
+    expect tab.has_text(css(".preview"), "Row 2: “0.87” may be a fraction.")
+    expect tab.is_disabled("Report for Francis at 200 kPa")
+
+    tab.type("Rows", "12,0.88%,rough\n12,1.01,smooth")
+    tab.click("Report for Francis at 200 kPa")
+    tab.click("One run")
+    tab.type("Power (kW)", "12")
+    tab.type("Efficiency (%)", "0.5")
+    tab.click(role(:radio, "Smooth"))
+    tab.click("Report for Francis at 200 kPa")
+    expect runs_at(lab.bo, lab.francis, 12).map(run => "{run.efficiency} {run.smoothness.name}")
+      == ["0.50 smooth", "1.01 smooth", "0.88 rough"]
+    expect runs_at(lab.bo, lab.francis, 13).is_empty()
+  })
+}
+
 test "every pasted row is saved as it was typed, even where a level was run again" with test_tabs {
   play(() => {
     lab = open_lab()

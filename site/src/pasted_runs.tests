@@ -34,6 +34,17 @@ test "each row that can't be read is named, even the first" {
   ]
 }
 
+test "an efficiency that may be a fraction is a problem, unless it has a % sign" {
+  advice = "may be a fraction. Write 88 for 88%, or add % if so little is meant."
+  expect read("12,0.88,smooth", 10, 20).problems == ["Row 1: “0.88” {advice}"]
+  expect read("12,1,rough", 10, 20).problems == ["Row 1: “1” {advice}"]
+  expect read("12;0,88;smooth", 10, 20).problems == ["Row 1: “0,88” {advice}"]
+  expect read("12\t0.8825\tsmooth", 10, 20).problems == ["Row 1: “0.8825” {advice}"]
+  expect read("12,88,smooth\n13,0.87,rough", 10, 20).problems == ["Row 2: “0.87” {advice}"]
+  expect runs_in("12,0.88%,rough") == ["12|0.88|rough|"]
+  expect runs_in("12,1.01,smooth") == ["12|1.01|smooth|"]
+}
+
 test "a blank line still counts as a row, so that a problem is easy to find" {
   expect read("12,90,smooth\n\n12,90,ok", 10, 20).problems
     == ["Row 3: “ok” should be smooth or rough."]
