@@ -72,6 +72,11 @@ fn read_line(
 
   claim if succeeds and has_digit(line) { result is not none }
 
+  // Nobody's 88% is taken for 0.88%.
+  claim if succeeds and result is some(run) and run.efficiency <= 1 {
+    cells_in(line, separator) returns cells and cells[1].ends_with("%")
+  }
+
   cells = cells_in(line, separator)
   is_filler = cells.all(cell => cell.is_empty()) or (is_first and is_heading(cells))
   if is_filler and not has_digit(line) { return none }

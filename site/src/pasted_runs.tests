@@ -192,3 +192,27 @@ test "good rows are always read as they were typed" (typed: List<TypedRun>) {
     expect pasted.problems.is_empty() and are_read_as_typed(pasted, typed)
   }
 }
+
+fn is_saved_as(row: Str, meant: Percent) -> Bool {
+  pasted = read(row, 10, 20)
+  pasted.problems.is_empty() and pasted.runs.map(run => Percent(run.efficiency)) == [meant]
+}
+
+fn is_refused(row: Str) -> Bool {
+  pasted = read(row, 10, 20)
+  pasted.runs.is_empty() and pasted.problems.size == 1
+}
+
+test "every efficiency is saved as it was meant, unless it could be a fraction" {
+  set_time_limit(2m)
+  (gap, point) = each((",", "."), ("\t", "."), (";", ","))
+  for hundredths in 1..=10_000 {
+    meant = Percent.units(hundredths)
+    percent = "{hundredths / 100}{point}{(hundredths % 100).zero_pad(2)}"
+    fraction = "{hundredths / 10_000}{point}{(hundredths % 10_000).zero_pad(4)}"
+    expect is_refused("12{gap}{fraction}{gap}smooth")
+    expect is_saved_as("12{gap}{percent}%{gap}smooth", meant)
+    bare = "12{gap}{percent}{gap}smooth"
+    expect if hundredths > 100 { is_saved_as(bare, meant) } else { is_refused(bare) }
+  }
+}
