@@ -113,8 +113,7 @@ fn read_row(cells: [Text], lowest: Int, highest: Int) -> Measurement {
   run = Measurement {
     power: read_power(power, lowest, highest)
       else fail BadRow { why: "“{power}” isn't a whole number of kW from {lowest} to {highest}." },
-    efficiency: read_efficiency(efficiency)
-      else fail BadRow { why: "“{efficiency}” isn't a percentage, with up to two decimals." },
+    efficiency: read_efficiency(efficiency),
     smoothness: read_verdict(verdict)
       else fail BadRow { why: "“{verdict}” should be smooth or rough." },
     note: Remark.of(cells[3..].filter(cell => not cell.is_empty()).join(", "))
@@ -152,7 +151,24 @@ fn read_power(text: Str, lowest: Int, highest: Int) -> Power? {
   if lowest <= number <= highest { Power.of(number) } else { none }
 }
 
-fn read_efficiency(text: Str) -> Efficiency? {
+fn read_efficiency(text: Str) -> Efficiency {
   number = (text.strip_suffix("%") else text).trim().replace(",", ".")
-  Efficiency.of(try Percent.read(number))
+  if not text.ends_with("%") and may_be_fraction(number) {
+    fail BadRow {
+      why: "“{text}” may be a fraction. Write 88 for 88%, or add % if so little is meant.",
+    }
+  }
+
+  if Percent.read(number) is some(percent) and Efficiency.of(percent) is some(efficiency) {
+    return efficiency
+  }
+
+  fail BadRow { why: "“{text}” isn't a percentage, with up to two decimals." }
+}
+
+fn may_be_fraction(number: Str) -> Bool {
+  if Percent.read(number) is some(percent) { return 0 < percent <= 1 }
+
+  // A fraction such as 0.8825 has more decimals than a percentage may.
+  number.to_float() is some(fraction) and 0 < fraction <= 1
 }

@@ -162,7 +162,8 @@ type ListedPower = Int where 10 <= it <= 20
 data TypedRun { power: ListedPower, efficiency: Efficiency, smoothness: Smoothness, note: Note? }
 
 fn TypedRun.text(self, gap: Gap) -> Text {
-  figures = "{@power}{gap.text}{@efficiency}{gap.text}{@smoothness.name}"
+  sign = if @efficiency <= 1 { "%" } else { "" }
+  figures = "{@power}{gap.text}{@efficiency}{sign}{gap.text}{@smoothness.name}"
   if @note is some(note) { "{figures}{gap.text}{note.text}" } else { figures }
 }
 
