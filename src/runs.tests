@@ -280,6 +280,21 @@ test "a pasted fraction saves nothing, though the form for one run takes so litt
   })
 }
 
+test "a sweep isn't sent under a heading with other units" with test_tabs {
+  play(() => {
+    lab = open_lab()
+    tab = lab.ann.open_tab("/report?turbine={lab.francis}&pressure=200")
+    tab.click("Paste from a spreadsheet")
+    tab.type("Rows", "Power (hp),Efficiency,Result\n12,88,smooth")
+    expect tab.has_text(css(".preview"), "Row 1: the columns have to be Power (kW), Efficiency (%)")
+    expect tab.is_disabled("Report for Francis at 200 kPa")
+
+    tab.type("Rows", "Power (kW),Efficiency,Result\n12,88,smooth")
+    tab.click("Report for Francis at 200 kPa")
+    expect runs_at(lab.bo, lab.francis, 12).map(run => "{run.efficiency}") == ["88.00"]
+  })
+}
+
 test "every pasted row is saved as it was typed, even where a level was run again" with test_tabs {
   play(() => {
     lab = open_lab()

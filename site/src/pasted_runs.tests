@@ -83,6 +83,31 @@ test "a heading may name the verdicts, but only the first row can be one" {
   expect read("13,87,smooth\n{heading}", 10, 20).problems.size == 1
 }
 
+const heading_problem =
+  "Row 1: the columns have to be Power (kW), Efficiency (%), smooth or rough, and any note."
+
+test "a heading may name power in kW, and then efficiency" {
+  heading = each(
+    "Power,Efficiency,Result",
+    "POWER [KW],eff. %,Result",
+    "Power output (kW),Efficiency (%),Result,Note",
+    "Power in kW",
+  )
+  expect runs_in("{heading}\n12,88,smooth") == ["12|88.00|smooth|"]
+}
+
+test "a heading with another unit or another column is a problem" {
+  heading = each(
+    "Power (MW),Efficiency,Result",
+    "Power (hp),Efficiency,Result",
+    "Power (kWh),Efficiency,Result",
+    "Power output,Efficiency,Result",
+    "Power (kW),Flow (l/s),Result",
+    "Power (kW),,Result",
+  )
+  expect read("{heading}\n12,88,smooth", 10, 20).problems == [heading_problem]
+}
+
 test "a rough run that's on the same line as a smooth one isn't taken for its note" {
   expect read("12\t88\tsmooth\t\t13\t87\tRough", 10, 20).problems
     == ["Row 1: this says both smooth and rough. Give each run a line of its own."]
