@@ -242,3 +242,24 @@ test "every efficiency is saved as it was meant, unless it could be a fraction" 
     expect if hundredths > 100 { is_saved_as(bare, meant) } else { is_refused(bare) }
   }
 }
+
+// Every heading that these words make, where only "kW" and the first three names are right.
+test "rows are read under a heading exactly when it has kW and then efficiency" {
+  set_time_limit(2m)
+  for unit in ["kW", "W", "MW", "hp", "kWh", "kVA", "kW/s", "%", "kW or hp"] {
+    for power in ["Power ({unit})", "Power [{unit}]", "Power, {unit}", "Power output in {unit}"] {
+      for i, name in ["Efficiency", "Eff.", "Efficiency (%)", "Flow", "Head", "Coefficient", ""] {
+        for gap in ["\t", ",", ";"] {
+          typed = "\"{power}\"{gap}{name}{gap}Result\n12{gap}88{gap}smooth"
+          for text in [typed, typed.upper_ascii(), typed.lower_ascii()] {
+            if unit == "kW" and i < 3 {
+              expect runs_in(text) == ["12|88.00|smooth|"]
+            } else {
+              expect read(text, 10, 20).problems == [heading_problem]
+            }
+          }
+        }
+      }
+    }
+  }
+}
