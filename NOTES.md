@@ -9,7 +9,6 @@ The brief is silent on these. Each says what the app does today.
 - **Is a level smooth once its only report, a rough one, has been dismissed?** No, it's untested, since nobody has seen it run smoothly.
 - **May one turbine carry the whole load while the other stands still?** No. A pair is two different turbines, each at a tested level.
 - **May a pasted note span several lines?** No, it's shown as a problem. It can't be told from two stray quotes with a rough run between them.
-- **Should a pasted heading's units be read?** They aren't, so "Power (MW)" is taken as kW.
 - **May two people have the same name?** Yes. People choose their own, and runs show only the name, so a second "Ann" can't be told from the first. Only the People screen has their addresses.
 - **How large may a lab be?** There's no limit on turbines, or on a member's runs or calls, and runs are never deleted. With 20 turbines of 1,000 tested levels at one pressure, Share's chart takes 6 s and its checked pairs are 70 MB. With 32, a request for a total fails. Labs like that would need the pairs sent a page at a time, and a faster chart.
 - **Which units?** Whole kilowatts from 1 to 1,000 for a turbine, whole kilopascals from 1 to 20,000, and efficiencies from 0.01% to 100%.
@@ -53,7 +52,8 @@ Suggestions:
 - The planner offers up to three untested levels to try next: those that would close the most gaps, leaving out any whose nearest tested levels on both sides are rough.
 - What's typed on the Report screen stays through a change of tab, turbine or pressure, and while a level is open.
 - A pasted sweep has up to 1,000 runs, and is saved whole or not at all.
-- Each pasted line is one run. So a smooth run can't have a cell that just says "rough", and no note can have a figure and then a verdict, as in "87, rough". The first line is a heading if it begins with "Power", and has no digit and no cell that just says "smooth" or "rough".
+- Each pasted line is one run. So a smooth run can't have a cell that just says "rough", and no note can have a figure and then a verdict, as in "87, rough".
+- The first pasted line is a heading if it begins with "Power", and has no digit and no cell that just says "smooth" or "rough". Its first cell has to be just "Power", or end in "kW", "kW)" or "kW]". Any second cell, even an empty one, has to begin with "Eff". Case doesn't matter, and any other heading is a problem on row 1.
 - A pasted efficiency above 0 and up to 1 is a problem unless it has a % sign, since it may be a fraction. The forms for one run name their unit, and take it as a percentage.
 - A search of the logbook has up to 500 characters, and its filters up to 16,000 bytes, which is some 400 turbines.
 - The chart of totals runs from the least to the most that two of the chosen turbines' ranges could give.

@@ -78,8 +78,14 @@ fn read_line(
   }
 
   cells = cells_in(line, separator)
-  is_filler = cells.all(cell => cell.is_empty()) or (is_first and is_heading(cells))
-  if is_filler and not has_digit(line) { return none }
+  if not has_digit(line) {
+    if cells.all(cell => cell.is_empty()) { return none }
+    if is_first and is_heading(cells) {
+      check_heading(cells)
+      return none
+    }
+  }
+
   read_row(cells, lowest, highest)
 }
 
@@ -104,6 +110,18 @@ fn is_heading(cells: [Text]) -> Bool {
   cells.first() is some(first)
     and first.lower_ascii().starts_with("power")
     and cells.all(cell => read_verdict(cell) is none)
+}
+
+// Nothing is converted, so a heading mustn't say that the figures are anything else.
+fn check_heading(cells: [Text]) {
+  power = cells[0].lower_ascii()
+  is_in_kw = power == "power" or ["kw", "kw)", "kw]"].any(unit => power.ends_with(unit))
+  is_efficiency_next = cells.size == 1 or cells[1].lower_ascii().starts_with("eff")
+  if not (is_in_kw and is_efficiency_next) {
+    fail BadRow {
+      why: "the columns have to be Power (kW), Efficiency (%), smooth or rough, and any note.",
+    }
+  }
 }
 
 fn read_row(cells: [Text], lowest: Int, highest: Int) -> Measurement {
