@@ -73,7 +73,7 @@
 .form-width { max-width: 28rem }
 .run-place { display: flex; flex-wrap: wrap; gap: 1rem }
 .run-place > label { flex: 0 1 22.5rem }
-.run-place legend { margin-bottom: 0.375rem }
+.run-place legend { margin: 0 0 0.375rem; padding: 0 }
 .run-place fieldset { min-width: 0; margin: 0; padding: 0; border: 0 }
 .awaited-chart { height: 10.5rem }
 .field-row { display: grid; grid-template-columns: repeat(auto-fit, minmax(9rem, 1fr)); gap: 1rem }
