@@ -1,17 +1,7 @@
 # Notes
 
 ## Open questions for the owner
-The brief is silent on these. Each says what the app does today.
-
-- **May an engineer take back their own rough report?** No. The brief says that it stands until the leader dismisses it, so even a slip has to go to the leader.
-- **What is a level's efficiency when its runs disagree?** The mean of its standing runs, to the nearest 0.01%.
-- **What is a pair's efficiency?** The power that it gives, divided by the water power that it takes. That isn't the mean of its two efficiencies, which can rank pairs differently.
-- **Is a level smooth once its only report, a rough one, has been dismissed?** No, it's untested, since nobody has seen it run smoothly.
-- **May one turbine carry the whole load while the other stands still?** No. A pair is two different turbines, each at a tested level.
-- **May a pasted note span several lines?** No, it's shown as a problem. It can't be told from two stray quotes with a rough run between them.
-- **May two people have the same name?** Yes. People choose their own, and runs show only the name, so a second "Ann" can't be told from the first. Only the People screen has their addresses.
-- **How large may a lab be?** There's no limit on turbines, or on a member's runs or calls, and runs are never deleted. With 20 turbines of 1,000 tested levels at one pressure, Share's chart takes 6 s and its checked pairs are 70 MB. With 32, a request for a total fails. Labs like that would need the pairs sent a page at a time, and a faster chart.
-- **Which units?** Whole kilowatts from 1 to 1,000 for a turbine, whole kilopascals from 1 to 20,000, and efficiencies from 0.01% to 100%.
+None.
 
 ## Rules that always hold
 A run *stands* unless it has been withdrawn or dismissed.
@@ -22,7 +12,7 @@ Who may do what:
 - A leader does all that an engineer does. Only a leader lists turbines and pressures, dismisses or restores a run, lets people in, and sees their email addresses.
 
 Runs:
-- One rough report stands against any number of smooth ones, until a leader dismisses it.
+- One rough report stands against any number of smooth ones, until a leader dismisses it. Not even its author can take it back.
 - A run that is withdrawn never stands again. Only a dismissed run can be restored.
 - A member's report at a listed level and pressure is accepted, and saved as it was sent.
 - Report saves a run only at a pressure that was chosen for it, or that was the lab's only one.
@@ -33,15 +23,20 @@ Runs:
 - Every run is on a listed turbine, at a listed pressure. A standing run is within its turbine's range.
 
 Suggestions:
-- A suggested pair is on two different turbines, and uses only levels that were tested at the chosen pressure and are smooth there.
+- A suggested pair is on two different turbines, and uses only levels that were tested at the chosen pressure and are smooth there. One turbine never carries the whole load.
 - Its whole-number powers add up exactly to the request.
 - A pair is suggested whenever there's a smooth one, and no smooth pair for that request is more efficient.
 - The name beside a level is that of its own turbine.
 - The chart shows a total as a gap exactly when no smooth pair adds up to it.
 
 ## Other rules that you'd notice
+- Powers are whole kilowatts from 1 to 1,000 for a turbine, pressures are whole kilopascals from 1 to 20,000, and efficiencies run from 0.01% to 100%.
+- A level's efficiency is the mean of its standing runs, to the nearest 0.01%.
+- A pair's efficiency is the power that it gives, divided by the water power that it takes. That isn't the mean of its two efficiencies.
+- A level where no run stands is untested. So dismissing its only report, a rough one, doesn't make it smooth.
 - A turbine's levels are all the whole kilowatts in its range. Nothing is inferred about a level from its neighbors, or from another pressure.
-- No two turbines have the same name, whatever its case.
+- No two turbines have the same name, whatever its case. Two people may, and runs show only the name.
+- There's no limit on a lab's turbines, or on a member's runs or calls.
 - A turbine or a pressure that has runs can't be removed. A leader can take a turbine out of service, which keeps it on the map and open to reports, but out of every pair.
 - Dismissing or restoring a run takes a reason, which the whole lab can read. A leader may dismiss a smooth run too, or one of their own.
 - A run's last decision says whether it stands. So one that an earlier release restored after a withdrawal still stands, and can be dismissed, restored or withdrawn like any other.
@@ -50,9 +45,9 @@ Suggestions:
 - Report opens with no pressure chosen, unless its address names one or the lab lists only one. Until there is one, it asks for it, and has no levels and no forms. The choice then stays, whatever is listed later.
 - Of equally efficient pairs, the one that's suggested is on the turbine that was listed first, at its lowest power.
 - The planner offers up to three untested levels to try next: those that would close the most gaps, leaving out any whose nearest tested levels on both sides are rough.
-- What's typed on the Report screen stays through a change of tab, turbine or pressure, and while a level is open.
+- What's typed on the Report screen stays through a change of tab, turbine or pressure, and while a level is open. After a link to another screen and back, it's put back or quoted once the same turbine and pressure are chosen.
 - A pasted sweep has up to 1,000 runs, and is saved whole or not at all.
-- Each pasted line is one run. So a smooth run can't have a cell that just says "rough", and no note can have a figure and then a verdict, as in "87, rough".
+- Each pasted line is one run. So a note that spans lines is a problem, a smooth run can't have a cell that just says "rough", and no note can have a figure and then a verdict, as in "87, rough".
 - The first pasted line is a heading if it begins with "Power", and has no digit and no cell that just says "smooth" or "rough". Its first cell has to be just "Power", or end in "kW", "kW)" or "kW]". Any second cell, even an empty one, has to begin with "Eff". Case doesn't matter, and any other heading is a problem on row 1.
 - A pasted efficiency above 0 and up to 1 is a problem unless it has a % sign, since it may be a fraction. The forms for one run name their unit, and take it as a percentage.
 - A search of the logbook has up to 500 characters, and its filters up to 16,000 bytes, which is some 400 turbines.

@@ -4,11 +4,24 @@ Water turbines can shake badly at certain power levels. In this web app, a lab's
 
 - **Map** draws every turbine's smooth, rough and untested levels at a pressure. Each level opens to show its runs.
 - **Share** takes a total, and gives the most efficient smooth pair and every pair that it checked. It charts the totals that no pair can supply, and says which tests would close the most gaps.
-- **Report** takes one run, or a sweep that's pasted from a spreadsheet. **Logbook** has them all, to search or download.
+- **Report** takes one run, or a sweep that's pasted from a spreadsheet, once a turbine and a pressure have been chosen. **Logbook** has them all, to search or download.
 - **Disputes** lists the rough reports that stand against smooth ones, for a leader to look into.
 - In **Setup** and **People**, leaders list the turbines and pressures, and let people in. A leader can demote or disable any other.
 
-NOTES.md has the rules, and the questions that the brief left open.
+NOTES.md has the rules.
+
+## Limits
+- If a pasted sweep has no heading, its order and units are taken on trust: power in kW, efficiency in percent, smooth or rough, and any note.
+- A run that's written into a note with only spaces, as in "13 87 rough", is just a note.
+- Two people may have the same name. Runs show only the name, and only the People screen has their addresses.
+- A lab's size isn't capped, and Share's work grows with the square of the number of tested levels at one pressure. It gets slow at about 10,000. These were measured on turbines that each had 1,000:
+
+  | Tested levels | The chart | A request for a total |
+  |-:|-:|-|
+  | 6,000 | 0.5 s | 0.1 s, with 6 MB of checked pairs |
+  | 10,000 | 1.4 s | 0.2 s, with 17 MB |
+  | 20,000 | 6 s | 0.9 s, with 73 MB |
+  | 32,000 | 15 s | fails for lack of memory |
 
 ## Starting it
 
@@ -21,6 +34,7 @@ Open http://127.0.0.1:8081, sign in as that leader, and list two turbines and a 
 ## What's proved
 Of every change that the server can make:
 - A rough report stands until a leader dismisses it. An engineer can do nothing to a saved run but withdraw a smooth one of their own.
+- A withdrawn run stays withdrawn.
 - Only someone who has been let in reports a run, and only under their own account.
 - A run and its history are never edited or deleted.
 - Only a leader changes the lists of turbines and pressures. No change leaves a run without its turbine or its pressure, or a standing run outside its turbine's range.
@@ -40,7 +54,9 @@ Of the answers, from the saved rows to the server's reply:
 - Anyone who has been let in gets the map, the plan and the chart at any listed pressure, and nobody else does.
 
 Of pasted rows:
-- Unless a problem is shown, there are at least as many runs as lines that have a digit, and just as many rough runs as lines with a cell that says "rough". Splitting a line into cells, reading its figures, accepting a good row and noticing a second run on the same line are only tested.
+- Unless a problem is shown, there are at least as many runs as lines that have a digit, and just as many rough runs as lines with a cell that says "rough".
+- A line only gives a run of 1% or less if its efficiency ends in a % sign.
+- Splitting a line into cells, the rest of reading its figures, checking a heading, accepting a good row and noticing a second run on the same line are only tested.
 
 Where the proofs stop:
 - They take Stet's store and sign-in on trust, and end at the reply. What the page sends and draws is only tested.
@@ -56,10 +72,11 @@ Where the proofs stop:
 - The logbook, the list of a level's runs, what's shown of each run, and that a leader's changes to the lists are saved as they were typed.
 - That strangers and people who are waiting see nothing in any other reply or in a refusal, and that only leaders manage accounts. The lab's tables are private to one module, whose readers all take a `Member`, which only someone who has been let in can get.
 - That a refused sweep saves none of its runs. Races, lost replies, old screens, crashes and restarts are in src/together.tests.
-- That a screen keeps the pressure that was chosen, and that the Report screen keeps what was typed.
+- That Report saves a run only at a pressure that was chosen or was the lab's only one, that a screen keeps its pressure, and that Report keeps what was typed.
+- That a paste with a problem isn't sent, and that Restore isn't offered for a withdrawn run.
 - The rest of the page, including its charts. Its tests compare figures with answers that were worked out by hand.
 
-The chart's work grows with the square of the number of tested levels at one pressure. test/large_lab.py has 6,000, where it took 0.4 s, and NOTES.md has figures for more. That script also has 16,000 disputes, and requires every query to answer or refuse within 10 s, even if an argument is enormous.
+test/large_lab.py has 6,000 tested levels at one pressure and 16,000 disputes. It requires every query to answer or refuse within 10 s, even if an argument is enormous.
 
 ## Finding your way
 src/ is the server. Start at state.stet, which has the tables and their rules, and access.stet, which says who may do what. levels.stet, pairs.stet and totals.stet are the arithmetic. findings.stet ties the levels to the saved runs, and planner.stet joins them all up. site/ is the page, which starts in site/src/app.stet. share/ has the units that both use.
