@@ -8,8 +8,9 @@ A run *stands* unless it has been withdrawn or dismissed.
 
 Who may do what:
 - A visitor, or someone who has joined and is waiting to be let in, sees nothing of the lab and changes nothing in it.
-- An engineer sees all of the lab's turbines, pressures and runs, reports runs, and may withdraw a smooth run of their own.
-- A leader does all that an engineer does. Only a leader lists turbines and pressures, dismisses or restores a run, lets people in, and sees their email addresses.
+- An engineer sees all of the lab's turbines, pressures, runs and schedules, reports runs, adds schedules, and may withdraw a smooth run of their own.
+- A leader does all that an engineer does. Only a leader lists turbines and pressures, dismisses or restores a run, approves a schedule, lets people in, and sees their email addresses.
+- Only its author or a leader edits, reopens or deletes a schedule, and never from an outdated screen.
 
 Runs:
 - One rough report stands against any number of smooth ones, until a leader dismisses it. Not even its author can take it back.
@@ -29,6 +30,13 @@ Suggestions:
 - The name beside a level is that of its own turbine.
 - The chart shows a total as a gap exactly when no smooth pair adds up to it.
 
+Schedules:
+- Every pair that a schedule offers, draft or approved, adds up exactly to its step, on two ticked turbines in service, at levels that are smooth now at its pressure.
+- No plan passes fewer rough levels than a draft's.
+- Approved pairs never change until the schedule is a draft again.
+- Every schedule is at a listed pressure.
+- No schedule blocks a report, a decision on a run, or a change to a turbine.
+
 ## Other rules that you'd notice
 - Powers are whole kilowatts from 1 to 1,000 for a turbine, pressures are whole kilopascals from 1 to 20,000, and efficiencies run from 0.01% to 100%.
 - A level's efficiency is the mean of its standing runs, to the nearest 0.01%.
@@ -37,7 +45,7 @@ Suggestions:
 - A turbine's levels are all the whole kilowatts in its range. Nothing is inferred about a level from its neighbors, or from another pressure.
 - No two turbines have the same name, whatever its case. Two people may, and runs show only the name.
 - There's no limit on a lab's turbines, or on a member's runs or calls.
-- A turbine or a pressure that has runs can't be removed. A leader can take a turbine out of service, which keeps it on the map and open to reports, but out of every pair.
+- A turbine or a pressure that has runs can't be removed, and nor can a pressure that has a schedule. A leader can take a turbine out of service, which keeps it on the map and open to reports, but out of every pair.
 - Dismissing or restoring a run takes a reason, which the whole lab can read. A leader may dismiss a smooth run too, or one of their own.
 - A run's last decision says whether it stands. So one that an earlier release restored after a withdrawal still stands, and can be dismissed, restored or withdrawn like any other.
 - A run keeps standing when its author leaves the lab.
@@ -52,3 +60,17 @@ Suggestions:
 - A pasted efficiency above 0 and up to 1 is a problem unless it has a % sign, since it may be a fraction. The forms for one run name their unit, and take it as a percentage.
 - A search of the logbook has up to 500 characters, and its filters up to 16,000 bytes, which is some 400 turbines.
 - The chart of totals runs from the least to the most that two of the chosen turbines' ranges could give.
+
+Of schedules:
+- A schedule has a name, a pressure, ticked turbines and 1 to 96 steps. Its name can be any that isn't blank, even another's.
+- A new one has no pressure chosen, unless its address names one or the lab lists only one, and can't be saved until it has. It starts with the turbines in service ticked.
+- A turbine that's listed later isn't ticked, and a removed one drops out. One that's out of service can be ticked, but is in no pair until it's back.
+- Each line is one step: a total of 0 to 2,000 whole kW, and then 1 to 1,440 whole minutes. Tabs, semicolons, bars or commas separate them, the same on every line. A blank line is skipped. Any other, even a heading, is a problem on its row, and nothing is saved.
+- A total of 0 is a rest. Any other step gets a smooth pair that Share would list for it, or else is a gap, which shows why, and the nearest totals below and above that a pair can supply. All turbines are stopped, at 0 kW, in a rest or a gap, and before and after the schedule.
+- A move passes every level strictly between a turbine's old power and its new. It names the rough ones, and counts the untested ones within the turbines' ranges.
+- A draft's plan follows the runs. It has the fewest rough levels passed, counting each time, then the fewest starts, then the least water, and then, at the first step that differs, the pair that Share lists first.
+- A step's water is each level's power divided by its efficiency, to the nearest watt with halves up, times its minutes. A plan's efficiency is all the energy given over all that water, to the nearest 0.01%. With no pair, it has none.
+- A draft also gives its figures for taking Share's suggestion at every step.
+- A leader can approve a draft that has no gap, unless its steps or pairs differ from those they saw. Pairs at another pressure count as different. An approved schedule's moves and figures still follow the runs.
+- Reopening a schedule, or saving any edit of it, makes it a draft again. A screen is outdated once the schedule has been edited, approved or reopened, even if that has been undone.
+- An approved schedule is on hold while one of its levels isn't smooth, or one of its pairs' turbines is out of service. Those steps then give the reasons in place of a pair, and it has no chart, moves or figures. It's approved again once the cause has gone. The navigation counts those on hold.
