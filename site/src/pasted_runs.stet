@@ -1,11 +1,10 @@
 // Reads runs that were copied from a spreadsheet: power, efficiency, smooth or rough, and a note.
 import csv
 import unicode
+import ../../share/pasting { BadRow, cells_in, has_digit }
 import ../../share/measures { Efficiency, Measurement, Percent, Power, Remark, Smoothness }
 
 pub data Pasted { runs: List<Measurement> = [], problems: List<Text> = [] }
-
-type BadRow { why: Text }
 
 // A row that can't be read is always a problem and is never skipped, since it may be a rough run.
 // Each line is read by itself, so that a stray quote can't turn the next run into part of a note.
@@ -88,23 +87,6 @@ fn read_line(
 
   read_row(cells, lowest, highest)
 }
-
-fn cells_in(line: Str, separator: csv.Separator) -> List<Text> {
-  rows = csv.rows(line, separator) catch error {
-    fail BadRow {
-      why: match error.kind {
-        :unclosed_quote => "close the quote on the same line, or take it out."
-        :bare_quote | :text_after_quote => "put quotes around a whole cell, or leave them out."
-        else => "{error.kind.message()}."
-      },
-    }
-  }
-
-  row = rows.first() else return []
-  row.map(cell => Text(unicode.trim(cell)))
-}
-
-fn has_digit(line: Str) -> Bool { line.bytes.any(byte => byte.is_digit()) }
 
 fn is_heading(cells: [Text]) -> Bool {
   cells.first() is some(first)
