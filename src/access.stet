@@ -108,6 +108,10 @@ pub fn State.remove_pressure(edit self, _leader: Leader, pressure: Pressure) {
     fail calls.invalid("{pressure} kPa has runs, so it has to stay on the list.")
   }
 
+  if @schedules.count_by(it => it.pressure, pressure) > 0 {
+    fail calls.invalid("{pressure} kPa has a schedule, so it has to stay on the list.")
+  }
+
   @pressures.remove(pressure)
 }
 
@@ -250,4 +254,45 @@ fn State.check_level(self, member: Member, report: Report) {
       field: "power",
     )
   }
+}
+
+// ## Schedules
+
+// By id, oldest first.
+pub fn State.all_schedules(self, _member: Member) -> Map<Text, Schedule> {
+  @schedules.all().to_map()
+}
+
+pub fn State.schedule(self, _member: Member, id: Str) -> Schedule {
+  @schedules.get(id) else fail calls.not_found("There's no such schedule.")
+}
+
+pub fn Member.may_change(self, schedule: Schedule) -> Bool {
+  @is_leader or schedule.author_id == @id
+}
+
+pub fn State.schedule_to_change(self, member: Member, id: Str) -> Schedule {
+  schedule = @schedule(member, id)
+  if not member.may_change(schedule) {
+    fail calls.forbidden("Only its author or a lab leader can change a schedule.")
+  }
+
+  schedule
+}
+
+pub fn State.add_schedule(edit self, member: Member, id: Str, take schedule: Schedule) {
+  _ = @pressure_label(member, schedule.pressure)
+  @schedules.insert(id, schedule)
+}
+
+// It keeps its author.
+pub fn State.replace_schedule(edit self, member: Member, id: Str, take schedule: Schedule) {
+  Schedule { author_id, revision, .. } = @schedule_to_change(member, id)
+  _ = @pressure_label(member, schedule.pressure)
+  @schedules.put(id, Schedule { ..schedule, author_id, revision: revision + 1 })
+}
+
+pub fn State.remove_schedule(edit self, member: Member, id: Str) {
+  _ = @schedule_to_change(member, id)
+  @schedules.remove(id)
 }

@@ -6,6 +6,8 @@ import ./account { joined, signed_in }
 import ./lab { open_lab, rough }
 import ./main { play }
 import ./people { invited }
+import ./schedule_lab { day }
+import ./schedules { ScheduleDetails }
 import ./turbines { Details }
 import ./pressures
 import ./survey
@@ -24,6 +26,7 @@ test "each route is only for the roles that may use it" with scenarios {
     :shared("/_calls/planner/*"),
     :shared("/_calls/pressures/*"),
     :shared("/_calls/runs/*"),
+    :shared("/_calls/schedules/*"),
     :shared("/_calls/survey/*"),
     :shared("/_calls/turbines/*"),
   ])
@@ -41,6 +44,10 @@ test "only a leader can tell what someone's email address is" with scenarios {
       () => leader.post_call(Server.people.invite("Ann", "ann@example.com", :engineer)),
       () => leader.post_call(Server.people.invite("Ann", "amy@example.com", :engineer)),
     )
+
+    // The test can't make up a schedule by itself.
+    leader.send(Server.pressures.add(200, ""))
+    _ = bo.send(Server.schedules.add(resting(200)))
   })
 }
 
@@ -54,11 +61,16 @@ test "someone who hasn't been let in can't tell what has been reported" with sce
       () => lab.ann.post_call(rough(lab.francis, 15)),
     )
 
-    // This takes too many arguments for the test to try each combination by itself.
+    // These take too many arguments for the test to try each combination by itself.
     for outsider in [newcomer, anonymous()] {
       expect outsider.send(Server.runs.at_level(lab.francis, 200, 15)) fails _
+      expect outsider.send(Server.schedules.add(day(lab))) fails _
     }
   })
+}
+
+fn resting(pressure: Pressure) -> ScheduleDetails {
+  ScheduleDetails { name: "Rest", pressure, turbine_ids: [], steps: "0,60" }
 }
 
 // What a role may use is listed after `except`, so that a route that's added later is refused too.
@@ -91,6 +103,8 @@ fn set_up_users(name: Str) -> Customer {
     _ = member.send(Server.planner.plan(pressure, [turbine_id], 20))
     _ = member.send(Server.planner.outlook(pressure, [turbine_id]))
   }
+
+  _ = engineer.send(Server.schedules.add(resting(pressure)))
 
   Customer {
     people: [copy engineer],

@@ -1,6 +1,7 @@
 // The rows that the server saves.
 import unicode
 import ../share/measures { Efficiency, Power, Pressure, Remark, Smoothness }
+import ../share/steps { Steps }
 
 pub type UserName = Text
   where not it.is_blank() and it.char_count() <= 100, "Enter a name of up to 100 characters."
@@ -60,3 +61,14 @@ pub fn Run.status(self) -> Status {
 }
 
 pub fn Run.stands(self) -> Bool { @status() is :standing }
+
+pub type ScheduleName = Text where not it.is_blank(), "Enter a name."
+
+pub data Schedule {
+  author_id: Text,
+  revision: Int = 0,  // Each change adds 1, so a screen is known to be outdated even after an undo.
+  name: ScheduleName,
+  pressure: Pressure,
+  turbine_ids: List<Text>,  // those that were ticked, some of which may have been removed since
+  steps: Steps,
+}

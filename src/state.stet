@@ -8,7 +8,9 @@ import server/members
 import server/saved_state
 import server/store
 import ../share/measures { Pressure, Remark, Smoothness }
-import ./records { Action, Decision, PressureLabel, Report, Run, Status, Turbine, UserName }
+import ./records {
+  Action, Decision, PressureLabel, Report, Run, Schedule, Status, Turbine, UserName,
+}
 import ./roles { Role }
 
 pub type State {
@@ -23,6 +25,9 @@ pub type State {
 
   // By id, which is also the order that they were reported in.
   runs: store.Table<Text, Run, store.InMemory, RunIndexes> = store.Table(),
+
+  // By id, which is also the order that they were added in.
+  schedules: store.Table<Text, Schedule, store.InMemory, ScheduleIndexes> = store.Table(),
 }
 
 pub State is store.Tables
@@ -40,6 +45,12 @@ pub RunIndexes is store.Indexes<Text, Run> {
     @turbine.add(run.report.turbine_id)
     @pressure.add(run.report.pressure)
   }
+}
+
+pub data ScheduleIndexes { pressure: store.Index<Pressure> }
+
+pub ScheduleIndexes is store.Indexes<Text, Schedule> {
+  fn add_keys(edit self, _id: Text, schedule: Schedule) { @pressure.add(schedule.pressure) }
 }
 
 pub const database = saved_state.Database<State>.new()
@@ -61,7 +72,7 @@ pub State is saved_state.Stored {
   // This runs after every change, and nothing is saved if a rule is broken. A `proved require`
   // also has `stet prove` show that no mutation can break its rule.
   fn rules(before: State, after: State, edit tx: saved_state.Tx) {
-    State { names, turbines, pressures, runs } = after
+    State { names, turbines, pressures, runs, schedules } = after
     is_leader = tx.role >= Role.leader.rank()
 
     only_own_name = names.all_changes(before.names, (member_id, _, _) => member_id == tx.user_id)
@@ -117,12 +128,31 @@ pub State is saved_state.Stored {
 
     kept_stays_withdrawn = tx.keeps_rule("a withdrawn run stays withdrawn", stays_withdrawn)
     proved require kept_stays_withdrawn
+
+    own_schedules = schedules.all_changes(before.schedules, (_, old_schedule, new_schedule) => {
+      schedule = new_schedule else return true
+      earlier = old_schedule else return is_member and schedule.author_id == tx.user_id
+      schedule.author_id == earlier.author_id
+    })
+
+    kept_own_schedules =
+      tx.keeps_rule("a schedule's author is the member who added it", own_schedules)
+    proved require kept_own_schedules
+
+    only_by_author = schedules.all_changes(before.schedules, (_, old_schedule, _) => {
+      earlier = old_schedule else return true
+      is_member and earlier.author_id == tx.user_id
+    })
+
+    kept_only_by_author =
+      tx.keeps_rule("only its author or a leader changes a schedule", only_by_author or is_leader)
+    proved require kept_only_by_author
   }
 
   // These are also tested on all the rows that a new release starts with. A run can be left without
   // its turbine or its pressure by a change to either side, so each side has a rule.
   fn invariants(before: State, after: State, edit checks: saved_state.Checks) {
-    State { turbines, pressures, runs, .. } = after
+    State { turbines, pressures, runs, schedules, .. } = after
 
     are_listed = runs.all_new_values(
       before.runs,
@@ -157,6 +187,20 @@ pub State is saved_state.Stored {
     kept_pressures_stay =
       checks.keeps_rule("a pressure that has runs isn't removed", pressures_stay)
     proved require kept_pressures_stay
+
+    schedules_fit =
+      schedules.all_new_values(before.schedules, it => it.pressure, it => pressures.has(it))
+    kept_schedules_fit =
+      checks.keeps_rule("a schedule is at a pressure that the lab lists", schedules_fit)
+    proved require kept_schedules_fit
+
+    scheduled_stay = pressures.all_changes(before.pressures, (pressure, _, label) => {
+      label is not none or schedules.count_by(it => it.pressure, pressure) == 0
+    })
+
+    kept_scheduled_stay =
+      checks.keeps_rule("a pressure that has a schedule isn't removed", scheduled_stay)
+    proved require kept_scheduled_stay
   }
 }
 

@@ -1,8 +1,17 @@
 // These tests break each rule on purpose. The mutations never do, so nothing else would notice if a
 // rule were weakened or removed.
+import ../share/steps { Step }
 import ./runs { shown_run, ShownRun }
 
 const francis = Turbine { name: "Francis", lowest: 10, highest: 20 }
+
+const day = Schedule {
+  author_id: "ann",
+  name: "Day",
+  pressure: 250,
+  turbine_ids: ["francis", "kaplan"],
+  steps: [Step { total: 18, minutes: 60 }],
+}
 
 fn report_by(author_id: Str, smoothness: Smoothness = :smooth) -> Report {
   Report {
@@ -22,7 +31,8 @@ fn force(edit lab: State, id: Str, action: Action, by_id: Str) {
   _ = lab.runs.update(id, run => run.decisions.push(decision))
 }
 
-// Ann has reported four runs. She has withdrawn one, and Lee has dismissed another.
+// Ann has reported four runs. She has withdrawn one, and Lee has dismissed another. She also
+// has a schedule, at a pressure that has no runs.
 fn sample_state() -> State {
   var sample = State {}
   sample.turbines.insert("francis", francis)
@@ -33,6 +43,8 @@ fn sample_state() -> State {
   force(edit sample, "dismissed", :dismiss, "lee")
   sample.runs.insert("withdrawn", Run { report: report_by("ann") })
   force(edit sample, "withdrawn", :withdraw, "ann")
+  sample.pressures.insert(250, "")
+  sample.schedules.insert("day", day)
   sample
 }
 
@@ -125,6 +137,32 @@ test "a turbine or a pressure isn't taken from under its runs" {
 
   expect not is_allowed("lee", lab => lab.turbines.remove("francis"))
   expect not is_allowed("lee", lab => lab.pressures.remove(200))
+}
+
+test "a schedule's author is the member who added it" {
+  expect is_allowed("ann", lab => lab.schedules.put("new", day))
+  expect not is_allowed(each("bo", "lee"), lab => lab.schedules.put("new", day))
+  expect not is_allowed("wyn", lab => lab.schedules.put("new", Schedule {
+    ..day,
+    author_id: "wyn",
+  }))
+
+  expect not is_allowed("lee", lab => lab.schedules.put("day", Schedule {
+    ..day,
+    author_id: "lee",
+  }))
+}
+
+test "only its author or a leader changes a schedule" {
+  user_id = each("ann", "lee", "bo")
+  renamed = Schedule { ..day, name: "Night" }
+  expect is_allowed(user_id, lab => lab.schedules.put("day", renamed)) == (user_id != "bo")
+  expect is_allowed(user_id, lab => lab.schedules.remove("day")) == (user_id != "bo")
+}
+
+test "a schedule is at a listed pressure, which isn't taken from under it" {
+  expect not is_allowed("ann", lab => lab.schedules.put("day", Schedule { ..day, pressure: 251 }))
+  expect not is_allowed("lee", lab => lab.pressures.remove(250))
 }
 
 // ## Data from an earlier release

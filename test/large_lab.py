@@ -94,6 +94,13 @@ def check_lab():
     assert len(call("logbook/spreadsheet", query={}).splitlines()) == 6001
 
 
+def add_schedule(totals, pressure=200):
+    ids = [turbine["id"] for turbine in call("turbines/list")]
+    steps = "\n".join(f"{total},1440" for total in totals)
+    details = {"name": "Long", "pressure": pressure, "turbine_ids": ids, "steps": steps}
+    return call("schedules/add", details=details)
+
+
 def check_disputes():
     """Every level of one more turbine has a smooth run and a rough one, at each of 16 pressures."""
     turbine_id = call("turbines/add", details={"name": "G", "lowest": POWERS[0], "highest": POWERS[-1]})
@@ -110,7 +117,7 @@ def check_disputes():
     return turbine_id
 
 
-def every_query(turbine_id):
+def every_query(turbine_id, schedule_id):
     """Returns arguments for each query that the server exports, so that a new one can't be missed."""
     logbook = {"query": {"search": "n", "filter": "pressure:200", "sort": "turbine"}}
     queries = {
@@ -124,6 +131,8 @@ def every_query(turbine_id):
         "planner/plan": {"pressure": 200, "without": [], "total": 1001},
         "pressures/list": {},
         "runs/at_level": {"turbine_id": turbine_id, "pressure": 300, "power": 1},
+        "schedules/editable": {"id": schedule_id},
+        "schedules/list": {},
         "survey/at_pressure": {"asked": 200},
         "turbines/list": {},
     }
@@ -149,8 +158,8 @@ def inflated(value):
             yield from (value | {key: large} for large in inflated(part))
 
 
-def check_speed(turbine_id):
-    for name, arguments in every_query(turbine_id).items():
+def check_speed(turbine_id, schedule_id):
+    for name, arguments in every_query(turbine_id, schedule_id).items():
         call(name, **arguments)
         for large in inflated(arguments):
             try:
@@ -164,7 +173,8 @@ server = subprocess.Popen([os.environ["PROGRAM"]], env=os.environ | settings)
 try:
     wait_for_server()
     check_lab()
-    check_speed(check_disputes())
+    schedule_id = add_schedule([1001] * 96)
+    check_speed(check_disputes(), schedule_id)
 finally:
     server.terminate()
     server.wait()

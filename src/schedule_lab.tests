@@ -1,0 +1,42 @@
+// The lab that the scenes about schedules start from.
+import calls { Edit, ExportCall }
+import server/scenarios { TestClient }
+import ../share/measures { Pressure }
+import ./lab { Lab, open_lab, rough, smooth }
+import ./schedules { Editable, ScheduleDetails }
+import ./turbines { Details }
+
+pub const day_steps = "18,60\n22,60\n18,60"
+
+// Also returns the id of a third turbine, Pelton. Every run is at 200 kPa.
+pub fn open_tested_lab() -> (Lab, Text) {
+  lab = open_lab()
+  pelton = lab.leader.send(Server.turbines.add(Details { name: "Pelton", lowest: 4, highest: 12 }))
+  for run in [
+    smooth(lab.francis, 12, 80), smooth(lab.francis, 16, 90), smooth(lab.francis, 18, 90),
+    rough(lab.francis, 13, 80), rough(lab.francis, 14, 80),
+    smooth(lab.kaplan, 6, 90), smooth(lab.kaplan, 8, 90), smooth(lab.kaplan, 10, 80), smooth(lab.kaplan, 12, 80),
+    smooth(pelton, 6, 95), smooth(pelton, 8, 80),
+  ] {
+    lab.bo.send(run)
+  }
+
+  (lab, pelton)
+}
+
+// With Francis and Kaplan ticked.
+pub fn day(lab: Lab, steps: Str = day_steps, pressure: Pressure = 200) -> ScheduleDetails {
+  ScheduleDetails { name: "Day", pressure, turbine_ids: [lab.francis, lab.kaplan], steps }
+}
+
+// Ann is its author.
+pub fn add_day(lab: Lab, steps: Str = day_steps, pressure: Pressure = 200) -> Text {
+  lab.ann.send(Server.schedules.add(day(lab, steps, pressure)))
+}
+
+// The edit that `member` would send from a screen that they opened now.
+pub fn new_steps(member: TestClient, id: Str, steps: Str) -> ExportCall<Editable> {
+  was = member.send(Server.schedules.editable(id))
+  now = Editable { ..was, details: ScheduleDetails { ..was.details, steps } }
+  Server.schedules.change(id, Edit.of(was, now))
+}
