@@ -53,6 +53,12 @@
 .next-tests ul { --gap: 1rem; padding: 0; list-style: none }
 .next-tests li { margin: 0; padding: 1rem }
 
+/* Schedules */
+.schedules li > div { min-width: 0; overflow-wrap: anywhere }
+.schedule-form fieldset { min-width: 0; padding: 0; border: 0 }
+.schedule-form legend { margin: 0 0 0.375rem; padding: 0 }
+.schedule-form .choices { flex-wrap: wrap; gap: 0.5rem 1.25rem }
+
 /* Runs */
 .level-sheet { width: min(30rem, 100vw) }
 .level-sheet > header { flex-wrap: nowrap; gap: 0.25rem }

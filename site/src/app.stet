@@ -11,6 +11,8 @@ import ./people_screen
 import ./planner_screen
 import ./report_screen
 import ./reset_screens
+import ./schedule_forms
+import ./schedules_screen
 import ./setup_screen
 import ./sign_in { SignInForm }
 

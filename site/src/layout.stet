@@ -61,6 +61,9 @@ view Navigation(is_leader: Bool) {
     <a href={at_same_pressure("/share")} aria-current={current("share")}>
       <Icon name={icons.scale}/>"Share"
     </a>
+    <a href="/schedules" aria-current={current("schedules")}>
+      <Icon name={icons.calendar_clock}/>"Schedules"
+    </a>
     <a href={report_address()} aria-current={current("report")}>
       <Icon name={icons.clipboard_pen}/>"Report"
     </a>

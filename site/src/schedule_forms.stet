@@ -1,0 +1,144 @@
+// The screens on which a member adds a schedule, or edits one.
+import editing { Draft }
+import router
+import ../../share/measures { Pressure }
+import ../../share/steps { read_steps, TypedSteps }
+import ../../src/pressures { ListedPressure }
+import ../../src/schedules { ScheduleDetails }
+import ../../src/turbines { ListedTurbine }
+import ./layout { Field, Heading, Shell }
+import ./pressure_picker { NeedsSetup, PressurePicker }
+
+// As on Report, `pressure` is none until it has been chosen, and is then kept in the address.
+view NewScheduleScreen(edit pressure: Pressure? = none) at "/schedules/new" in Shell {
+  live all_pressures = await Server.pressures.list()
+  live all_turbines = await Server.turbines.list()
+
+  task choose_only_pressure {
+    run while @pressure is none and @all_pressures.size == 1
+
+    @pressure = @all_pressures[0].kilopascals
+  }
+
+  <Heading title="New schedule" about="It starts as a draft, whose plan follows the lab's runs."/>
+  if @all_turbines.size < 2 or @all_pressures.is_empty() {
+    <NeedsSetup what="two turbines and a water pressure"/>
+  } else {
+    <NewScheduleForm pressures={@all_pressures} turbines={@all_turbines} pressure={edit @pressure}/>
+  }
+}
+
+view NewScheduleForm(pressures: [ListedPressure], turbines: [ListedTurbine], edit pressure: Pressure?) {
+  var in_service = turbines.filter(it => it.details.is_in_service).map(it => it.id)
+  var draft = Draft<ScheduleDetails>.blank().preset((edit new) => {
+    new.turbine_ids.set(@in_service)
+    if @pressure is some(chosen) { new.pressure.set(chosen) }
+  })
+
+  fn choose_pressure(picked: Pressure) {
+    @draft.pressure.set(picked)
+    @pressure = picked
+  }
+
+  <form
+    class="entry schedule-form"
+    edits={edit @draft}
+    key={1}
+    on.submit={
+      _ = await Server.schedules.add(form)
+      router.replace("/schedules")
+    }
+  >
+    <ScheduleFields
+      draft={edit @draft}
+      pressures={pressures}
+      turbines={turbines}
+      on.pick={choose_pressure(value)}
+      on.cancel={router.push("/schedules")}
+    />
+  </form>
+}
+
+view EditScheduleScreen(id: Text) at "/schedules/{id}/edit" in Shell {
+  live all_pressures = await Server.pressures.list()
+  live all_turbines = await Server.turbines.list()
+  live saved = await Server.schedules.editable(id)
+  var draft = Draft.of(@saved)
+
+  <Heading title="Edit a schedule" about="Once it's saved, it's planned afresh as a draft."/>
+  <form
+    class="entry schedule-form"
+    edits={edit @draft}
+    key={id}
+    on.submit={
+      await Server.schedules.change(id, form)
+      router.replace("/schedules")
+    }
+  >
+    <ScheduleFields
+      draft={edit @draft.details}
+      pressures={@all_pressures}
+      turbines={@all_turbines}
+      on.pick={@draft.details.pressure.set(value)}
+      on.cancel={router.push("/schedules")}
+    />
+  </form>
+}
+
+view ScheduleFields(
+  edit draft: Draft<ScheduleDetails>,
+  pressures: [ListedPressure],
+  turbines: [ListedTurbine],
+  on.pick: Pressure,
+  on.cancel,
+) {
+  live chosen = @draft.pressure.value()
+  live typed = read_steps(@draft.steps.text())
+
+  <Field label="Name" value={edit @draft.name} required autofocus/>
+  <fieldset form-part={edit @draft.pressure}>
+    <legend>"Pressure"</legend>
+    <PressurePicker listed={pressures} chosen={@chosen} on.pick={on.pick(value)}/>
+    if @chosen is none { <p class="muted hint">"Choose the pressure to plan for."</p> }
+  </fieldset>
+  <fieldset class="choices">
+    <legend>"Turbines to choose from"</legend>
+    for turbine in turbines {
+      <label>
+        <input type="checkbox" value={turbine.id} checked={edit @draft.turbine_ids}/>
+        {turbine.details.name}
+        if not turbine.details.is_in_service { " (out of service)" }
+      </label>
+    }
+  </fieldset>
+  <label>
+    "Steps"
+    <textarea rows="6" placeholder="18, 60\n22, 30" value={edit @draft.steps}></textarea>
+  </label>
+  <p class="muted hint">"Each line has a total in kW, and then its minutes. A total of 0 is a rest."</p>
+  <Preview typed={@typed}/>
+  <footer>
+    <button type="button" on.click={on.cancel()}>"Cancel"</button>
+    <button
+      class="primary"
+      disabled={@chosen is none or @typed.steps.is_empty() or not @typed.problems.is_empty()}
+    >
+      "Save"
+    </button>
+  </footer>
+}
+
+view Preview(typed: TypedSteps) {
+  <div class="preview" role="status">
+    if not typed.problems.is_empty() {
+      <ul class="danger">
+        for i, problem in typed.problems key i { <li>{problem}</li> }
+      </ul>
+    } else if not typed.steps.is_empty() {
+      minutes = typed.steps.sum(step => step.minutes)
+      <p class="alert">
+        "{typed.steps.size.with_noun("step", "steps")}, over {minutes.with_noun("minute", "minutes")}."
+      </p>
+    }
+  </div>
+}
