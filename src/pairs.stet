@@ -66,13 +66,30 @@ pub fn pairs_for(levels: [Level], total: Int) -> List<Pair> {
         and pair.first.power + pair.second.power == total)
   }
 
+  if total < 0 { return [] }  // so that taking a power from it can't overflow
+  at_power = by_power(levels)
   levels.flat_map(first => {
-    levels
-      .filter(
-        second => first.power + second.power == total and first.turbine_id < second.turbine_id
-      )
+    levels_with(at_power, total - first.power)
+      .filter(second => first.turbine_id < second.turbine_id)
       .map(second => Pair { first, second })
   })
+}
+
+fn levels_with(at_power: Map<Int, List<Level>>, power: Int) -> [Level] {
+  at_power.get(power) else []
+}
+
+// A schedule asks for up to 96 totals, which is too many to try every two levels for each.
+fn by_power(levels: [Level]) -> Map<Int, List<Level>> {
+  claim every power: Int {
+    every level: Level {
+      levels_with(result, power).has(level) == (levels.has(level) and level.power == power)
+    }
+  }
+
+  var found = Map<Int, List<Level>>()
+  for level in levels { found.get_or_insert(level.power, []).push(level) }
+  found
 }
 
 // The most efficient smooth pair that adds up to `total`.

@@ -48,6 +48,7 @@ test "a tie goes to the turbine that was listed first, at its lowest power" {
 test "the extremes don't overflow" {
   levels = [level("a", 1_000, 100), level("b", 1_000, 0.01), level("c", 1_000, 100)]
   expect suggestion(levels, 2_000) == "a1000 + c1000 at 100.00"
+  expect suggestion(levels, each(Int.min_value(), Int.max_value())) == "none"
 }
 
 test "a pair's efficiency matches a plain sum in floats" (
