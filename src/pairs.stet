@@ -92,6 +92,15 @@ fn by_power(levels: [Level]) -> Map<Int, List<Level>> {
   found
 }
 
+// The order that Share lists them in. Those that tie stay as `pairs_for` gave them.
+pub fn ranked(take found: List<Pair>) -> List<Pair> {
+  found.sort_with((a, b) => {
+    if a.is_smooth() == b.is_smooth() { a.takes_less_water_than(b) } else { a.is_smooth() }
+  })
+
+  found
+}
+
 // The most efficient smooth pair that adds up to `total`.
 pub fn best_pair(levels: [Level], total: Int) -> Pair? {
   claim if result is some(best) {

@@ -4,7 +4,9 @@ import ../share/measures { Percent, Power, Pressure, Smoothness }
 import ./findings { is_finding, is_safe, levels_at }
 import ./levels { Level }
 import ./next_tests { NextTest }
-import ./pairs { best_pair, can_share, is_joint_efficiency, Pair, pairs_for, takes_less_water }
+import ./pairs {
+  best_pair, can_share, is_joint_efficiency, Pair, pairs_for, ranked, takes_less_water,
+}
 import ./records { Turbine }
 import ./roles { Role }
 import ./state { as_member, Member, State }
@@ -240,14 +242,6 @@ fn usable_levels(
   }
 
   levels_at(db, member, pressure).filter(level => turbines.has(level.turbine_id))
-}
-
-fn ranked(take found: List<Pair>) -> List<Pair> {
-  found.sort_with((a, b) => {
-    if a.is_smooth() == b.is_smooth() { a.takes_less_water_than(b) } else { a.is_smooth() }
-  })
-
-  found
 }
 
 fn Sharing.new(pair: Pair, turbines: Map<Text, Turbine>) -> Sharing {
