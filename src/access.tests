@@ -26,6 +26,7 @@ test "each route is only for the roles that may use it" with scenarios {
     :shared("/_calls/planner/*"),
     :shared("/_calls/pressures/*"),
     :shared("/_calls/runs/*"),
+    :shared("/_calls/schedule_plans/*"),
     :shared("/_calls/schedules/*"),
     :shared("/_calls/survey/*"),
     :shared("/_calls/turbines/*"),

@@ -244,7 +244,7 @@ fn usable_levels(
   levels_at(db, member, pressure).filter(level => turbines.has(level.turbine_id))
 }
 
-fn Sharing.new(pair: Pair, turbines: Map<Text, Turbine>) -> Sharing {
+pub fn Sharing.new(pair: Pair, turbines: Map<Text, Turbine>) -> Sharing {
   Sharing {
     first: Share(pair.first, turbines),
     second: Share(pair.second, turbines),

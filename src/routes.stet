@@ -10,6 +10,7 @@ import ./planner
 import ./pressures
 import ./reset
 import ./runs
+import ./schedule_plans
 import ./schedules
 import ./state { database }
 import ./survey
@@ -32,6 +33,7 @@ pub fn add(edit router: backend.Router) {
   pressures.add_routes(edit router)
   reset.add_routes(edit router)
   runs.add_routes(edit router)
+  schedule_plans.add_routes(edit router)
   schedules.add_routes(edit router)
   survey.add_routes(edit router)
   turbines.add_routes(edit router)

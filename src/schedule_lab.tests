@@ -3,6 +3,8 @@ import calls { Edit, ExportCall }
 import server/scenarios { TestClient }
 import ../share/measures { Pressure }
 import ./lab { Lab, open_lab, rough, smooth }
+import ./moves { Figures }
+import ./schedule_plans { Outcome, ShownSchedule }
 import ./schedules { Editable, ScheduleDetails }
 import ./turbines { Details }
 
@@ -39,4 +41,27 @@ pub fn new_steps(member: TestClient, id: Str, steps: Str) -> ExportCall<Editable
   was = member.send(Server.schedules.editable(id))
   now = Editable { ..was, details: ScheduleDetails { ..was.details, steps } }
   Server.schedules.change(id, Edit.of(was, now))
+}
+
+pub fn shown(member: TestClient, id: Str) -> ShownSchedule {
+  member.send(Server.schedule_plans.show(id))
+}
+
+// As in "F12 + K6, rest".
+pub fn plan_words(schedule: ShownSchedule) -> Text {
+  schedule.steps.map(planned => outcome_words(planned.outcome)).join(", ")
+}
+
+fn outcome_words(outcome: Outcome) -> Text {
+  match outcome {
+    :rest => "rest"
+    :run(pair) => [pair.first, pair.second].map(it => "{it.turbine.first_bytes(1)}{it.level.power}").join(" + ")
+    :gap(gap) => "{gap.reason.name} between {gap.below else 0} and {gap.above else 0}"
+  }
+}
+
+pub fn figure_words(shown_figures: Figures?) -> Text {
+  figures = shown_figures else return "none"
+  efficiency = figures.efficiency.map(it => "{it}%") else "none"
+  "{figures.rough_count}, {figures.start_count} and {efficiency}"
 }

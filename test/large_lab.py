@@ -131,6 +131,7 @@ def every_query(turbine_id, schedule_id):
         "planner/plan": {"pressure": 200, "without": [], "total": 1001},
         "pressures/list": {},
         "runs/at_level": {"turbine_id": turbine_id, "pressure": 300, "power": 1},
+        "schedule_plans/show": {"id": schedule_id},
         "schedules/editable": {"id": schedule_id},
         "schedules/list": {},
         "survey/at_pressure": {"asked": 200},
