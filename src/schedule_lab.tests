@@ -17,7 +17,8 @@ pub fn open_tested_lab() -> (Lab, Text) {
   for run in [
     smooth(lab.francis, 12, 80), smooth(lab.francis, 16, 90), smooth(lab.francis, 18, 90),
     rough(lab.francis, 13, 80), rough(lab.francis, 14, 80),
-    smooth(lab.kaplan, 6, 90), smooth(lab.kaplan, 8, 90), smooth(lab.kaplan, 10, 80), smooth(lab.kaplan, 12, 80),
+    smooth(lab.kaplan, 6, 90), smooth(lab.kaplan, 8, 90), smooth(lab.kaplan, 10, 80),
+    smooth(lab.kaplan, 12, 80),
     smooth(pelton, 6, 95), smooth(pelton, 8, 80),
   ] {
     lab.bo.send(run)
@@ -55,7 +56,8 @@ pub fn plan_words(schedule: ShownSchedule) -> Text {
 fn outcome_words(outcome: Outcome) -> Text {
   match outcome {
     :rest => "rest"
-    :run(pair) => [pair.first, pair.second].map(it => "{it.turbine.first_bytes(1)}{it.level.power}").join(" + ")
+    :run(pair) =>
+      [pair.first, pair.second].map(it => "{it.turbine.first_bytes(1)}{it.level.power}").join(" + ")
     :gap(gap) => "{gap.reason.name} between {gap.below else 0} and {gap.above else 0}"
   }
 }

@@ -28,7 +28,11 @@ view NewScheduleScreen(edit pressure: Pressure? = none) at "/schedules/new" in S
   }
 }
 
-view NewScheduleForm(pressures: [ListedPressure], turbines: [ListedTurbine], edit pressure: Pressure?) {
+view NewScheduleForm(
+  pressures: [ListedPressure],
+  turbines: [ListedTurbine],
+  edit pressure: Pressure?,
+) {
   var in_service = turbines.filter(it => it.details.is_in_service).map(it => it.id)
   var draft = Draft<ScheduleDetails>.blank().preset((edit new) => {
     new.turbine_ids.set(@in_service)
@@ -115,7 +119,9 @@ view ScheduleFields(
     "Steps"
     <textarea rows="6" placeholder="18, 60\n22, 30" value={edit @draft.steps}></textarea>
   </label>
-  <p class="muted hint">"Each line has a total in kW, and then its minutes. A total of 0 is a rest."</p>
+  <p class="muted hint">
+    "Each line has a total in kW, and then its minutes. A total of 0 is a rest."
+  </p>
   <Preview typed={@typed}/>
   <footer>
     <button type="button" on.click={on.cancel()}>"Cancel"</button>

@@ -37,7 +37,11 @@ view ScheduleRow(schedule: ListedSchedule) {
         class="ghost icon"
         aria-label="Delete {schedule.name}"
         on.click={
-          if await dialog.confirm("Delete {schedule.name}?", accept: "Delete", is_destructive: true) {
+          if await dialog.confirm(
+            "Delete {schedule.name}?",
+            accept: "Delete",
+            is_destructive: true,
+          ) {
             await Server.schedules.remove(@decision.seen)
           }
         }
