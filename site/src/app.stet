@@ -12,6 +12,7 @@ import ./planner_screen
 import ./report_screen
 import ./reset_screens
 import ./schedule_forms
+import ./schedule_screen
 import ./schedules_screen
 import ./setup_screen
 import ./sign_in { SignInForm }

@@ -49,8 +49,8 @@ view NewScheduleForm(
     edits={edit @draft}
     key={1}
     on.submit={
-      _ = await Server.schedules.add(form)
-      router.replace("/schedules")
+      id = await Server.schedules.add(form)
+      router.replace("/schedules/{id}")
     }
   >
     <ScheduleFields
@@ -76,7 +76,7 @@ view EditScheduleScreen(id: Text) at "/schedules/{id}/edit" in Shell {
     key={id}
     on.submit={
       await Server.schedules.change(id, form)
-      router.replace("/schedules")
+      router.replace("/schedules/{id}")
     }
   >
     <ScheduleFields
@@ -84,7 +84,7 @@ view EditScheduleScreen(id: Text) at "/schedules/{id}/edit" in Shell {
       pressures={@all_pressures}
       turbines={@all_turbines}
       on.pick={@draft.details.pressure.set(value)}
-      on.cancel={router.push("/schedules")}
+      on.cancel={router.push("/schedules/{id}")}
     />
   </form>
 }

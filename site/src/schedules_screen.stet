@@ -26,7 +26,7 @@ view ScheduleRow(schedule: ListedSchedule) {
 
   <li>
     <div>
-      {schedule.name}
+      <a href="/schedules/{@id}">{schedule.name}</a>
       <small>"{schedule.pressure} kPa · {schedule.author}"</small>
     </div>
     if schedule.may_change {

@@ -1,0 +1,82 @@
+// What a schedule's own screen shows.
+import test_tabs { BrowserTab, css, role }
+import server/scenarios { wait }
+import ./lab { rough }
+import ./main { play }
+import ./schedule_lab { add_day, open_tested_lab }
+
+with scenarios, test_tabs
+
+// As in "F12 + K6".
+fn pairs_on(tab: BrowserTab) -> List<Text> {
+  tab.texts(css(".outcome"))
+    .map(it => it.replace("rancis at ", "").replace("aplan at ", "").replace(" kW", ""))
+}
+
+fn figures_on(tab: BrowserTab) -> List<Text> { tab.texts(css(".stats dd")) }
+
+test "a draft shows each step's pair, its moves and its figures, and follows the runs" {
+  play(() => {
+    (lab, _) = open_tested_lab()
+    _ = add_day(lab)
+    tab = lab.bo.open_tab("/schedules")
+    tab.click(role(:link, "Day"))
+    expect tab.is_visible("200 kPa · Francis, Kaplan · added by ann") and not tab.is_visible("Edit")
+    expect tab.is_visible("22 kW for 60 min") and tab.is_visible("Last stop")
+    expect tab.texts(css(".outcome")) == [
+      "Francis at 12 kW + Kaplan at 6 kW",
+      "Francis at 12 kW + Kaplan at 10 kW",
+      "Francis at 12 kW + Kaplan at 6 kW",
+    ]
+    expect tab.texts(css(".move"))
+      == [3, 2, 2, 3].map(count => "No rough levels · {count} untested")
+    expect figures_on(tab) == [
+      "0",
+      "4 with Share's suggestions",
+      "2",
+      "2 with Share's suggestions",
+      "81.88%",
+      "85.57% with Share's suggestions",
+    ]
+
+    lab.ann.send(rough(lab.kaplan, 10))
+    wait(5s)
+    expect pairs_on(tab) == ["F12 + K6", "F16 + K6", "F12 + K6"]
+  })
+}
+
+test "a move names the rough levels that it passes, even on the way to a stop" {
+  play(() => {
+    (lab, _) = open_tested_lab()
+    tab = lab.ann.open_tab("/schedules/{add_day(lab, "22,30\n28,60\n0,15\n0,15\n30,30")}")
+    expect pairs_on(tab) == ["F16 + K6", "F18 + K10", "Rest", "Rest", "F18 + K12"]
+    expect tab.texts(css(".move")) == [
+      "Rough: Francis at 13–14 kW · 4 untested",
+      "No rough levels · 3 untested",
+      "Rough: Francis at 13–14 kW · 7 untested",
+      "No change",
+      "Rough: Francis at 13–14 kW · 8 untested",
+      "Rough: Francis at 13–14 kW · 8 untested",
+    ]
+  })
+}
+
+test "a gap says why, and gives the nearest totals" {
+  play(() => {
+    (lab, _) = open_tested_lab()
+    tab = lab.ann.open_tab("/schedules/{add_day(lab, "19,30\n40,30")}")
+    expect tab.texts(css(".outcome")) == [
+      "Gap: only rough pairs. Nearest that can be supplied: 18 kW below, 20 kW above.",
+      "Gap: no tested pair. Nearest that can be supplied: 30 kW below, none above.",
+    ]
+    expect figures_on(tab)[4..] == ["None", "None with Share's suggestions"]
+  })
+}
+
+test "all 96 steps are shown at once, and the last stop" {
+  play(() => {
+    (lab, _) = open_tested_lab()
+    tab = lab.ann.open_tab("/schedules/{add_day(lab, "18,15\n".repeat(96))}")
+    expect tab.count(css(".outcome")) == 96 and tab.count(css(".move")) == 97
+  })
+}
