@@ -55,8 +55,8 @@
 
 /* Schedules */
 .schedules li > div { min-width: 0; overflow-wrap: anywhere }
-.schedule h1, .schedule hgroup p { overflow-wrap: anywhere }
-.schedule-steps p { margin: 0 }
+.outcome a { display: inline-block }
+.move .muted { white-space: nowrap }
 .schedule-form fieldset { min-width: 0; padding: 0; border: 0 }
 .schedule-form legend { margin: 0 0 0.375rem; padding: 0 }
 .schedule-form .choices { flex-wrap: wrap; gap: 0.5rem 1.25rem }

@@ -61,6 +61,29 @@ test "a move names the rough levels that it passes, even on the way to a stop" {
   })
 }
 
+test "the chart has each running turbine's power over time, against its rough levels" {
+  play(() => {
+    (lab, _) = open_tested_lab()
+    tab = lab.ann.open_tab("/schedules/{add_day(lab, "22,30\n28,60\n0,15\n22,30")}")
+    expect tab.texts(css(".track h3")) == ["Francis", "Kaplan"]
+    expect tab.texts(css(".track p")) == ["Rough at 13–14 kW", "No rough levels"]
+    expect tab.attribute(css("[aria-label^=Francis] polyline"), "points")
+      == "0,0 0,16 30,16 30,18 90,18 90,0 105,0 105,12 135,12 135,0"
+    expect tab.attribute(css("[aria-label^=Kaplan] polyline"), "points")
+      == "0,0 0,6 30,6 30,10 90,10 90,0 105,0 105,10 135,10 135,0"
+    expect tab.texts(css(".schedule-steps small"))
+      == ["at 0:00", "at 0:30", "at 1:30", "at 1:45", "at 2:15"]
+
+    // The band is above 12 kW and below 16, where the line is at the same scale.
+    (band, line) =
+      (tab.bounding_box(css(".band")), tab.bounding_box(css("[aria-label^=Francis] svg")))
+    expect line.height < tab.bounding_box(css(".chart")).height / 2.0
+    kilowatts_at_top = 20.0 * (line.y + line.height - band.y) / line.height
+    expect (kilowatts_at_top - 14.5).abs() < 0.1
+      and (20.0 * band.height / line.height - 2.0).abs() < 0.1
+  })
+}
+
 test "a gap says why, and gives the nearest totals" {
   play(() => {
     (lab, _) = open_tested_lab()
@@ -70,6 +93,7 @@ test "a gap says why, and gives the nearest totals" {
       "Gap: no tested pair. Nearest that can be supplied: 30 kW below, none above.",
     ]
     expect figures_on(tab)[4..] == ["None", "None with Share's suggestions"]
+    expect tab.count(css(".chart")) == 0
   })
 }
 

@@ -3,6 +3,7 @@ import icons { Icon }
 import ../../src/moves { Figures }
 import ../../src/schedule_plans { ShownSchedule }
 import ./layout { Heading, Shell }
+import ./schedule_chart { PowerChart }
 import ./schedule_steps { StepTable }
 
 view ScheduleScreen(id: Text) at "/schedules/{id}" in Shell {
@@ -14,6 +15,7 @@ view ScheduleScreen(id: Text) at "/schedules/{id}" in Shell {
     }
   </Heading>
   <FigureList figures={@shown.course.figures} by_suggestions={@shown.by_suggestions}/>
+  <PowerChart tracks={@shown.course.tracks} steps={@shown.steps.map(it => it.step)}/>
   <StepTable steps={@shown.steps} moves={@shown.course.moves} pressure={@shown.listed.pressure}/>
 }
 

@@ -6,6 +6,7 @@ import ../../src/moves { Move, Shift }
 import ../../src/planner { Share }
 import ../../src/schedule_plans { Gap, Outcome, PlannedStep }
 import ./map_screen { level_address }
+import ./schedule_chart { elapsed }
 import ./spans { spans }
 import ./suggestion { describe }
 
@@ -31,15 +32,20 @@ pub view StepTable(steps: [PlannedStep], moves: [Move], pressure: Pressure) {
         if moves.get(i) is some(move) { <MoveCell move={move}/> }
       } else if steps.get(i) is some(planned) {
         match field {
-          "step" => "Step {row.number}"
+          "step" => <StepName name="Step {row.number}" earlier={steps[..i]}/>
           "load" => "{planned.step.total} kW for {planned.step.minutes} min"
           else => <OutcomeCell outcome={planned.outcome} pressure={pressure}/>
         }
       } else if field == "step" {
-        "Last stop"
+        <StepName name="Last stop" earlier={steps}/>
       }
     }
   </data_table.Table>
+}
+
+view StepName(name: Str, earlier: [PlannedStep]) {
+  <span>{name}</span>
+  <small class="muted">" at {elapsed(earlier.sum(it => it.step.minutes))}"</small>
 }
 
 view OutcomeCell(outcome: Outcome, pressure: Pressure) {

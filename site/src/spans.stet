@@ -2,10 +2,16 @@
 
 // `numbers` are in rising order.
 pub fn spans(numbers: [Int]) -> List<Text> {
-  var found = List<Text>(), start = 0
+  stretches(numbers)
+    .map(((first, last)) => if first == last { "{first}" } else { "{first}–{last}" })
+}
+
+// The first and the last of each unbroken stretch.
+pub fn stretches(numbers: [Int]) -> List<(Int, Int)> {
+  var found = List<(Int, Int)>(), start = 0
   for i, number in numbers {
     if numbers.get(i + 1) == number + 1 { continue }
-    found.push(if start == i { "{number}" } else { "{numbers[start]}–{number}" })
+    found.push((numbers[start], number))
     start = i + 1
   }
 
