@@ -285,11 +285,36 @@ pub fn State.add_schedule(edit self, member: Member, id: Str, take schedule: Sch
   @schedules.insert(id, schedule)
 }
 
-// It keeps its author.
+// It keeps its author, and becomes a draft.
 pub fn State.replace_schedule(edit self, member: Member, id: Str, take schedule: Schedule) {
   Schedule { author_id, revision, .. } = @schedule_to_change(member, id)
   _ = @pressure_label(member, schedule.pressure)
-  @schedules.put(id, Schedule { ..schedule, author_id, revision: revision + 1 })
+  @schedules.put(id, Schedule { ..schedule, author_id, revision: revision + 1, approval: none })
+}
+
+pub fn Member.may_approve(self, schedule: Schedule) -> Bool {
+  @is_leader and schedule.approval is none
+}
+
+pub fn State.draft_to_approve(self, member: Member, id: Str) -> Schedule {
+  schedule = @schedule(member, id)
+  if not member.may_approve(schedule) {
+    fail calls.forbidden(
+      if member.is_leader {
+        "That schedule is already approved."
+      } else {
+        "Only a lab leader can do that."
+      }
+    )
+  }
+
+  schedule
+}
+
+pub fn State.approve(edit self, member: Member, tx: Tx, id: Str, take pairs: List<FixedPair?>) {
+  draft = @draft_to_approve(member, id)
+  approval = Approval { by_id: member.id, at: tx.now, pairs }
+  @schedules.put(id, Schedule { ..draft, revision: draft.revision + 1, approval })
 }
 
 pub fn State.remove_schedule(edit self, member: Member, id: Str) {

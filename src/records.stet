@@ -1,7 +1,7 @@
 // The rows that the server saves.
 import unicode
 import ../share/measures { Efficiency, Power, Pressure, Remark, Smoothness }
-import ../share/steps { Steps }
+import ../share/steps { Step, Steps }
 
 pub type UserName = Text
   where not it.is_blank() and it.char_count() <= 100, "Enter a name of up to 100 characters."
@@ -64,6 +64,13 @@ pub fn Run.stands(self) -> Bool { @status() is :standing }
 
 pub type ScheduleName = Text where not it.is_blank(), "Enter a name."
 
+pub data Setting { turbine_id: Text, power: Power }
+pub data FixedPair { first: Setting, second: Setting }
+
+// `pairs` has one for each step, or none for a rest.
+pub data Approval { by_id: Text, at: Moment, pairs: List<FixedPair?> }
+
+// It's a draft unless it has an approval.
 pub data Schedule {
   author_id: Text,
   revision: Int = 0,  // Each change adds 1, so a screen is known to be outdated even after an undo.
@@ -71,4 +78,19 @@ pub data Schedule {
   pressure: Pressure,
   turbine_ids: List<Text>,  // those that were ticked, some of which may have been removed since
   steps: Steps,
+  approval: Approval? = none,
+} where approval_fits(approval, turbine_ids, steps)
+
+fn approval_fits(approval: Approval?, turbine_ids: [Text], steps: [Step]) -> Bool {
+  pairs = approval?.pairs else return true
+  pairs.size == steps.size
+    and every i in 0..steps.size { supplies(pairs[i], turbine_ids, steps[i].total) }
+}
+
+fn supplies(fixed: FixedPair?, turbine_ids: [Text], total: Int) -> Bool {
+  FixedPair { first, second } = fixed else return total == 0
+  first.power + second.power == total
+    and first.turbine_id != second.turbine_id
+    and turbine_ids.has(first.turbine_id)
+    and turbine_ids.has(second.turbine_id)
 }

@@ -1,5 +1,5 @@
 // The lab that the scenes about schedules start from.
-import calls { Edit, ExportCall }
+import calls { Edit, ExportCall, Seen }
 import server/scenarios { TestClient }
 import ../share/measures { Pressure }
 import ./lab { Lab, open_lab, rough, smooth }
@@ -48,6 +48,25 @@ pub fn shown(member: TestClient, id: Str) -> ShownSchedule {
   member.send(Server.schedule_plans.show(id))
 }
 
+// The approval that the leader would send from a screen that they opened now.
+pub fn approval(lab: Lab, id: Str) -> ExportCall<()> {
+  Server.schedule_plans.approve(Seen.of(shown(lab.leader, id).proposal else panic("it's a draft")))
+}
+
+// The same for reopening.
+pub fn reopening(lab: Lab, id: Str) -> ExportCall<()> {
+  Server.schedules.reopen(Seen.of(shown(lab.leader, id).listed.version))
+}
+
+pub fn set_in_service(lab: Lab, turbine_id: Str, is_in_service: Bool) {
+  was = lab.leader.send(Server.turbines.list()).first_where(it => it.id == turbine_id)?.details
+    else panic("it's listed")
+  _ = lab.leader.send(Server.turbines.change(turbine_id, Edit.of(was, Details {
+    ..was,
+    is_in_service,
+  })))
+}
+
 // As in "F12 + K6, rest".
 pub fn plan_words(schedule: ShownSchedule) -> Text {
   schedule.steps.map(planned => outcome_words(planned.outcome)).join(", ")
@@ -58,6 +77,8 @@ fn outcome_words(outcome: Outcome) -> Text {
     :rest => "rest"
     :run(pair) =>
       [pair.first, pair.second].map(it => "{it.turbine.first_bytes(1)}{it.level.power}").join(" + ")
+    :held(reasons) =>
+      reasons.map(it => "{it.turbine.first_bytes(1)}{it.power} {it.cause.name}").join(" and ")
     :gap(gap) => "{gap.reason.name} between {gap.below else 0} and {gap.above else 0}"
   }
 }

@@ -1,13 +1,16 @@
-// A schedule with its plan, as the lab's runs stand now.
-import server/backend { User }
-import ../share/measures { Power }
+// A schedule with its plan, as the lab's runs stand now, and a leader's approval of that plan.
+import calls { Seen }
+import server/backend { Tx, User }
+import ../share/measures { Power, Pressure }
 import ../share/steps { max_load, Step }
+import ./account { name_of }
 import ./findings { levels_at }
+import ./holds { Hold, holds_on, setting_of, Tested }
 import ./levels { Level }
 import ./moves { Figures, Move, power_of }
 import ./pairs { best_pair, Pair }
 import ./planner { Sharing }
-import ./records { Schedule, Turbine }
+import ./records { FixedPair, Schedule, Turbine }
 import ./schedules { listed_schedule, ListedSchedule }
 import ./smoothest { smoothest_plan }
 import ./state { as_member, Member, State }
@@ -18,7 +21,7 @@ pub type GapReason = only_rough_pairs | no_tested_pair
 // `below` and `above` are the nearest totals that a smooth pair can supply.
 pub data Gap { reason: GapReason, below: Int?, above: Int? }
 
-pub type Outcome = rest | run(Sharing) | gap(Gap)
+pub type Outcome = rest | run(Sharing) | gap(Gap) | held(List<Hold>)
 pub data PlannedStep { step: Step, outcome: Outcome }
 
 // What the chart draws of one turbine. `powers` has its power at each step.
@@ -34,28 +37,79 @@ pub data Track {
 // `tracks` has each turbine that runs.
 pub data Course { moves: List<Move>, figures: Figures, tracks: List<Track> }
 
+// All that a leader approves. The same pairs at another pressure would be other levels.
+pub data Proposal { id: Text, pressure: Pressure, steps: List<Step>, pairs: List<FixedPair?> }
+
+pub data ShownApproval { by: Text, at: Moment }
+
 pub data ShownSchedule {
   listed: ListedSchedule,
   ticked: List<Text>,  // the turbines' names
   steps: List<PlannedStep>,
-  course: Course,
-  by_suggestions: Figures,  // for taking Share's suggestion at every step
+  course: Course?,  // unless it's on hold
+  approval: ShownApproval? = none,
+  by_suggestions: Figures? = none,  // a draft's, for taking Share's suggestion at every step
+  proposal: Proposal? = none,       // a draft's, if this member is a leader
 }
 
 export query show(user: User, db: State, id: Text) -> ShownSchedule {
   member = as_member(user)
   schedule = db.schedule(member, id)
-  turbines = db.all_turbines(member).filter((turbine_id, _) => schedule.turbine_ids.has(turbine_id))
+  turbines = ticked_turbines(db, member, schedule)
+  ticked = turbines.map((_, turbine) => Text(turbine.name))
   levels = levels_in_service(db, member, schedule, turbines)
+  if schedule.approval is some(approval) {
+    tested = holds.by_setting(levels)
+    steps = approved_steps(turbines, tested, schedule.steps, approval.pairs)
+    is_held = steps.any(planned => planned.outcome is :held(_))
+    return ShownSchedule {
+      listed: listed_schedule(db, member, id, schedule, is_held),
+      ticked,
+      steps,
+      course: if is_held { none } else { Course(turbines, levels, schedule.steps, offered(steps)) },
+      approval: ShownApproval { by: name_of(db, approval.by_id), at: approval.at },
+    }
+  }
+
   plan = smoothest_plan(levels, schedule.steps)
   suggestions = schedule.steps.map(step => best_pair(levels, step.total))
   ShownSchedule {
-    listed: listed_schedule(db, member, id, schedule),
-    ticked: turbines.map((_, turbine) => Text(turbine.name)),
+    listed: listed_schedule(db, member, id, schedule, false),
+    ticked,
     steps: draft_steps(turbines, levels, schedule.steps, plan),
     course: Course(turbines, levels, schedule.steps, plan),
     by_suggestions: Figures(levels, schedule.steps, suggestions),
+    proposal: if member.may_approve(schedule) { Proposal(id, schedule, plan) } else { none },
   }
+}
+
+// The pairs that are fixed are planned here, and never taken from the browser.
+export mutation approve(user: User, edit db: State, edit tx: Tx, seen: Seen<Proposal>) {
+  member = as_member(user)
+  id = seen.value.id
+  draft = db.draft_to_approve(member, id)
+  levels = levels_in_service(db, member, draft, ticked_turbines(db, member, draft))
+  plan = smoothest_plan(levels, draft.steps)
+  proposal = Proposal(id, draft, plan)
+  seen.check_unchanged(proposal)
+  if has_gap(draft.steps, plan) {
+    fail calls.invalid("A schedule with a gap can't be approved.")
+  }
+
+  db.approve(member, tx, id, proposal.pairs)
+}
+
+fn Proposal.new(id: Str, draft: Schedule, plan: [Pair?]) -> Proposal {
+  pairs = plan.map(running => running.map(pair => FixedPair {
+    first: setting_of(pair.first),
+    second: setting_of(pair.second),
+  }))
+
+  Proposal { id, pressure: draft.pressure, steps: draft.steps, pairs }
+}
+
+fn ticked_turbines(db: State, member: Member, schedule: Schedule) -> Map<Text, Turbine> {
+  db.all_turbines(member).filter((id, _) => schedule.turbine_ids.has(id))
 }
 
 fn levels_in_service(
@@ -75,14 +129,45 @@ fn draft_steps(
   plan: [Pair?],
 ) -> List<PlannedStep> {
   // The chart of totals takes as long as the plan, so it's only made if there's a gap.
-  has_gap = plan.count(pair => pair is none) > steps.count(step => step.total == 0)
-  charted = if has_gap { totals.chart(levels, 0, max_load) } else { [] }
+  charted = if has_gap(steps, plan) { totals.chart(levels, 0, max_load) } else { [] }
   List.filled_by(steps.size, i => PlannedStep {
     step: steps[i],
     outcome: match plan[i] {
       some(pair) => :run(Sharing(pair, turbines))
       none => if steps[i].total == 0 { :rest } else { :gap(Gap(charted, steps[i].total)) }
     },
+  })
+}
+
+fn has_gap(steps: [Step], plan: [Pair?]) -> Bool {
+  any i in 0..steps.size { plan[i] is none and steps[i].total > 0 }
+}
+
+fn approved_steps(
+  turbines: Map<Text, Turbine>,
+  tested: Tested,
+  steps: [Step],
+  pairs: [FixedPair?],
+) -> List<PlannedStep> {
+  List.filled_by(steps.size, i => PlannedStep {
+    step: steps[i],
+    outcome: if pairs[i] is some(fixed) { fixed_outcome(turbines, tested, fixed) } else { :rest },
+  })
+}
+
+fn fixed_outcome(turbines: Map<Text, Turbine>, tested: Tested, fixed: FixedPair) -> Outcome {
+  reasons = holds_on(turbines, tested, fixed)
+  if not reasons.is_empty() { return :held(reasons) }
+  (some(first), some(second)) =
+    (tested.get(fixed.first), tested.get(fixed.second)) else panic("an untested level is held")
+  :run(Sharing(Pair { first, second }, turbines))
+}
+
+// The plan that these steps show.
+fn offered(steps: [PlannedStep]) -> List<Pair?> {
+  steps.map(planned => {
+    :run(pair) = planned.outcome else return none
+    some(Pair { first: pair.first.level, second: pair.second.level })
   })
 }
 

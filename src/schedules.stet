@@ -5,6 +5,7 @@ import server/backend { Tx, User }
 import ../share/measures { Pressure }
 import ../share/steps { read_steps, Steps, write_steps }
 import ./account { name_of }
+import ./holds { held_ids }
 import ./records { Schedule, ScheduleName }
 import ./state { as_member, Member, State }
 
@@ -21,17 +22,31 @@ pub data Editable { revision: Int, details: ScheduleDetails }
 
 pub data ScheduleVersion { id: Text, revision: Int }
 
+pub table Stage | label: Str {
+  draft         | "Draft"
+  approved      | "Approved"
+  on_hold       | "On hold"
+}
+
 pub data ListedSchedule {
   version: ScheduleVersion,
+  stage: Stage,
   name: Text,
   author: Text,
   pressure: Pressure,
   may_change: Bool,  // whether this member may
 }
 
-pub fn listed_schedule(db: State, member: Member, id: Str, schedule: Schedule) -> ListedSchedule {
+pub fn listed_schedule(
+  db: State,
+  member: Member,
+  id: Str,
+  schedule: Schedule,
+  is_held: Bool,
+) -> ListedSchedule {
   ListedSchedule {
     version: ScheduleVersion { id, revision: schedule.revision },
+    stage: if schedule.approval is none { :draft } else if is_held { :on_hold } else { :approved },
     name: schedule.name,
     author: name_of(db, schedule.author_id),
     pressure: schedule.pressure,
@@ -42,10 +57,13 @@ pub fn listed_schedule(db: State, member: Member, id: Str, schedule: Schedule) -
 // The newest comes first.
 export query list(user: User, db: State) -> List<ListedSchedule> {
   member = as_member(user)
+  held = held_ids(db, member)
   db.all_schedules(member)
-    .map((id, schedule) => listed_schedule(db, member, id, schedule))
+    .map((id, schedule) => listed_schedule(db, member, id, schedule, held.has(id)))
     .reversed()
 }
+
+export query held_count(user: User, db: State) -> Int { held_ids(db, as_member(user)).size }
 
 export query editable(user: User, db: State, id: Text) -> Editable {
   to_edit(db, as_member(user), id)
@@ -66,11 +84,24 @@ export mutation change(user: User, edit db: State, id: Text, edited: Edit<Editab
   to_edit(db, member, id)
 }
 
+export mutation reopen(user: User, edit db: State, seen: Seen<ScheduleVersion>) {
+  member = as_member(user)
+  schedule = as_seen(db, member, seen)
+  if schedule.approval is none { fail calls.invalid("That schedule is already a draft.") }
+  db.replace_schedule(member, seen.value.id, schedule)
+}
+
 export mutation remove(user: User, edit db: State, seen: Seen<ScheduleVersion>) {
   member = as_member(user)
+  _ = as_seen(db, member, seen)
+  db.remove_schedule(member, seen.value.id)
+}
+
+fn as_seen(db: State, member: Member, seen: Seen<ScheduleVersion>) -> Schedule {
   id = seen.value.id
-  seen.check_unchanged(ScheduleVersion { id, revision: db.schedule_to_change(member, id).revision })
-  db.remove_schedule(member, id)
+  schedule = db.schedule_to_change(member, id)
+  seen.check_unchanged(ScheduleVersion { id, revision: schedule.revision })
+  schedule
 }
 
 fn to_edit(db: State, member: Member, id: Str) -> Editable {

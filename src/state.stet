@@ -9,7 +9,8 @@ import server/saved_state
 import server/store
 import ../share/measures { Pressure, Remark, Smoothness }
 import ./records {
-  Action, Decision, PressureLabel, Report, Run, Schedule, Status, Turbine, UserName,
+  Action, Approval, Decision, FixedPair, PressureLabel, Report, Run, Schedule, Status, Turbine,
+  UserName,
 }
 import ./roles { Role }
 
@@ -147,6 +148,22 @@ pub State is saved_state.Stored {
     kept_only_by_author =
       tx.keeps_rule("only its author or a leader changes a schedule", only_by_author or is_leader)
     proved require kept_only_by_author
+
+    leaders_approve = schedules.all_changes(before.schedules, (_, old_schedule, new_schedule) => {
+      approval = new_schedule?.approval else return true
+      is_leader and approval.by_id == tx.user_id and old_schedule is not none
+    })
+
+    kept_leaders_approve =
+      tx.keeps_rule("only a leader approves a schedule, in their own name", leaders_approve)
+    proved require kept_leaders_approve
+
+    stays_put = schedules.all_changes(before.schedules, (_, old_schedule, new_schedule) => {
+      old_schedule?.approval is none or new_schedule?.approval is none
+    })
+
+    kept_stays_put = tx.keeps_rule("an approved schedule can only change to a draft", stays_put)
+    proved require kept_stays_put
   }
 
   // These are also tested on all the rows that a new release starts with. A run can be left without

@@ -1,6 +1,8 @@
 // These tests break each rule on purpose. The mutations never do, so nothing else would notice if a
 // rule were weakened or removed.
+import ../share/measures { Power }
 import ../share/steps { Step }
+import ./records { Setting }
 import ./runs { shown_run, ShownRun }
 
 const francis = Turbine { name: "Francis", lowest: 10, highest: 20 }
@@ -32,7 +34,7 @@ fn force(edit lab: State, id: Str, action: Action, by_id: Str) {
 }
 
 // Ann has reported four runs. She has withdrawn one, and Lee has dismissed another. She also
-// has a schedule, at a pressure that has no runs.
+// has two schedules, at a pressure that has no runs.
 fn sample_state() -> State {
   var sample = State {}
   sample.turbines.insert("francis", francis)
@@ -45,6 +47,7 @@ fn sample_state() -> State {
   force(edit sample, "withdrawn", :withdraw, "ann")
   sample.pressures.insert(250, "")
   sample.schedules.insert("day", day)
+  sample.schedules.insert("approved", approved_day())
   sample
 }
 
@@ -158,6 +161,31 @@ test "only its author or a leader changes a schedule" {
   renamed = Schedule { ..day, name: "Night" }
   expect is_allowed(user_id, lab => lab.schedules.put("day", renamed)) == (user_id != "bo")
   expect is_allowed(user_id, lab => lab.schedules.remove("day")) == (user_id != "bo")
+}
+
+// Lee has approved it.
+fn approved_day(francis_power: Power = 12) -> Schedule {
+  pair = FixedPair {
+    first: Setting { turbine_id: "francis", power: francis_power },
+    second: Setting { turbine_id: "kaplan", power: 18 - francis_power },
+  }
+
+  Schedule { ..day, approval: Approval { by_id: "lee", at: Moment.epoch(), pairs: [pair] } }
+}
+
+test "only a leader approves a schedule, in their own name" {
+  by_ann = approved_day().approval.map(it => Approval { ..it, by_id: "ann" })
+  expect is_allowed("lee", lab => lab.schedules.put("day", approved_day()))
+  expect not is_allowed("ann", lab => lab.schedules.put("day", approved_day()))
+  expect not is_allowed(each("ann", "lee"), lab => lab.schedules.put("day", Schedule {
+    ..day,
+    approval: by_ann,
+  }))
+}
+
+test "an approved schedule can only change to a draft" {
+  expect is_allowed("ann", lab => lab.schedules.put("approved", day))
+  expect not is_allowed("lee", lab => lab.schedules.put("approved", approved_day(11)))
 }
 
 test "a schedule is at a listed pressure, which isn't taken from under it" {

@@ -133,6 +133,7 @@ def every_query(turbine_id, schedule_id):
         "runs/at_level": {"turbine_id": turbine_id, "pressure": 300, "power": 1},
         "schedule_plans/show": {"id": schedule_id},
         "schedules/editable": {"id": schedule_id},
+        "schedules/held_count": {},
         "schedules/list": {},
         "survey/at_pressure": {"asked": 200},
         "turbines/list": {},

@@ -14,9 +14,15 @@ view ScheduleScreen(id: Text) at "/schedules/{id}" in Shell {
       <a class="button" href="/schedules/{id}/edit"><Icon name={icons.pencil}/>"Edit"</a>
     }
   </Heading>
-  <FigureList figures={@shown.course.figures} by_suggestions={@shown.by_suggestions}/>
-  <PowerChart tracks={@shown.course.tracks} steps={@shown.steps.map(it => it.step)}/>
-  <StepTable steps={@shown.steps} moves={@shown.course.moves} pressure={@shown.listed.pressure}/>
+  if @shown.course is some(course) {
+    <FigureList figures={course.figures} by_suggestions={@shown.by_suggestions}/>
+    <PowerChart tracks={course.tracks} steps={@shown.steps.map(it => it.step)}/>
+  }
+  <StepTable
+    steps={@shown.steps}
+    moves={@shown.course?.moves else []}
+    pressure={@shown.listed.pressure}
+  />
 }
 
 fn about(schedule: ShownSchedule) -> Text {

@@ -2,6 +2,7 @@
 import fields
 import extra/data_table { Query }
 import ../../share/measures { Pressure }
+import ../../src/holds { Hold }
 import ../../src/moves { Move, Shift }
 import ../../src/planner { Share }
 import ../../src/schedule_plans { Gap, Outcome, PlannedStep }
@@ -14,15 +15,16 @@ data StepRow { number: Int }
 
 StepRow is fields.Fields
 
-// Operators follow it from top to bottom, so it's on one page and can't be sorted.
+// Operators follow it from top to bottom, so it's on one page and can't be sorted. There are no
+// `moves` while the schedule is on hold.
 pub view StepTable(steps: [PlannedStep], moves: [Move], pressure: Pressure) {
-  live rows = List.filled_by(moves.size, i => StepRow { number: i + 1 })
+  live rows = List.filled_by(max(steps.size, moves.size), i => StepRow { number: i + 1 })
   live columns = [
     data_table.column("step", "Step", has_data: false),
     data_table.column("load", "Load", cell_class: "card-top", has_data: false),
     data_table.column("pair", "Pair", cell_class: "wrap", has_data: false),
     data_table.column("move", "Move into it", cell_class: "wrap", has_data: false),
-  ]
+  ].filter(column => column.field != "move" or not moves.is_empty())
   live table = data_table.table(@rows, row => "{row.number}", @columns, Query { page_size: 100 })
 
   <data_table.Table table={@table} label="Steps" class="schedule-steps">
@@ -61,6 +63,9 @@ view OutcomeCell(outcome: Outcome, pressure: Pressure) {
         <span class="rough-text">"Gap: {why_gap(gap)}."</span>
         " Nearest that can be supplied: {nearest(gap.below)} below, {nearest(gap.above)} above."
       }
+      :held(reasons) => <span class="rough-text">
+        "{reasons.map(it => why_held(it)).join(" ")}"
+      </span>
     }
   </div>
 }
@@ -71,6 +76,14 @@ view ShareLink(share: Share, pressure: Pressure) {
 
 fn why_gap(gap: Gap) -> Str {
   if gap.reason is :only_rough_pairs { "only rough pairs" } else { "no tested pair" }
+}
+
+fn why_held(hold: Hold) -> Text {
+  match hold.cause {
+    :out_of_service => "{hold.turbine} is out of service."
+    :rough => "{hold.turbine} is rough at {hold.power} kW."
+    :untested => "{hold.turbine} has no standing run at {hold.power} kW."
+  }
 }
 
 fn nearest(total: Int?) -> Text { total.map(it => "{it} kW") else "none" }
