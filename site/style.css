@@ -55,6 +55,7 @@
 
 /* Schedules */
 .schedules li > div { min-width: 0; overflow-wrap: anywhere }
+hgroup, dialog.confirm { overflow-wrap: anywhere }  /* A schedule's name may be long. */
 .outcome a { display: inline-block }
 .move .muted { white-space: nowrap }
 .schedule-form fieldset { min-width: 0; padding: 0; border: 0 }

@@ -5,6 +5,7 @@ import ./account { signed_in }
 import ./pressures
 import ./runs
 import ./people { invited }
+import ./schedules { ScheduleDetails }
 import ./turbines { Details }
 
 // Returns its leader and one of its engineers.
@@ -27,6 +28,13 @@ pub fn open_busy_lab() -> (TestClient, TestClient) {
     knock = Measurement { power: details.lowest + 16, efficiency: 88.4, smoothness: :rough, note }
     tomas.send(Server.runs.report(id, 200, knock))
   }
+
+  _ = ines.send(Server.schedules.add(ScheduleDetails {
+    name: "Weekday, dry season",
+    pressure: 200,
+    turbine_ids: ines.send(Server.turbines.list()).map(it => it.id),
+    steps: "40,120\n52,60\n70,90\n95,120\n120,60\n0,30\n88,120\n29,60\n61,180",
+  }))
 
   (leader, ines)
 }

@@ -1,9 +1,11 @@
 // What a schedule's own screen shows.
 import test_tabs { BrowserTab, css, role }
 import server/scenarios { wait }
-import ./lab { rough }
+import ./lab { decision, rough, runs_at }
 import ./main { play }
-import ./schedule_lab { add_day, open_tested_lab }
+import ./schedule_lab { add_day, approval, day, open_tested_lab, set_in_service }
+import ./schedules { ScheduleDetails }
+import ./schedules
 
 with scenarios, test_tabs
 
@@ -102,5 +104,113 @@ test "all 96 steps are shown at once, and the last stop" {
     (lab, _) = open_tested_lab()
     tab = lab.ann.open_tab("/schedules/{add_day(lab, "18,15\n".repeat(96))}")
     expect tab.count(css(".outcome")) == 96 and tab.count(css(".move")) == 97
+  })
+}
+
+test "a long name doesn't run off a phone's screen" {
+  play(() => {
+    (lab, _) = open_tested_lab()
+    id = lab.ann.send(Server.schedules.add(ScheduleDetails { ..day(lab), name: "Day".repeat(40) }))
+    tab = lab.ann.open_tab(each("/schedules", "/schedules/{id}"))
+    tab.resize(390, 800)
+    expect not tab.overflows_horizontally(css("html"))
+  })
+}
+
+// ## Approval
+
+fn stage_on(tab: BrowserTab) -> List<Text> { tab.texts(css("main .badge")) }
+
+test "a leader whose draft has changed under them is stopped, and can then approve the new plan" {
+  play(() => {
+    (lab, _) = open_tested_lab()
+    tab = lab.leader.open_tab("/schedules/{add_day(lab)}")
+    lab.ann.send(rough(lab.kaplan, 10))
+    wait(each(0s, 5s))
+    tab.click("Approve")
+    expect tab.has_text(css("body"), "changed") and stage_on(tab) == ["Draft"]
+
+    wait(5s)
+    expect pairs_on(tab) == ["F12 + K6", "F16 + K6", "F12 + K6"]
+    tab.click("Approve")
+    expect stage_on(tab) == ["Approved"] and figures_on(tab) == ["4", "2", "85.57%"]
+    expect tab.has_text(css(".stage"), "Lab leader approved its pairs on Mar 1, 2027")
+    expect not tab.is_visible("Approve")
+  })
+}
+
+test "only a leader is offered Approve, and not while there's a gap" {
+  play(() => {
+    (lab, _) = open_tested_lab()
+    expect not lab.ann.open_tab("/schedules/{add_day(lab)}").is_visible("Approve")
+    tab = lab.leader.open_tab("/schedules/{add_day(lab, "18,60\n19,30")}")
+    expect tab.is_disabled("Approve")
+    expect tab.has_text(css(".stage"), "It can't be approved while it has a gap.")
+  })
+}
+
+test "a schedule on hold gives its reasons, has no chart, moves or figures, and is counted" {
+  play(() => {
+    (lab, _) = open_tested_lab()
+    id = add_day(lab)
+    lab.leader.send(approval(lab, id))
+    (tab, list) = (lab.bo.open_tab("/schedules/{id}"), lab.ann.open_tab("/schedules"))
+    count = css("nav a[href='/schedules'] .badge")
+    expect stage_on(list) == ["Approved"] and tab.count(count) == 0 and not tab.is_visible("Reopen")
+
+    lab.ann.send(rough(lab.kaplan, 10))
+    wait(5s)
+    expect stage_on(tab) == ["On hold"]
+      and stage_on(list) == ["On hold"]
+      and tab.texts(count) == ["1"]
+    expect tab.texts(css(".outcome"))[1] == "Kaplan is rough at 10 kW."
+    expect pairs_on(tab)[0] == "F12 + K6" and tab.count(css(".chart, .move, .stats")) == 0
+
+    for run in runs_at(lab.leader, lab.kaplan, 10) { lab.leader.send(decision(:dismiss, run)) }
+    set_in_service(lab, lab.francis, false)
+    wait(5s)
+    expect tab.texts(css(".outcome"))[..2] == [
+      "Francis is out of service.",
+      "Francis is out of service. Kaplan has no standing run at 10 kW.",
+    ]
+
+    set_in_service(lab, lab.francis, true)
+    lab.leader.send(decision(:restore, runs_at(lab.leader, lab.kaplan, 10)[1]))
+    wait(5s)
+    expect stage_on(tab) == ["Approved"] and tab.count(count) == 0 and tab.count(css(".move")) == 4
+    expect pairs_on(tab) == ["F12 + K6", "F12 + K10", "F12 + K6"]
+  })
+}
+
+test "its author reopens an approved schedule, or edits it, and it's a draft again" {
+  play(() => {
+    (lab, _) = open_tested_lab()
+    id = add_day(lab)
+    lab.leader.send(approval(lab, id))
+    tab = lab.ann.open_tab("/schedules/{id}")
+    tab.click("Reopen")
+    tab.click("Make it a draft")
+    expect stage_on(tab) == ["Draft"] and not tab.is_visible("Reopen")
+
+    lab.leader.send(approval(lab, id))
+    wait(5s)
+    tab.click("Edit")
+    tab.type("Steps", "18,60\n22,90\n18,60")
+    tab.click("Save")
+    expect stage_on(tab) == ["Draft"] and tab.is_visible("22 kW for 90 min")
+  })
+}
+
+test "an edit that began before an approval is stopped" {
+  play(() => {
+    (lab, _) = open_tested_lab()
+    id = add_day(lab)
+    tab = lab.ann.open_tab("/schedules/{id}/edit")
+    tab.type("Name", "Night")
+    lab.leader.send(approval(lab, id))
+    wait(each(0s, 5s))
+    tab.click("Save")
+    expect tab.has_text(css("form"), "changed")
+    expect lab.bo.send(Server.schedules.list())[0].stage is :approved
   })
 }

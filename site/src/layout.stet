@@ -8,6 +8,7 @@ import widgets/tooltips
 import ../../src/account
 import ../../src/disputes
 import ../../src/people
+import ../../src/schedules
 import ./sign_in { SignInAgain }
 
 // Goes around every screen.
@@ -53,6 +54,7 @@ pub view Shell(children: view()) in Layout {
 
 view Navigation(is_leader: Bool) {
   live dispute_count = Server.disputes.count()
+  live held_count = Server.schedules.held_count()
 
   <nav>
     <a href={at_same_pressure("/")} aria-current={current("")}>
@@ -62,7 +64,9 @@ view Navigation(is_leader: Bool) {
       <Icon name={icons.scale}/>"Share"
     </a>
     <a href="/schedules" aria-current={current("schedules")}>
-      <Icon name={icons.calendar_clock}/>"Schedules"
+      <Icon name={icons.calendar_clock}/>
+      "Schedules"
+      <Count of={@held_count}/>
     </a>
     <a href={report_address()} aria-current={current("report")}>
       <Icon name={icons.clipboard_pen}/>"Report"

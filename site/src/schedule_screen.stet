@@ -1,19 +1,33 @@
 // One schedule, with its plan.
+import calls
 import icons { Icon }
+import locale
+import widgets/dialog
 import ../../src/moves { Figures }
-import ../../src/schedule_plans { ShownSchedule }
+import ../../src/schedule_plans { Proposal, ShownSchedule }
+import ../../src/schedules { ListedSchedule }
 import ./layout { Heading, Shell }
 import ./schedule_chart { PowerChart }
 import ./schedule_steps { StepTable }
+import ./schedules_screen { StageBadge }
 
 view ScheduleScreen(id: Text) at "/schedules/{id}" in Shell {
   live shown = await Server.schedule_plans.show(id)
 
   <Heading title={@shown.listed.name} about={about(@shown)}>
-    if @shown.listed.may_change {
-      <a class="button" href="/schedules/{id}/edit"><Icon name={icons.pencil}/>"Edit"</a>
-    }
+    <div class="row">
+      if @shown.listed.may_change {
+        <a class="button" href="/schedules/{id}/edit"><Icon name={icons.pencil}/>"Edit"</a>
+        if @shown.approval is not none { <ReopenButton schedule={@shown.listed}/> }
+      }
+      if @shown.proposal is some(proposal) {
+        <ApproveButton proposal={proposal} disabled={has_gap(@shown)}/>
+      }
+    </div>
   </Heading>
+  <p class="stage" role="status">
+    <StageBadge stage={@shown.listed.stage}/>" {stage_note(@shown)}"
+  </p>
   if @shown.course is some(course) {
     <FigureList figures={course.figures} by_suggestions={@shown.by_suggestions}/>
     <PowerChart tracks={course.tracks} steps={@shown.steps.map(it => it.step)}/>
@@ -28,6 +42,44 @@ view ScheduleScreen(id: Text) at "/schedules/{id}" in Shell {
 fn about(schedule: ShownSchedule) -> Text {
   turbines = if schedule.ticked.is_empty() { "No turbines" } else { schedule.ticked.join(", ") }
   "{schedule.listed.pressure} kPa · {turbines} · added by {schedule.listed.author}"
+}
+
+fn has_gap(schedule: ShownSchedule) -> Bool { schedule.steps.any(it => it.outcome is :gap(_)) }
+
+fn stage_note(schedule: ShownSchedule) -> Text {
+  approval = schedule.approval else {
+    if has_gap(schedule) { return "It can't be approved while it has a gap." }
+    return "Its plan follows the runs until a leader approves it."
+  }
+
+  approved = "{approval.by} approved its pairs on {locale.date_time(approval.at)}."
+  if schedule.listed.stage is :approved { return approved }
+  "Don't follow it until the causes below have gone. {approved}"
+}
+
+view ApproveButton(proposal: Proposal, ...button) {
+  live decision = calls.deciding_on(proposal)
+
+  <button class="primary" on.click={await Server.schedule_plans.approve(@decision.seen)} ...>
+    "Approve"
+  </button>
+}
+
+view ReopenButton(schedule: ListedSchedule) {
+  live decision = calls.deciding_on(schedule.version)
+
+  <button
+    on.click={
+      if await dialog.confirm(
+        "Make {schedule.name} a draft again? Its pairs may change.",
+        accept: "Make it a draft",
+      ) {
+        await Server.schedules.reopen(@decision.seen)
+      }
+    }
+  >
+    "Reopen"
+  </button>
 }
 
 view FigureList(figures: Figures, by_suggestions: Figures?) {

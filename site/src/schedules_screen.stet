@@ -2,7 +2,7 @@
 import calls
 import icons { Icon }
 import widgets/dialog
-import ../../src/schedules { ListedSchedule }
+import ../../src/schedules { ListedSchedule, Stage }
 import ./layout { Heading, Shell }
 
 view SchedulesScreen() at "/schedules" in Shell {
@@ -29,6 +29,7 @@ view ScheduleRow(schedule: ListedSchedule) {
       <a href="/schedules/{@id}">{schedule.name}</a>
       <small>"{schedule.pressure} kPa · {schedule.author}"</small>
     </div>
+    <span class="facts"><StageBadge stage={schedule.stage}/></span>
     if schedule.may_change {
       <a class="button ghost icon" aria-label="Edit {schedule.name}" href="/schedules/{@id}/edit">
         <Icon name={icons.pencil}/>
@@ -50,4 +51,10 @@ view ScheduleRow(schedule: ListedSchedule) {
       </button>
     }
   </li>
+}
+
+pub view StageBadge(stage: Stage) {
+  <span class="badge" class.success={stage is :approved} class.danger={stage is :on_hold}>
+    {stage.label}
+  </span>
 }
