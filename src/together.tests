@@ -9,7 +9,10 @@ import ./lab { decision, open_lab, rough, runs_at, smooth }
 import ./main { play }
 import ./people { invited }
 import ./planner
+import ./pressures
 import ./runs { Action }
+import ./schedule_lab { add_day, approval, day, new_steps, open_tested_lab, plan_words, shown }
+import ./schedules
 import ./turbines
 
 with scenarios
@@ -160,5 +163,59 @@ test "a rough report outlasts a restart, a year, and its author's place in the l
     ann = signed_in("ann")
     expect ann.send(Server.planner.plan(200, [], 25)) is some(plan) and plan.best is none
     expect runs_at(ann, lab.francis, 15).map(run => run.author) == ["cy", "ann"]
+  })
+}
+
+// ## Schedules
+
+test "an approval that races a rough report never leaves the rough level on offer" {
+  play(() => {
+    (lab, _) = open_tested_lab()
+    id = add_day(lab)
+    racers = [(copy lab.leader, approval(lab, id)), (copy lab.bo, rough(lab.kaplan, 10))]
+    simulate(only: [], () => {
+      replies = tasks.map_index(racers.size, i => racers[i].0.post_call(racers[i].1))
+      schedule = shown(lab.ann, id)
+      expect replies[1].status() == 200
+      expect "{replies[0].status()} {schedule.listed.stage.label}: {plan_words(schedule)}" is "200 On hold: F12 + K6, K10 rough, F12 + K6"
+        | "400 Draft: F12 + K6, F16 + K6, F12 + K6"
+    })
+  })
+}
+
+test "of two approvals and two edits at once, exactly one is saved" {
+  play(() => {
+    ((lab, _), (deputy, _)) = (open_tested_lab(), invited("deputy", :leader))
+    id = add_day(lab)
+    (approving, edits) =
+      (approval(lab, id), ["20,60", "24,60"].map(it => new_steps(lab.ann, id, it)))
+    simulate(only: [], () => {
+      statuses = tasks.map_index(4, i => match i {
+        0 => lab.ann.post_call(edits[0]).status()
+        1 => lab.leader.post_call(edits[1]).status()
+        2 => lab.leader.post_call(approving).status()
+        else => deputy.post_call(approving).status()
+      })
+
+      schedule = shown(lab.bo, id)
+      expect statuses.count(it => it == 200) == 1 and statuses.all(it => it < 500)
+      expect "{statuses.find(200) else -1} {schedule.approval?.by else "draft"} {schedule.steps[0].step.total}" is "0 draft 20"
+        | "1 draft 24" | "2 Lab leader 18" | "3 deputy 18"
+    })
+  })
+}
+
+test "a pressure is removed or gets its first schedule, but not both" {
+  play(() => {
+    lab = open_lab()
+    removal = Server.pressures.remove(Seen.of(lab.leader.send(Server.pressures.list())[1]))
+    simulate(only: [], () => {
+      statuses = tasks.map_index(2, i => match i {
+        0 => lab.leader.post_call(removal).status()
+        else => lab.ann.post_call(Server.schedules.add(day(lab, pressure: 300))).status()
+      })
+
+      expect statuses.count(it => it == 200) == 1 and statuses.all(it => it < 500)
+    })
   })
 }

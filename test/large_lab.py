@@ -2,8 +2,9 @@
 """Runs the built server with a far larger lab than is likely, and checks its answers.
 
 Six turbines have the widest range that's allowed, and every level has been tested. The answers are
-compared with a plain search in exact fractions. A seventh is disputed at every level. Then each of
-the server's queries has to answer in time, or to refuse in time if an argument is enormous.
+compared with a plain search in exact fractions, and the longest schedule is planned and approved. A
+seventh is disputed at every level. Then each of the server's queries has to answer in time, or to
+refuse in time if an argument is enormous.
 """
 import json
 import os
@@ -21,7 +22,8 @@ from pathlib import Path
 URL = os.environ["URL"]
 LEADER = {"email": "leader@example.com", "password": "a-long-test-password"}
 POWERS = range(1, 1001)
-MOST_SECONDS = 10  # The slowest call takes well under one.
+BANDS = [range(120, 150), range(300, 380), range(520, 530), range(700, 745)]
+MOST_SECONDS = 10  # The slowest call takes under two.
 browser = urllib.request.build_opener(urllib.request.HTTPCookieProcessor())
 
 
@@ -94,11 +96,58 @@ def check_lab():
     assert len(call("logbook/spreadsheet", query={}).splitlines()) == 6001
 
 
-def add_schedule(totals, pressure=200):
+def fewest_rough(turbines, totals):
+    """Tries every move between bands, which is all that the count depends on."""
+    def rough_below(power):
+        return sum(len(range(band.start, min(band.stop, power))) for band in BANDS)
+
+    below = [rough_below(power) for power in range(POWERS.stop)]
+    fewest = {(0,) * len(turbines): 0}
+    for total in [*totals, 0]:
+        stances = {
+            tuple(below[power] if k == i else below[total - power] if k == j else 0 for k in range(len(turbines)))
+            for (i, one), (j, other) in combinations(enumerate(turbines), 2)
+            for power in one
+            if total - power in other
+        }
+        fewest = {
+            to: min(count + sum(abs(a - b) for a, b in zip(at, to)) for at, count in fewest.items())
+            for to in stances or [(0,) * len(turbines)]
+        }
+    return min(fewest.values())
+
+
+def check_schedule():
+    """At another pressure, the six turbines have a few rough bands, and 96 steps are planned."""
+    call("pressures/add", pressure=250, label="")
+    rng = random.Random(2)
     ids = [turbine["id"] for turbine in call("turbines/list")]
-    steps = "\n".join(f"{total},1440" for total in totals)
-    details = {"name": "Long", "pressure": pressure, "turbine_ids": ids, "steps": steps}
-    return call("schedules/add", details=details)
+    smooth = {power for power in POWERS if not any(power in band for band in BANDS)}
+    for turbine_id in ids:
+        sweep = [
+            {"power": power, "efficiency": rng.randint(6000, 9600) / 100, "smoothness": "smooth" if power in smooth else "rough"}
+            for power in POWERS
+        ]
+        call("runs/report_sweep", turbine_id=turbine_id, pressure=250, sweep=sweep)
+
+    def add(totals):
+        steps = "\n".join(f"{total},1440" for total in totals)
+        details = {"name": "Long", "pressure": 250, "turbine_ids": ids, "steps": steps}
+        return call("schedules/add", details=details)
+
+    totals = [rng.randint(500, 1500) for _ in range(96)]
+    schedule_id = add(totals)
+    draft = call("schedule_plans/show", id=schedule_id)
+    powers = [(pair["first"]["power"], pair["second"]["power"]) for pair in draft["proposal"]["pairs"]]
+    assert [sum(pair) for pair in powers] == totals and all(set(pair) <= smooth for pair in powers)
+    assert draft["course"]["figures"]["rough_count"] == fewest_rough([smooth] * len(ids), totals)
+
+    call("schedule_plans/approve", seen=draft["proposal"])
+    assert call("schedule_plans/show", id=schedule_id)["course"] == draft["course"]
+    assert call("schedules/held_count") == 0
+
+    # These have the most pairs, and the gap takes a search for the nearest totals as well.
+    return add([1] + [1001] * 95)
 
 
 def check_disputes():
@@ -167,7 +216,9 @@ def check_speed(turbine_id, schedule_id):
             try:
                 call(name, **large)
             except urllib.error.HTTPError as refusal:
-                assert refusal.code in (400, 413), (name, refusal.code)
+                # An enormous id is simply not found.
+                is_missing = refusal.code == 404 and "id" in arguments
+                assert refusal.code in (400, 413) or is_missing, (name, refusal.code)
 
 
 settings = {"ADMIN_EMAIL": LEADER["email"], "ADMIN_PASSWORD": LEADER["password"]}
@@ -175,7 +226,7 @@ server = subprocess.Popen([os.environ["PROGRAM"]], env=os.environ | settings)
 try:
     wait_for_server()
     check_lab()
-    schedule_id = add_schedule([1001] * 96)
+    schedule_id = check_schedule()
     check_speed(check_disputes(), schedule_id)
 finally:
     server.terminate()
