@@ -67,6 +67,9 @@ pub fn Figures.new(levels: [Level], steps: [Step], plan: [Pair?]) -> Figures {
 
   var rough_count = 0, start_count = 0, watt_minutes = 0, water = 0
   for i, running in plan {
+    invariant rough_count + rough_along(levels, pair_at(plan, i - 1), plan[i..])
+      == rough_along(levels, none, plan)
+
     from = pair_at(plan, i - 1)
     rough_count += rough_passed(levels, from, running)
     pair = running else continue

@@ -3,11 +3,14 @@
 // It works back from the last step, keeping the cheapest way to finish from each of a step's pairs.
 // A step may have 15,000 of those, but moving costs the same for all that have the same turbines
 // between the same rough levels. So only the best of each such group is tried.
+part smoothest_proof
+
 import ../share/measures { Power }
 import ../share/steps { Step }
-import ./levels { Level }
-import ./moves { watts_taken }
-import ./pairs { Pair, pairs_for, ranked }
+import ./levels { is_in_order, Level }
+import ./moves { rough_along, rough_passed, watts_taken }
+import ./pairs { can_share, Pair, pairs_for, ranked }
+import ./totals { can_supply }
 
 // All that a move's cost depends on. `turbine` is a number, since it's compared so often.
 data Place { turbine: Size, rough_below: Size }
@@ -28,20 +31,70 @@ type Chain = end | link(pair: Pair?, rest: Frozen<Chain>)
 // `cost` leaves out the move into it.
 data Way { stance: Stance? = none, cost: Cost = Cost {}, pairs: Frozen<Chain> }
 
+// Each step has a smooth pair, written as Share lists it, unless there's none for its total.
+pub spec fn is_plan(levels: [Level], steps: [Step], plan: [Pair?]) -> Bool {
+  plan.size == steps.size and every i in 0..steps.size { suits(levels, steps[i].total, plan[i]) }
+}
+
+pub spec fn suits(levels: [Level], total: Int, running: Pair?) -> Bool {
+  pair = running else return not can_supply(levels, total)
+  levels.has(pair.first)
+    and levels.has(pair.second)
+    and pair.first.turbine_id < pair.second.turbine_id
+    and can_share(pair.first, pair.second, total)
+}
+
+pub spec fn is_smoothest(levels: [Level], steps: [Step], plan: [Pair?]) -> Bool {
+  is_plan(levels, steps, plan) and every other: [Pair?] {
+    if is_plan(levels, steps, other) {
+      rough_along(levels, none, plan) <= rough_along(levels, none, other)
+    }
+  }
+}
+
 // `levels` are the tested levels of the turbines to choose from. A step has no pair if it's a rest
 // or a gap.
 pub fn smoothest_plan(levels: [Level], steps: [Step]) -> List<Pair?> {
-  places = places_of(levels)
-  var ways: List<Way> = [Way { pairs: Frozen.of(Chain.end) }]
-  for step in reverse steps {
-    ways = choices(levels, places, step.total).map(pair => Way(places, pair, step, ways))
+  claim is_smoothest(levels, steps, result)
+  proved require is_in_order(levels)
+
+  ways = ways_through(levels, places_of(levels), steps)
+  ways[cheapest(none, ways)].pairs.to_list()
+}
+
+// The cheapest way through the steps from each stance that the first can have.
+fn ways_through(levels: [Level], places: Places, steps: [Step]) -> List<Way> {
+  proved require is_in_order(levels), are_places(levels, places)
+  claim terminates
+  claim every way in result { is_way_through(levels, places, steps, way) }
+  claim miss_nothing(levels, places, steps, result)
+
+  step = steps.first() else return [Way { pairs: Frozen.of(Chain.end) }]
+
+  // allow(deep-input): a schedule has up to 96 steps.
+  later = ways_through(levels, places, steps[1..])
+  running = choices(levels, places, step.total)
+  ways = running.map(pair => Way(places, pair, step, later))
+
+  prove every i in 0..ways.size { is_way_through(levels, places, steps, ways[i]) } by {
+    a_step_before_a_way(levels, places, steps, running[i], later, ways[i])
   }
 
-  ways[cheapest(none, ways)].pairs.to_list()
+  prove every other: [Pair?] {
+    if is_plan(levels, steps, other) {
+      any way in ways { is_no_rougher(levels, places, way, other) }
+    }
+  } by {
+    some_way_is_no_rougher(levels, places, steps, running, later, ways, other)
+  }
+
+  ways
 }
 
 // The cheapest way to finish that begins with this pair. `later` are the ways after its step.
 fn Way.new(places: Places, running: Pair?, step: Step, later: [Way]) -> Way {
+  claim goes_on_best(places, running, later, result)
+
   stance = running.map(pair => Stance(places, pair))
   next = later[cheapest(stance, later)]
   var cost = next.cost_from(stance)
@@ -51,8 +104,14 @@ fn Way.new(places: Places, running: Pair?, step: Step, later: [Way]) -> Way {
 
 // The position of the first that costs the least.
 fn cheapest(from: Stance?, ways: [Way]) -> Int {
+  claim 0 <= result < ways.size
+  claim every way in ways { rough_from(from, ways[result]) <= rough_from(from, way) }
+
   var best = 0, least = ways[0].cost_from(from)
   for i, way in ways {
+    invariant 0 <= best < ways.size and least.rough_count == rough_from(from, ways[best])
+    invariant every earlier in ways[..i] { least.rough_count <= rough_from(from, earlier) }
+
     cost = way.cost_from(from)
     if cost < least { (best, least) = (i, cost) }
   }
@@ -95,16 +154,57 @@ fn starts_between(from: Stance?, to: Stance?) -> Int {
 
 // The best smooth pair for each stance, in the order that Share lists them, or else just a stop.
 fn choices(levels: [Level], places: Places, total: Int) -> List<Pair?> {
+  claim are_choices(levels, places, total, result)
+
   pairs = pairs_for(levels, total)
+  prove every a in levels {
+    every b in levels {
+      if can_share(a, b, total) {
+        pairs.has(Pair { first: a, second: b }) or pairs.has(Pair { first: b, second: a })
+      }
+    }
+  }
+
+  kept = ranked(best_of_each_stance(places, pairs))
+  if kept.is_empty() { return [none] }
+  running = kept.map(pair => some(pair))
+  prove every pair in kept { running.has(some(pair)) }
+  prove every other: Pair {
+    if suits(levels, total, other) {
+      any pair in kept { stance_of(places, pair) == stance_of(places, other) }
+    }
+  }
+
+  running
+}
+
+// They stay in the same order.
+fn best_of_each_stance(places: Places, pairs: [Pair]) -> List<Pair> {
+  claim every kept in result { pairs.has(kept) and kept.is_smooth() }
+  claim every pair in pairs {
+    if pair.is_smooth() {
+      any kept in result { stance_of(places, kept) == stance_of(places, pair) }
+    }
+  }
+
   var best = Map<Stance, Int>()  // each one's position in `pairs`
   for i, pair in pairs {
+    invariant every stance, at in best {
+      0 <= at < pairs.size and pairs[at].is_smooth() and stance_of(places, pairs[at]) == stance
+    }
+
+    invariant every earlier in pairs[..i] {
+      if earlier.is_smooth() {
+        stance_of(places, earlier) is some(stance) and best.has(stance)
+      }
+    }
+
     if not pair.is_smooth() { continue }
     edit held = best.get_or_insert(Stance(places, pair), i)
     if is_thriftier(pair, pairs[held]) { held = i }
   }
 
-  if best.is_empty() { return [none] }
-  ranked(best.values().sorted().map(i => pairs[i])).map(pair => some(pair))
+  best.values().sorted().map(i => pairs[i])
 }
 
 // If they take the same whole watts, the exact amounts decide, as they do on Share.
@@ -122,6 +222,8 @@ fn place_of(places: Places, level: Level) -> Place {
 }
 
 fn places_of(levels: [Level]) -> Places {
+  claim are_places(levels, result)
+
   turbine_ids = Set.of(levels.map(level => level.turbine_id)).keys()
   rough = levels.filter(level => level.smoothness is :rough)
   Map.of(
@@ -139,6 +241,8 @@ fn places_of(levels: [Level]) -> Places {
 }
 
 fn Chain.to_list(self) -> List<Pair?> {
+  claim result == plan_of(self)
+
   :link(pair, rest) = self else return []
   [pair] + rest.to_list()
 }
