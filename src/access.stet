@@ -260,8 +260,12 @@ fn State.check_level(self, member: Member, report: Report) {
 
 // By id, oldest first.
 pub fn State.all_schedules(self, _member: Member) -> Map<Text, Schedule> {
+  claim every id: Text { identical(result.get(id), @saved_schedule(id)) }
+
   @schedules.all().to_map()
 }
+
+pub spec fn State.saved_schedule(self, id: Str) -> Schedule? { @schedules.row(id) }
 
 pub fn State.schedule(self, _member: Member, id: Str) -> Schedule {
   @schedules.get(id) else fail calls.not_found("There's no such schedule.")

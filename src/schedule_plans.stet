@@ -1,18 +1,21 @@
 // A schedule with its plan, as the lab's runs stand now, and a leader's approval of that plan.
+part schedule_promises
+
 import calls { Seen }
 import server/backend { Tx, User }
 import ../share/measures { Power, Pressure }
 import ../share/steps { max_load, Step }
 import ./account { name_of }
-import ./findings { levels_at }
-import ./holds { Hold, holds_on, setting_of, Tested }
-import ./levels { Level }
-import ./moves { Figures, Move, power_of }
+import ./findings { is_finding, is_safe, levels_at }
+import ./holds { Hold, holds_on, holds_up, is_on_hold, setting_of, Tested }
+import ./levels { is_in_order, Level }
+import ./moves { Figures, Move, power_of, rough_along }
 import ./pairs { best_pair, Pair }
-import ./planner { Sharing }
-import ./records { FixedPair, Schedule, Turbine }
-import ./schedules { listed_schedule, ListedSchedule }
-import ./smoothest { smoothest_plan }
+import ./planner { Share, Sharing }
+import ./records { Approval, FixedPair, Schedule, Turbine }
+import ./roles { Role }
+import ./schedules { is_stage_of, listed_schedule, ListedSchedule }
+import ./smoothest { is_smoothest, smoothest_plan }
 import ./state { as_member, Member, State }
 import ./totals { Total }
 
@@ -53,29 +56,40 @@ pub data ShownSchedule {
 }
 
 export query show(user: User, db: State, id: Text) -> ShownSchedule {
-  member = as_member(user)
-  schedule = db.schedule(member, id)
-  turbines = ticked_turbines(db, member, schedule)
-  ticked = turbines.map((_, turbine) => Text(turbine.name))
-  levels = levels_in_service(db, member, schedule, turbines)
-  if schedule.approval is some(approval) {
-    tested = holds.by_setting(levels)
-    steps = approved_steps(turbines, tested, schedule.steps, approval.pairs)
-    is_held = steps.any(planned => planned.outcome is :held(_))
-    return ShownSchedule {
-      listed: listed_schedule(db, member, id, schedule, is_held),
-      ticked,
-      steps,
-      course: if is_held { none } else { Course(turbines, levels, schedule.steps, offered(steps)) },
-      approval: ShownApproval { by: name_of(db, approval.by_id), at: approval.at },
-    }
+  claim succeeds == (user.role >= Role.engineer.rank() and db.saved_schedule(id) is not none)
+  claim if succeeds {
+    db.saved_schedule(id) is some(schedule)
+      and is_stage_of(db, schedule, result.listed.stage)
+      and offers_safe_pairs(db, schedule, result.steps)
+      and if schedule.approval is some(approval) {
+        is_as_approved(db, schedule.pressure, approval.pairs, result.steps)
+          and (result.course is none) == is_on_hold(db, schedule)
+      } else {
+        is_smoothest_draft(db, schedule, result)
+      }
   }
 
+  member = as_member(user)
+  schedule = db.schedule(member, id)
+  match schedule.approval {
+    none => show_draft(db, member, id, schedule)
+    some(approval) => show_approved(db, member, id, schedule, approval)
+  }
+}
+
+fn show_draft(db: State, member: Member, id: Str, schedule: Schedule) -> ShownSchedule {
+  proved require schedule.approval is none
+  claim result.listed.stage is :draft
+  claim offers_safe_pairs(db, schedule, result.steps)
+  claim is_smoothest_draft(db, schedule, result)
+
+  turbines = ticked_turbines(db, member, schedule)
+  levels = levels_in_service(db, member, schedule, turbines)
   plan = smoothest_plan(levels, schedule.steps)
   suggestions = schedule.steps.map(step => best_pair(levels, step.total))
   ShownSchedule {
     listed: listed_schedule(db, member, id, schedule, false),
-    ticked,
+    ticked: turbines.map((_, turbine) => Text(turbine.name)),
     steps: draft_steps(turbines, levels, schedule.steps, plan),
     course: Course(turbines, levels, schedule.steps, plan),
     by_suggestions: Figures(levels, schedule.steps, suggestions),
@@ -83,8 +97,52 @@ export query show(user: User, db: State, id: Text) -> ShownSchedule {
   }
 }
 
+fn show_approved(
+  db: State,
+  member: Member,
+  id: Str,
+  schedule: Schedule,
+  approval: Approval,
+) -> ShownSchedule {
+  proved require schedule.approval == approval
+  claim is_stage_of(db, schedule, result.listed.stage)
+  claim offers_safe_pairs(db, schedule, result.steps)
+  claim is_as_approved(db, schedule.pressure, approval.pairs, result.steps)
+  claim (result.course is none) == is_on_hold(db, schedule)
+
+  turbines = ticked_turbines(db, member, schedule)
+  tested = holds.tested_at(db, member, schedule.pressure)
+  steps = approved_steps(turbines, tested, schedule.steps, approval.pairs)
+  is_held = steps.any(planned => planned.outcome is :held(_))
+  ShownSchedule {
+    listed: listed_schedule(db, member, id, schedule, is_held),
+    ticked: turbines.map((_, turbine) => Text(turbine.name)),
+    steps,
+    course: if is_held {
+      none
+    } else {
+      Course(
+        turbines,
+        levels_in_service(db, member, schedule, turbines),
+        schedule.steps,
+        offered(steps),
+      )
+    },
+    approval: ShownApproval { by: name_of(db, approval.by_id), at: approval.at },
+  }
+}
+
 // The pairs that are fixed are planned here, and never taken from the browser.
 export mutation approve(user: User, edit db: State, edit tx: Tx, seen: Seen<Proposal>) {
+  // What's approved is just what a leader sent as seen.
+  claim if succeeds {
+    user.role >= Role.leader.rank()
+      and db.saved_schedule(seen.value.id) is some(schedule)
+      and schedule.pressure == seen.value.pressure
+      and schedule.steps == seen.value.steps
+      and schedule.approval == Approval { by_id: user.id, at: old tx.now, pairs: seen.value.pairs }
+  }
+
   member = as_member(user)
   id = seen.value.id
   draft = db.draft_to_approve(member, id)
@@ -109,6 +167,8 @@ fn Proposal.new(id: Str, draft: Schedule, plan: [Pair?]) -> Proposal {
 }
 
 fn ticked_turbines(db: State, member: Member, schedule: Schedule) -> Map<Text, Turbine> {
+  claim are_ticked(db, schedule, result)
+
   db.all_turbines(member).filter((id, _) => schedule.turbine_ids.has(id))
 }
 
@@ -118,6 +178,14 @@ fn levels_in_service(
   schedule: Schedule,
   turbines: Map<Text, Turbine>,
 ) -> List<Level> {
+  proved require are_ticked(db, schedule, turbines)
+  claim are_levels_of(db, schedule, result)
+  claim every level in result {
+    if level.smoothness is :smooth {
+      is_safe(db, schedule.pressure, level.turbine_id, level.power)
+    }
+  }
+
   levels_at(db, member, schedule.pressure)
     .filter(level => turbines.get(level.turbine_id)?.is_in_service == true)
 }
@@ -128,6 +196,14 @@ fn draft_steps(
   steps: [Step],
   plan: [Pair?],
 ) -> List<PlannedStep> {
+  claim result.size == steps.size
+  claim every i in 0..steps.size {
+    result[i].step == steps[i]
+      and pair_of(result[i].outcome) == plan[i]
+      and is_named(turbines, result[i].outcome)
+      and (result[i].outcome is :gap(_)) == (plan[i] is none and steps[i].total > 0)
+  }
+
   // The chart of totals takes as long as the plan, so it's only made if there's a gap.
   charted = if has_gap(steps, plan) { totals.chart(levels, 0, max_load) } else { [] }
   List.filled_by(steps.size, i => PlannedStep {
@@ -164,11 +240,11 @@ fn fixed_outcome(turbines: Map<Text, Turbine>, tested: Tested, fixed: FixedPair)
 }
 
 // The plan that these steps show.
-fn offered(steps: [PlannedStep]) -> List<Pair?> {
-  steps.map(planned => {
-    :run(pair) = planned.outcome else return none
-    some(Pair { first: pair.first.level, second: pair.second.level })
-  })
+fn offered(steps: [PlannedStep]) -> List<Pair?> { steps.map(planned => pair_of(planned.outcome)) }
+
+fn pair_of(outcome: Outcome) -> Pair? {
+  :run(pair) = outcome else return none
+  Pair { first: pair.first.level, second: pair.second.level }
 }
 
 // `charted` has every total from 0 up.

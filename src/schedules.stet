@@ -5,7 +5,7 @@ import server/backend { Tx, User }
 import ../share/measures { Pressure }
 import ../share/steps { read_steps, Steps, write_steps }
 import ./account { name_of }
-import ./holds { held_ids }
+import ./holds { held_ids, is_on_hold }
 import ./records { Schedule, ScheduleName }
 import ./state { as_member, Member, State }
 
@@ -37,6 +37,11 @@ pub data ListedSchedule {
   may_change: Bool,  // whether this member may
 }
 
+pub spec fn is_stage_of(db: State, schedule: Schedule, stage: Stage) -> Bool {
+  (stage is :draft) == (schedule.approval is none)
+    and (stage is :on_hold) == is_on_hold(db, schedule)
+}
+
 pub fn listed_schedule(
   db: State,
   member: Member,
@@ -56,6 +61,14 @@ pub fn listed_schedule(
 
 // The newest comes first.
 export query list(user: User, db: State) -> List<ListedSchedule> {
+  // Nobody is told that a schedule is approved while it shouldn't be followed.
+  claim if succeeds {
+    every listed in result {
+      db.saved_schedule(listed.version.id) is some(schedule)
+        and is_stage_of(db, schedule, listed.stage)
+    }
+  }
+
   member = as_member(user)
   held = held_ids(db, member)
   db.all_schedules(member)
