@@ -9,6 +9,8 @@ import ./lab { decision, Lab, open_lab }
 import ./main { play }
 import ./planner { Sharing }
 import ./runs { Action, ShownRun }
+import ./schedule_lab { approval, shown }
+import ./schedules { ScheduleDetails, Stage }
 import ./survey
 import ./turbines { Details }
 
@@ -231,6 +233,61 @@ fn tests_to_try(rigs: [Rig], spots: [Spot]) -> List<Text> {
   picked
 }
 
+// ## Schedules. smoothest.tests has a model of its own for choosing among many plans.
+
+fn add_schedule(lab: Lab, ids: [Text], head: Head, unticked: Rig?, total: Int) -> Text {
+  turbine_ids = Rig.all.filter(rig => rig != unticked).map(rig => ids[Int(rig)])
+  details = ScheduleDetails {
+    name: "Hour",
+    pressure: head.pressure,
+    turbine_ids,
+    steps: "{total},60",
+  }
+
+  lab.ann.send(Server.schedules.add(details))
+}
+
+fn Model.usable(self, head: Head, unticked: Rig?) -> List<Spot> {
+  @spots(head).filter(spot => spot.rig != unticked and not @retired.has(spot.rig))
+}
+
+// On the way up from a stop, and down again.
+fn Split.rough_passed(self, spots: [Spot]) -> Int {
+  2 * [@first, @second].sum(
+    own => spots.count(it => it.rig == own.rig and it.power < own.power and it.rough_count > 0)
+  )
+}
+
+fn Split.watts(self) -> F64 {
+  [@first, @second].sum(it => (F64(it.power) * 10_000_000.0 / F64(it.hundredths)).round())
+}
+
+fn planned(spots: [Spot], total: Int) -> Split? {
+  splits(spots, total)
+    .filter(it => it.is_smooth())
+    .min_by(it => (it.rough_passed(spots), it.watts()))
+}
+
+// The same levels as they are now, if they can still be run.
+fn Split.among(self, spots: [Spot]) -> Split? {
+  splits(spots, @first.power + @second.power).first_where(it => {
+    it.is_smooth()
+      and (it.first.rig, it.first.power, it.second.rig) == (@first.rig, @first.power, @second.rig)
+  })
+}
+
+// Returns the schedule's stage.
+fn compare_schedule(lab: Lab, id: Str, spots: [Spot], expected: Split?) -> Stage {
+  schedule = shown(lab.bo, id)
+  offered = if schedule.steps[0].outcome is :run(pair) { some(words(pair)) } else { none }
+  expect offered == expected.map(it => it.words())
+  if expected is some(split) {
+    expect schedule.course?.figures.rough_count == split.rough_passed(spots)
+  }
+
+  schedule.listed.stage
+}
+
 test "the server agrees with a plain list of runs" (
   opening: [Trial; 24],
   steps: Steps,
@@ -252,5 +309,48 @@ test "the server agrees with a plain list of runs" (
         compare_planner(lab, ids, model, head, unticked)
       }
     }
+  })
+}
+
+test "a draft follows a plain list of runs, and an approved schedule stays put" (
+  opening: [Trial; 24],
+  steps: Steps,
+  unticked: Rig?,
+) with scenarios {
+  set_time_limit(3m)
+  play(() => {
+    lab = open_lab()
+    bulb = lab.leader.send(Server.turbines.add(Details { name: "Bulb", lowest: 9, highest: 12 }))
+    ids = [lab.francis, lab.kaplan, bulb]
+    var model = Model {}
+    for trial in opening { take_step(lab, ids, edit model, :report(trial)) }
+
+    // Each has its id, its head, its total and any pair that was approved.
+    var schedules = List<(Text, Head, Int, Split?)>()
+    for head in Head.all {
+      for total in 21..=23 {
+        id = add_schedule(lab, ids, head, unticked, total)
+        fixed = planned(model.usable(head, unticked), total)
+        expect (lab.leader.post_call(approval(lab, id)).status() == 200) == (fixed is not none)
+        schedules.push((id, head, total, fixed))
+        schedules.push((add_schedule(lab, ids, head, unticked, total), head, total, none))
+      }
+    }
+
+    for step in steps { take_step(lab, ids, edit model, step) }
+    var held_count = 0
+    for (id, head, total, approved) in schedules {
+      spots = model.usable(head, unticked)
+      if approved is some(fixed) {
+        now = fixed.among(spots)
+        expect compare_schedule(lab, id, spots, now)
+          == if now is none { :on_hold } else { :approved }
+        if now is none { held_count += 1 }
+      } else {
+        expect compare_schedule(lab, id, spots, planned(spots, total)) is :draft
+      }
+    }
+
+    expect lab.bo.send(Server.schedules.held_count()) == held_count
   })
 }
