@@ -18,6 +18,7 @@ import ./schedules { is_stage_of, listed_schedule, ListedSchedule }
 import ./smoothest { is_smoothest, smoothest_plan }
 import ./state { as_member, Member, State }
 import ./totals { Total }
+import ./turbines { Details }
 
 pub type GapReason = only_rough_pairs | no_tested_pair
 
@@ -47,7 +48,7 @@ pub data ShownApproval { by: Text, at: Moment }
 
 pub data ShownSchedule {
   listed: ListedSchedule,
-  ticked: List<Text>,  // the turbines' names
+  ticked: List<Details>,
   steps: List<PlannedStep>,
   course: Course?,  // unless it's on hold
   approval: ShownApproval? = none,
@@ -89,7 +90,7 @@ fn show_draft(db: State, member: Member, id: Str, schedule: Schedule) -> ShownSc
   suggestions = schedule.steps.map(step => best_pair(levels, step.total))
   ShownSchedule {
     listed: listed_schedule(db, member, id, schedule, false),
-    ticked: turbines.map((_, turbine) => Text(turbine.name)),
+    ticked: turbines.map((_, turbine) => Details(turbine)),
     steps: draft_steps(turbines, levels, schedule.steps, plan),
     course: Course(turbines, levels, schedule.steps, plan),
     by_suggestions: Figures(levels, schedule.steps, suggestions),
@@ -116,7 +117,7 @@ fn show_approved(
   is_held = steps.any(planned => planned.outcome is :held(_))
   ShownSchedule {
     listed: listed_schedule(db, member, id, schedule, is_held),
-    ticked: turbines.map((_, turbine) => Text(turbine.name)),
+    ticked: turbines.map((_, turbine) => Details(turbine)),
     steps,
     course: if is_held {
       none

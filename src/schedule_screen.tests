@@ -96,6 +96,10 @@ test "a gap says why, and gives the nearest totals" {
     ]
     expect figures_on(tab)[4..] == ["None", "None with Share's suggestions"]
     expect tab.count(css(".chart")) == 0
+
+    set_in_service(lab, lab.kaplan, false)
+    wait(5s)
+    expect tab.is_visible("200 kPa · Francis, Kaplan (out of service) · added by ann")
   })
 }
 

@@ -40,7 +40,13 @@ view ScheduleScreen(id: Text) at "/schedules/{id}" in Shell {
 }
 
 fn about(schedule: ShownSchedule) -> Text {
-  turbines = if schedule.ticked.is_empty() { "No turbines" } else { schedule.ticked.join(", ") }
+  names = schedule.ticked.map(it => if it.is_in_service {
+    "{it.name}"
+  } else {
+    "{it.name} (out of service)"
+  })
+
+  turbines = if names.is_empty() { "No turbines" } else { names.join(", ") }
   "{schedule.listed.pressure} kPa · {turbines} · added by {schedule.listed.author}"
 }
 
