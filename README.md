@@ -4,6 +4,7 @@ Water turbines can shake badly at certain power levels. In this web app, a lab's
 
 - **Map** draws every turbine's smooth, rough and untested levels at a pressure. Each level opens to show its runs.
 - **Share** takes a total, and gives the most efficient smooth pair and every pair that it checked. It charts the totals that no pair can supply, and says which tests would close the most gaps.
+- **Schedules** plans up to 96 loads in a row, choosing the pairs that pass the fewest rough levels on the way. A leader approves a plan to fix its pairs, and it's on hold while one of them can't be run.
 - **Report** takes one run, or a sweep that's pasted from a spreadsheet, once a turbine and a pressure have been chosen. **Logbook** has them all, to search or download.
 - **Disputes** lists the rough reports that stand against smooth ones, for a leader to look into.
 - In **Setup** and **People**, leaders list the turbines and pressures, and let people in. A leader can demote or disable any other.
@@ -22,6 +23,20 @@ NOTES.md has the rules.
   | 10,000 | 1.4 s | 0.2 s, with 17 MB |
   | 20,000 | 6 s | 0.9 s, with 73 MB |
   | 32,000 | 15 s | fails for lack of memory |
+- A draft is planned afresh whenever it's shown, and again as it's approved. Other saves wait for an approval. The work grows with the square of the number of ticked turbines, and of the number of separate rough bands on each. These were measured with 96 steps near 1,000 kW, where there are the most pairs, on turbines that each had 1,000 tested levels:
+
+  | Turbines | Rough bands on each | Showing a draft | With a gap | Approving it |
+  |-:|-:|-:|-:|-:|
+  | 6 | 4 | 0.8 s | 1.8 s | 0.4 s |
+  | 6 | 30 | 1.8 s | 2.6 s | 1.6 s |
+  | 6 | 100 | 10 s | 10 s | 9 s |
+  | 6 | 150 | 20 s | 21 s | fails after 10 s |
+  | 6 | 250 | fails after 30 s | fails | |
+  | 10 | 4 | 2.5 s | 5 s | 1.7 s |
+  | 15 | 4 | 9 s | 15 s | 5 s |
+  | 20 | 4 | 19 s | fails after 30 s | fails after 10 s |
+
+  An approved schedule, the list and the count of holds plan nothing, and took up to 0.05 s. So a draft that's too slow to show can still be edited or deleted from the list.
 
 ## Starting it
 
@@ -38,6 +53,8 @@ Of every change that the server can make:
 - Only someone who has been let in reports a run, and only under their own account.
 - A run and its history are never edited or deleted.
 - Only a leader changes the lists of turbines and pressures. No change leaves a run without its turbine or its pressure, or a standing run outside its turbine's range.
+- Only someone who has been let in adds a schedule, under their own account, and only they or a leader changes or deletes it. No change leaves a schedule without its pressure.
+- Only a leader approves a schedule, in their own name. Nothing in it then changes until it's a draft again, or is deleted.
 
 Of reporting and deciding:
 - A report or a sweep is accepted exactly when its author has been let in, and each run is at a level and a pressure that the lab lists. Each run is then saved just as it was sent, and as many times, and no other is added or lost.
@@ -53,22 +70,34 @@ Of the answers, from the saved rows to the server's reply:
 - Each run that's listed under a dispute has the id of a rough report that stands at that level and pressure.
 - Anyone who has been let in gets the map, the plan and the chart at any listed pressure, and nobody else does.
 
+Of schedules, from the saved rows to the server's reply:
+- Anyone who has been let in gets any schedule, with the steps that were saved, and nobody else does.
+- Every pair that it offers, draft or approved, adds up exactly to its step, on two ticked turbines in service, under their own names, at levels that are smooth now at its pressure.
+- A draft has a pair for every step that a smooth pair can supply, and any other step above 0 kW is a gap. No plan passes fewer rough levels, and its figure for those is right.
+- An approval saves just the pressure, the steps and the pairs that the leader's request says they saw. That the request has those on their screen is only tested.
+- Each step of an approved schedule shows its approved pair or rest, unless one of that pair's levels isn't smooth or one of its turbines is out of service. Exactly then the step is held, and the schedule is on hold in the list and on its own screen, which then has no chart, moves or figures.
+
 Of pasted rows:
 - Unless a problem is shown, there are at least as many runs as lines that have a digit, and just as many rough runs as lines with a cell that says "rough".
 - A line only gives a run of 1% or less if its efficiency ends in a % sign.
+- A schedule's steps and problems together are as many as its lines that aren't blank. Reading a step is only tested.
 - Splitting a line into cells, the rest of reading its figures, checking a heading, accepting a good row and noticing a second run on the same line are only tested.
 
 Where the proofs stop:
 - They take Stet's store and sign-in on trust, and end at the reply. What the page sends and draws is only tested.
 - They don't cover a call that panics or runs out of time, which gets an error and saves nothing.
-- The rules about changes cover this build's. Of rows that another release saved, a start only checks that each run has its turbine, level and pressure.
+- The rules about changes cover this build's. Of rows that another release saved, a start only checks that each run has its turbine, level and pressure, and each schedule its pressure.
 
 ## What's checked on every change, but not proved
 - No two turbines have the same name.
 - Only a leader sets someone else's name.
+- An approval has a pair for each step but the rests, which adds up to it on two ticked turbines. What's proved of an approved schedule relies on this check.
 
 ## What's only tested
 - Which of two equally efficient pairs is suggested, the order of the turbines and of the checked pairs, the reason for a gap, the heights of the chart's bars, that the chart is no wider than it needs to be, that every dispute is listed with all its reports, and which tests to try next. src/model.tests compares these, and the proved answers too, with a plain model on generated labs.
+- Which of the plans that pass the fewest rough levels is chosen: by starts, by water and then by Share's order. src/smoothest.tests compares that with trying every plan, on generated labs.
+- A schedule's moves, its chart, its other figures, a gap's reason and nearest totals, the reason for a hold, the navigation's count, and that the list has every schedule.
+- That a schedule is saved as it was typed, that a change from an outdated screen is refused and an allowed one accepted, that an edit makes it a draft, and that no schedule blocks a change to a turbine.
 - The logbook, the list of a level's runs, what's shown of each run, and that a leader's changes to the lists are saved as they were typed.
 - That strangers and people who are waiting see nothing in any other reply or in a refusal, and that only leaders manage accounts. The lab's tables are private to one module, whose readers all take a `Member`, which only someone who has been let in can get.
 - That a refused sweep saves none of its runs. Races, lost replies, old screens, crashes and restarts are in src/together.tests.
@@ -76,12 +105,12 @@ Where the proofs stop:
 - That a paste with a problem isn't sent, and that Restore isn't offered for a withdrawn run.
 - The rest of the page, including its charts. Its tests compare figures with answers that were worked out by hand.
 
-test/large_lab.py has 6,000 tested levels at one pressure and 16,000 disputes. It requires every query to answer or refuse within 10 s, even if an argument is enormous.
+test/large_lab.py has 6,000 tested levels at each of two pressures, 16,000 disputes and schedules of 96 steps. It requires every query to answer or refuse within 10 s, even if an argument is enormous.
 
 ## Finding your way
-src/ is the server. Start at state.stet, which has the tables and their rules, and access.stet, which says who may do what. levels.stet, pairs.stet and totals.stet are the arithmetic. findings.stet ties the levels to the saved runs, and planner.stet joins them all up. site/ is the page, which starts in site/src/app.stet. share/ has the units that both use.
+src/ is the server. Start at state.stet, which has the tables and their rules, and access.stet, which says who may do what. levels.stet, pairs.stet and totals.stet are the arithmetic. findings.stet ties the levels to the saved runs, and planner.stet joins them all up. For schedules, smoothest.stet chooses the pairs, moves.stet says what they pass, holds.stet finds the holds, and schedule_plans.stet joins those up. site/ is the page, which starts in site/src/app.stet. share/ has the units that both use, and reads a schedule's steps.
 
-The page uses Stet's look, data table, dialogs, tabs, toasts and tooltips. Stet has no chart, so site/src/strip.stet draws those. A wide one scrolls, and doesn't use extra/zoomable, which is for pictures and takes the arrow keys that move among a chart's cells here.
+The page uses Stet's look, data table, dialogs, tabs, toasts and tooltips. Stet has no chart, so site/src/strip.stet and schedule_chart.stet draw those. A wide one scrolls, and doesn't use extra/zoomable, which is for pictures and takes the arrow keys that move among a chart's cells here. A schedule's steps are in a data table, but the schedules themselves are a plain list like Setup's, since they have no columns to sort or compare.
 
 ## Putting it online
 Stet's pages are experimental, and `stet doc KNOWN.pages` lists their known bugs.
