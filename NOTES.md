@@ -1,7 +1,7 @@
 # Notes
 
 ## Open questions for the owner
-None.
+- Should taking a sweep back withdraw its rough reports too? The ticket says that its "standing runs" are withdrawn, and has no case with a rough one. SPEC.md says that a rough report stands until the leader dismisses it, and that rule was kept. So only the smooth runs go, and the author is told that the rough ones stay. A sweep that was pasted in the wrong place thus leaves its rough levels there, until a leader dismisses each report.
 
 ## Rules that always hold
 A run *stands* unless it has been withdrawn or dismissed.
@@ -9,11 +9,13 @@ A run *stands* unless it has been withdrawn or dismissed.
 Who may do what:
 - A visitor, or someone who has joined and is waiting to be let in, sees nothing of the lab and changes nothing in it.
 - An engineer sees all of the lab's turbines, pressures, runs and schedules, reports runs, adds schedules, and may withdraw a smooth run of their own.
+- Only its author takes a sweep back, and never from an outdated screen. Not even a leader takes back someone else's.
 - A leader does all that an engineer does. Only a leader lists turbines and pressures, dismisses or restores a run, approves a schedule, lets people in, and sees their email addresses.
 - Only its author or a leader edits, reopens or deletes a schedule, and never from an outdated screen.
 
 Runs:
-- One rough report stands against any number of smooth ones, until a leader dismisses it. Not even its author can take it back.
+- One rough report stands against any number of smooth ones, until a leader dismisses it. Not even its author can take it back, by itself or with its sweep.
+- Taking a sweep back changes no run outside that sweep.
 - A run that is withdrawn never stands again. Only a dismissed run can be restored.
 - A member's report at a listed level and pressure is accepted, and saved as it was sent.
 - Report saves a run only at a pressure that was chosen for it, or that was the lab's only one.
@@ -60,6 +62,14 @@ Schedules:
 - A pasted efficiency above 0 and up to 1 is a problem unless it has a % sign, since it may be a fraction. The forms for one run name their unit, and take it as a percentage.
 - A search of the logbook has up to 500 characters, and its filters up to 16,000 bytes, which is some 400 turbines.
 - The chart of totals runs from the least to the most that two of the chosen turbines' ranges could give.
+
+Of taking a sweep back:
+- Every paste is a sweep of its own, even if it has one row or repeats another. A run that was entered by itself is in none, and nor is one that was saved before sweeps were recorded.
+- Under the form for pasting, Report lists the person's own sweeps for the chosen turbine and pressure, newest first. Each shows when it was saved, how many runs it had and how many still stand, and stays listed once it's taken back.
+- Taking one back withdraws all its standing smooth runs together, each with the person, the time and the reason, which may be empty. A message says how many. A run that was set aside stays as it is, and a dismissed one can still be restored.
+- Its rough reports still stand, even if its author is a leader. The list, the confirmation and the message say how many.
+- A sweep has a "Take back" button just while one of its smooth runs stands. Otherwise a request is refused.
+- The confirmation names the turbine and the pressure, and says how many runs will go. It's refused if any of the sweep's runs has been withdrawn, dismissed or restored since it showed that, even if that has been undone.
 
 Of schedules:
 - A schedule has a name, a pressure, ticked turbines and 1 to 96 steps. Its name can be any that isn't blank, even another's.
