@@ -256,6 +256,18 @@ fn State.check_level(self, member: Member, report: Report) {
   }
 }
 
+// ## Sweeps
+
+// The runs that the member has pasted for this turbine and pressure, oldest first.
+pub fn State.own_pasted_runs(
+  self,
+  member: Member,
+  turbine_id: Str,
+  pressure: Pressure,
+) -> List<Run> {
+  @runs.all_with_key(it => it.pasted, (member.id, turbine_id, pressure)).values()
+}
+
 // ## Schedules
 
 // By id, oldest first.

@@ -35,6 +35,7 @@ pub data Report {
   efficiency: Efficiency,
   smoothness: Smoothness,
   note: Remark = "",
+  sweep_id: Text? = none,  // The runs of one paste share this, and no other has it.
 }
 
 pub type Action = withdraw | dismiss | restore

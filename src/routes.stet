@@ -14,6 +14,7 @@ import ./schedule_plans
 import ./schedules
 import ./state { database }
 import ./survey
+import ./sweeps
 import ./turbines
 
 // To keep one user from filling the server, add `calls_per_tenant` (`stet doc OVERLOAD`).
@@ -36,6 +37,7 @@ pub fn add(edit router: backend.Router) {
   schedule_plans.add_routes(edit router)
   schedules.add_routes(edit router)
   survey.add_routes(edit router)
+  sweeps.add_routes(edit router)
   turbines.add_routes(edit router)
   backend.add_sign_out(edit router, database)
   router.background(() => account_mail.send_codes(database))

@@ -88,7 +88,7 @@ export mutation report(
     every run: Run {
       db.copies_of(run)
         == (old db).copies_of(run)
-          + if is_as_sent(run, user.id, old tx.now, turbine_id, pressure, measurement) {
+          + if is_as_sent(run, user.id, old tx.now, turbine_id, pressure, measurement, none) {
             1
           } else {
             0
@@ -101,7 +101,7 @@ export mutation report(
     db.has_report(pressure, turbine_id, measurement.power, measurement.smoothness)
   }
 
-  add(edit db, edit tx, as_member(user), turbine_id, pressure, measurement)
+  add(edit db, edit tx, as_member(user), turbine_id, pressure, measurement, none)
 }
 
 // If any run is refused, none is saved.
@@ -117,12 +117,15 @@ export mutation report_sweep(
     == (user.role >= Role.engineer.rank()
       and every sent in sweep { (old db).lists_level(turbine_id, pressure, sent.power) })
 
-  // Each run is saved just as it was sent, and as often, and no other comes or goes.
+  // Each run is saved just as it was sent, and as often, all in one sweep. No other comes or goes.
   claim if succeeds {
-    every run: Run {
-      db.copies_of(run)
-        == (old db).copies_of(run)
-          + sweep.count(sent => is_as_sent(run, user.id, old tx.now, turbine_id, pressure, sent))
+    any id: Text {
+      every run: Run {
+        db.copies_of(run)
+          == (old db).copies_of(run) + sweep.count(
+            sent => is_as_sent(run, user.id, old tx.now, turbine_id, pressure, sent, id)
+          )
+      }
     }
   }
 
@@ -133,8 +136,9 @@ export mutation report_sweep(
   }
 
   member = as_member(user)
+  sweep_id = tx.new_id()
   for measurement in sweep {
-    add(edit db, edit tx, member, turbine_id, pressure, measurement)
+    add(edit db, edit tx, member, turbine_id, pressure, measurement, sweep_id)
   }
 }
 
@@ -145,6 +149,7 @@ spec fn is_as_sent(
   turbine_id: Str,
   pressure: Pressure,
   sent: Measurement,
+  sweep_id: Text?,
 ) -> Bool {
   run.decisions.is_empty()
     and run.report.author_id == author_id
@@ -155,6 +160,7 @@ spec fn is_as_sent(
     and run.report.efficiency == sent.efficiency
     and run.report.smoothness == sent.smoothness
     and run.report.note == sent.note
+    and run.report.sweep_id == sweep_id
 }
 
 fn add(
@@ -164,6 +170,7 @@ fn add(
   turbine_id: Str,
   pressure: Pressure,
   measurement: Measurement,
+  sweep_id: Text?,
 ) {
   Measurement { power, efficiency, smoothness, note } = measurement
   db.add_run(member, tx.new_id(), Report {
@@ -175,6 +182,7 @@ fn add(
     efficiency,
     smoothness,
     note,
+    sweep_id,
   })
 }
 

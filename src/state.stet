@@ -39,12 +39,18 @@ pub TurbineIndexes is store.Indexes<Text, Turbine> {
   fn add_keys(edit self, _id: Text, turbine: Turbine) { @name.add_unique(turbine.name_key()) }
 }
 
-pub data RunIndexes { turbine: store.Index<Text>, pressure: store.Index<Pressure> }
+pub data RunIndexes {
+  turbine: store.Index<Text>,
+  pressure: store.Index<Pressure>,
+  pasted: store.Index<(Text, Text, Pressure)>,  // A sweep's runs, by author, turbine and pressure.
+}
 
 pub RunIndexes is store.Indexes<Text, Run> {
   fn add_keys(edit self, _id: Text, run: Run) {
-    @turbine.add(run.report.turbine_id)
-    @pressure.add(run.report.pressure)
+    Report { author_id, turbine_id, pressure, sweep_id, .. } = run.report
+    @turbine.add(turbine_id)
+    @pressure.add(pressure)
+    if sweep_id is not none { @pasted.add((author_id, turbine_id, pressure)) }
   }
 }
 

@@ -185,6 +185,7 @@ def every_query(turbine_id, schedule_id):
         "schedules/held_count": {},
         "schedules/list": {},
         "survey/at_pressure": {"asked": 200},
+        "sweeps/own": {"turbine_id": turbine_id, "pressure": 300},
         "turbines/list": {},
     }
     sources = (Path(__file__).resolve().parent.parent / "src").glob("*.stet")
