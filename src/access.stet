@@ -268,6 +268,17 @@ pub fn State.own_pasted_runs(
   @runs.all_with_key(it => it.pasted, (member.id, turbine_id, pressure)).values()
 }
 
+// Its runs by id, whether or not they stand.
+pub fn State.own_sweep(self, member: Member, sweep_id: Str) -> List<(Text, Run)> {
+  rows = @runs.all_with_key(it => it.sweep, sweep_id).to_list()
+  if rows.is_empty() { fail calls.not_found("There's no such sweep.") }
+  if rows.any(row => row.1.report.author_id != member.id) {
+    fail calls.forbidden("You can only take back your own sweep.")
+  }
+
+  rows
+}
+
 // ## Schedules
 
 // By id, oldest first.

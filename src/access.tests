@@ -8,6 +8,7 @@ import ./main { play }
 import ./people { invited }
 import ./schedule_lab { day }
 import ./schedules { ScheduleDetails }
+import ./sweep_lab { paste, smooth_row, sweeps_of, taking_back }
 import ./turbines { Details }
 import ./pressures
 import ./survey
@@ -15,7 +16,7 @@ import ./planner
 import ./runs
 
 // This finds each export by itself, and fails if someone can use one that isn't for their role.
-// The lab's members all work on the same data, so that's shared among them.
+// The lab's members all work on the same data, so that's shared among them. Sweeps aren't.
 test "each route is only for the roles that may use it" with scenarios {
   set_time_limit(5m)
   access_test.run(play, set_up_users, [
@@ -106,6 +107,8 @@ fn set_up_users(name: Str) -> Customer {
   }
 
   _ = engineer.send(Server.schedules.add(resting(pressure)))
+  for _ in 0..2 { engineer.send(paste(turbine_id, [smooth_row(14)], pressure)) }
+  _ = engineer.send(taking_back(sweeps_of(engineer, turbine_id, pressure)[0]))
 
   Customer {
     people: [copy engineer],

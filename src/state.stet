@@ -42,6 +42,7 @@ pub TurbineIndexes is store.Indexes<Text, Turbine> {
 pub data RunIndexes {
   turbine: store.Index<Text>,
   pressure: store.Index<Pressure>,
+  sweep: store.Index<Text>,
   pasted: store.Index<(Text, Text, Pressure)>,  // A sweep's runs, by author, turbine and pressure.
 }
 
@@ -50,7 +51,10 @@ pub RunIndexes is store.Indexes<Text, Run> {
     Report { author_id, turbine_id, pressure, sweep_id, .. } = run.report
     @turbine.add(turbine_id)
     @pressure.add(pressure)
-    if sweep_id is not none { @pasted.add((author_id, turbine_id, pressure)) }
+    if sweep_id is some(id) {
+      @sweep.add(id)
+      @pasted.add((author_id, turbine_id, pressure))
+    }
   }
 }
 

@@ -1,13 +1,19 @@
 // The lab that the scenes about sweeps start from.
-import calls { ExportCall }
+import calls { ExportCall, Seen }
 import server/scenarios { TestClient }
 import ../share/measures { Efficiency, Measurement, Power, Pressure }
 import ./lab { Lab, open_lab, smooth }
+import ./planner
 import ./runs
+import ./survey
 import ./sweeps { ShownSweep }
 
 pub fn smooth_row(power: Power, efficiency: Efficiency = 90) -> Measurement {
   Measurement { power, efficiency, smoothness: :smooth }
+}
+
+pub fn rough_row(power: Power) -> Measurement {
+  Measurement { power, efficiency: 90, smoothness: :rough }
 }
 
 pub fn first_rows() -> List<Measurement> { [smooth_row(7, 95), smooth_row(10), smooth_row(12)] }
@@ -42,4 +48,27 @@ pub fn sweeps_of(
 // How many of each sweep's runs stand, as in "1 of 3".
 pub fn standing(member: TestClient, turbine_id: Str, pressure: Pressure = 200) -> List<Text> {
   sweeps_of(member, turbine_id, pressure).map(it => "{it.standing_count} of {it.run_count}")
+}
+
+pub fn taking_back(sweep: ShownSweep, reason: Str = "") -> ExportCall<Int> {
+  Server.sweeps.take_back(Seen.of(sweep.version), reason)
+}
+
+// Kaplan's tested levels at 200 kPa, as in "6 at 90.00, 9 rough".
+pub fn kaplan_levels(lab: Lab) -> Text {
+  map = lab.bo.send(Server.survey.at_pressure(200)) else panic("it's a listed pressure")
+  map.turbines[1].levels
+    .map(it => if it.smoothness is :rough {
+      "{it.power} rough"
+    } else {
+      "{it.power} at {it.efficiency}"
+    })
+    .join(", ")
+}
+
+// What Share suggests at 200 kPa, as in "F12 + K7 at 84.94".
+pub fn suggested(lab: Lab, total: Power) -> Text {
+  pair = lab.bo.send(Server.planner.plan(200, [], total))?.best else return "no pair"
+  shares = [pair.first, pair.second].map(it => "{it.turbine.first_bytes(1)}{it.level.power}")
+  "{shares.join(" + ")} at {pair.efficiency}"
 }
