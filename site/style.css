@@ -72,6 +72,9 @@ hgroup, dialog.confirm { overflow-wrap: anywhere }  /* A schedule's name may be 
 .dispute ul { flex: 3 1 18rem; min-width: 0; margin: 0 }
 .set-aside .badge, .set-aside .number { text-decoration: line-through; opacity: 0.7 }
 .decision { padding-inline-start: 0.6rem; border-inline-start: 2px solid var(--border); font-size: 0.85rem }
+.sweeps { margin-top: 2rem }
+.sweeps small { white-space: normal }
+.sweeps h2, .sweeps p { overflow-wrap: anywhere }
 
 /* Forms */
 .choices { display: flex; gap: 1rem; margin: 0; padding: 0; border: 0 }

@@ -10,6 +10,7 @@ import ../../src/survey { TurbineSurvey }
 import ./layout { Field, Heading, Shell }
 import ./level_sheet { LevelSheet }
 import ./map_screen { shared_scale, TurbineChart }
+import ./own_sweeps { OwnSweeps }
 import ./pasted_runs { Pasted }
 import ./pressure_picker { NeedsSetup, PressurePicker }
 import ./run_fields { RunFields }
@@ -129,6 +130,9 @@ view EntryForms(turbine: TurbineSurvey, pressure: Pressure) {
     <div hidden={@entry is not :sweep}>
       <SweepForm turbine={turbine} pressure={pressure} place={@place}/>
     </div>
+    if @entry is :sweep {
+      <OwnSweeps turbine_id={turbine.id} pressure={pressure} place={@place}/>
+    }
   </tabs.Panel>
 }
 
