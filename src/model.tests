@@ -12,6 +12,7 @@ import ./runs { Action, ShownRun }
 import ./schedule_lab { approval, shown }
 import ./schedules { ScheduleDetails, Stage }
 import ./survey
+import ./sweep_lab { paste, standing, sweeps_of, taking_back }
 import ./turbines { Details }
 
 // In the order that they're listed, which isn't that of their names.
@@ -43,11 +44,22 @@ table Feel | smoothness: Smoothness {
 
 data Trial { rig: Rig, head: Head, power: TestedPower, grade: Grade, feel: Feel }
 data ModelRun { trial: Trial, stands: Bool = true, is_withdrawn: Bool = false }
-data Model { runs: List<ModelRun> = [], retired: Set<Rig> = Set() }
+data Row { power: TestedPower, grade: Grade, feel: Feel }
+data Paste { rig: Rig, head: Head, rows: [Row; 3] }
+data ModelSweep { rig: Rig, head: Head, run_numbers: List<Int> }
+data Model { runs: List<ModelRun> = [], sweeps: List<ModelSweep> = [], retired: Set<Rig> = Set() }
 
 // `flip` dismisses a run that stands, and tries to restore one that doesn't. In `withdraw`, its
 // author tries to take one back, and the leader then flips it.
-type Step = report(Trial) | flip(u8) | withdraw(u8) | switch_service(Rig) | crash
+type Step =
+  | report(Trial)
+  | paste(Paste)
+  | take_back(u8)
+  | flip(u8)
+  | withdraw(u8)
+  | switch_service(Rig)
+  | crash
+
 type Steps = List<Step> where it.size <= 16
 
 data Spot { rig: Rig, power: Int, smooth_count: Int, rough_count: Int, hundredths: Int }
@@ -105,18 +117,55 @@ fn words(pair: Sharing) -> Text {
   "{shares} {smoothness.name} {efficiency}"
 }
 
+fn Trial.measurement(self, number: Int) -> Measurement {
+  Measurement {
+    power: @power,
+    efficiency: Percent.units(@grade.hundredths),
+    smoothness: @feel.smoothness,
+    note: "{number}",
+  }
+}
+
+fn take_back(lab: Lab, ids: [Text], edit model: Model, number: Int) {
+  ModelSweep { rig, head, run_numbers } = copy model.sweeps[number]
+  newer_count = model.sweeps[number + 1..].count(it => it.rig == rig and it.head == head)
+  request = taking_back(sweeps_of(lab.ann, ids[Int(rig)], head.pressure)[newer_count])
+  going = run_numbers.filter(n => model.runs[n].stands and model.runs[n].trial.feel is not :shaking)
+  if going.is_empty() {
+    expect lab.ann.send(request) fails e and e.kind is :invalid
+  } else {
+    expect lab.ann.send(request) == going.size
+  }
+
+  for n in going {
+    (model.runs[n].stands, model.runs[n].is_withdrawn) = (false, true)
+  }
+}
+
+fn opening_steps(trials: [Trial], pastes: [Paste]) -> List<Step> {
+  trials.map(it => Step.report(it)) + pastes.map(it => Step.paste(it))
+}
+
 // `ids` has each Rig's.
 fn take_step(lab: Lab, ids: [Text], edit model: Model, step: Step) {
   match step {
     :report(trial) => {
-      lab.ann.send(Server.runs.report(ids[Int(trial.rig)], trial.head.pressure, Measurement {
-        power: trial.power,
-        efficiency: Percent.units(trial.grade.hundredths),
-        smoothness: trial.feel.smoothness,
-        note: "{model.runs.size}",
-      }))
-
+      sent = trial.measurement(model.runs.size)
+      lab.ann.send(Server.runs.report(ids[Int(trial.rig)], trial.head.pressure, sent))
       model.runs.push(ModelRun { trial })
+    }
+    :paste(Paste { rig, head, rows }) => {
+      run_numbers = List.filled_by(rows.size, i => model.runs.size + i)
+      for Row { power, grade, feel } in rows {
+        model.runs.push(ModelRun { trial: Trial { rig, head, power, grade, feel } })
+      }
+
+      sent = run_numbers.map(number => model.runs[number].trial.measurement(number))
+      lab.ann.send(paste(ids[Int(rig)], sent, head.pressure))
+      model.sweeps.push(ModelSweep { rig, head, run_numbers })
+    }
+    :take_back(back) => if not model.sweeps.is_empty() {
+      take_back(lab, ids, edit model, model.sweeps.size - 1 - Int(back) % model.sweeps.size)
     }
     :flip(back) | :withdraw(back) => if not model.runs.is_empty() {
       number = model.runs.size - 1 - Int(back) % model.runs.size
@@ -163,6 +212,14 @@ fn compare_map(lab: Lab, model: Model, head: Head) {
     rough_count: it.rough_count,
     hundredths: it.efficiency.units,
   }))
+}
+
+fn compare_sweeps(lab: Lab, ids: [Text], model: Model, head: Head) {
+  for rig in Rig.all {
+    own = model.sweeps.filter(it => it.rig == rig and it.head == head).reversed()
+    expect standing(lab.ann, ids[Int(rig)], head.pressure)
+      == own.map(it => "{it.run_numbers.count(n => model.runs[n].stands)} of {it.run_numbers.size}")
+  }
 }
 
 fn compare_disputes(lab: Lab, model: Model) {
@@ -290,6 +347,7 @@ fn compare_schedule(lab: Lab, id: Str, spots: [Spot], expected: Split?) -> Stage
 
 test "the server agrees with a plain list of runs" (
   opening: [Trial; 24],
+  pastes: [Paste; 3],
   steps: Steps,
   unticked: Rig,
 ) with scenarios {
@@ -299,12 +357,13 @@ test "the server agrees with a plain list of runs" (
     bulb = lab.leader.send(Server.turbines.add(Details { name: "Bulb", lowest: 9, highest: 12 }))
     ids = [lab.francis, lab.kaplan, bulb]
     var model = Model {}
-    for stage in [opening.map(trial => Step.report(trial)), steps] {
+    for stage in [opening_steps(opening, pastes), steps] {
       for step in stage { take_step(lab, ids, edit model, step) }
 
       compare_disputes(lab, model)
       for head in Head.all {
         compare_map(lab, model, head)
+        compare_sweeps(lab, ids, model, head)
         compare_planner(lab, ids, model, head, none)
         compare_planner(lab, ids, model, head, unticked)
       }
@@ -314,6 +373,7 @@ test "the server agrees with a plain list of runs" (
 
 test "a draft follows a plain list of runs, and an approved schedule stays put" (
   opening: [Trial; 24],
+  pastes: [Paste; 3],
   steps: Steps,
   unticked: Rig?,
 ) with scenarios {
@@ -323,7 +383,7 @@ test "a draft follows a plain list of runs, and an approved schedule stays put" 
     bulb = lab.leader.send(Server.turbines.add(Details { name: "Bulb", lowest: 9, highest: 12 }))
     ids = [lab.francis, lab.kaplan, bulb]
     var model = Model {}
-    for trial in opening { take_step(lab, ids, edit model, :report(trial)) }
+    for step in opening_steps(opening, pastes) { take_step(lab, ids, edit model, step) }
 
     // Each has its id, its head, its total and any pair that was approved.
     var schedules = List<(Text, Head, Int, Split?)>()

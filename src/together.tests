@@ -13,6 +13,7 @@ import ./pressures
 import ./runs { Action }
 import ./schedule_lab { add_day, approval, day, new_steps, open_tested_lab, plan_words, shown }
 import ./schedules
+import ./sweep_lab { first_rows, open_pasted_lab, paste, standing, sweeps_of, taking_back }
 import ./turbines
 
 with scenarios
@@ -163,6 +164,57 @@ test "a rough report outlasts a restart, a year, and its author's place in the l
     ann = signed_in("ann")
     expect ann.send(Server.planner.plan(200, [], 25)) is some(plan) and plan.best is none
     expect runs_at(ann, lab.francis, 15).map(run => run.author) == ["cy", "ann"]
+  })
+}
+
+// ## Sweeps
+
+test "of two requests to take a sweep back and a dismissal at once, exactly one is saved" {
+  play(() => {
+    lab = open_pasted_lab()
+    request = taking_back(sweeps_of(lab.ann, lab.kaplan)[0])
+    dismissal = decision(:dismiss, runs_at(lab.leader, lab.kaplan, 12)[0])
+    simulate(only: [], () => {
+      statuses = tasks.map_index(3, i => match i {
+        0 => lab.leader.post_call(dismissal).status()
+        else => lab.ann.post_call(request).status()
+      })
+
+      expect statuses.count(it => it == 200) == 1 and statuses.all(it => it < 500)
+      expect [7, 10, 12].map(power => runs_at(lab.bo, lab.kaplan, power)[0].status.name).join(" ")
+        == if statuses[0] == 200 {
+          "standing standing dismissed"
+        } else {
+          "withdrawn withdrawn withdrawn"
+        }
+    })
+  })
+}
+
+test "the same rows that are pasted as a sweep is taken back are a new sweep, and stand" {
+  play(() => {
+    lab = open_pasted_lab()
+    request = taking_back(sweeps_of(lab.ann, lab.kaplan)[0])
+    simulate(only: [], () => {
+      statuses = tasks.map_index(2, i => match i {
+        0 => lab.ann.post_call(request).status()
+        else => lab.ann.post_call(paste(lab.kaplan, first_rows())).status()
+      })
+
+      expect statuses == [200, 200] and standing(lab.ann, lab.kaplan) == ["3 of 3", "0 of 3"]
+    })
+  })
+}
+
+test "a sweep is taken back whole and once, even if the server crashes or its disk fails" {
+  play(() => {
+    lab = open_pasted_lab()
+    request = taking_back(sweeps_of(lab.ann, lab.kaplan)[0])
+    same_call = lab.ann.with_header("idempotency-key", "taking-back")
+    _ = simulate(() => same_call.post_call(request))
+    expect standing(lab.ann, lab.kaplan)[0] is "3 of 3" | "0 of 3"
+    expect same_call.send(request) == 3
+    expect [7, 10, 12].all(power => runs_at(lab.bo, lab.kaplan, power)[0].decisions.size == 1)
   })
 }
 
