@@ -3,8 +3,8 @@
 
 Six turbines have the widest range that's allowed, and every level has been tested. The answers are
 compared with a plain search in exact fractions, and the longest schedule is planned and approved. A
-seventh is disputed at every level. Then each of the server's queries has to answer in time, or to
-refuse in time if an argument is enormous.
+seventh is disputed at every level, and has the largest sweep taken back. Then each of the server's
+queries has to answer in time, or to refuse in time if an argument is enormous.
 """
 import json
 import os
@@ -166,6 +166,19 @@ def check_disputes():
     return turbine_id
 
 
+def check_sweeps(turbine_id):
+    """The largest sweep is pasted on top of the disputed ones, and taken back with the longest reason."""
+    place = {"turbine_id": turbine_id, "pressure": 300}
+    before = call("survey/at_pressure", asked=300)
+    run = {"efficiency": 50, "smoothness": "smooth", "note": "n" * 300}
+    call("runs/report_sweep", **place, sweep=[run | {"power": power} for power in POWERS])
+    assert call("survey/at_pressure", asked=300) != before
+
+    assert call("sweeps/take_back", seen=call("sweeps/own", **place)[0]["version"], reason="r" * 300) == 1000
+    assert [sweep["standing_count"] for sweep in call("sweeps/own", **place)] == [0, 1000, 1000]
+    assert call("survey/at_pressure", asked=300) == before
+
+
 def every_query(turbine_id, schedule_id):
     """Returns arguments for each query that the server exports, so that a new one can't be missed."""
     logbook = {"query": {"search": "n", "filter": "pressure:200", "sort": "turbine"}}
@@ -228,7 +241,9 @@ try:
     wait_for_server()
     check_lab()
     schedule_id = check_schedule()
-    check_speed(check_disputes(), schedule_id)
+    turbine_id = check_disputes()
+    check_sweeps(turbine_id)
+    check_speed(turbine_id, schedule_id)
 finally:
     server.terminate()
     server.wait()
