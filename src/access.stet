@@ -268,9 +268,60 @@ pub fn State.own_pasted_runs(
   @runs.all_with_key(it => it.pasted, (member.id, turbine_id, pressure)).values()
 }
 
+// The runs in the store that belong to this sweep, by id.
+pub spec fn State.saved_sweep(self, sweep_id: Text) -> List<(Text, Run)> {
+  @runs.entries().filter(row => row.1.report.sweep_id == sweep_id)
+}
+
 // Its runs by id, whether or not they stand.
-pub fn State.own_sweep(self, member: Member, sweep_id: Str) -> List<(Text, Run)> {
+pub fn State.own_sweep(self, member: Member, sweep_id: Text) -> List<(Text, Run)> {
+  spec wanted = @saved_sweep(sweep_id)
+  claim succeeds
+    == (not wanted.is_empty() and wanted.all(row => row.1.report.author_id == member.id))
+  claim if succeeds { identical(result, wanted) }
+
+  // Other modules can't see the table, so these say what that means: no run comes twice, each is
+  // saved as it's given, and none is missed.
+  claim if succeeds {
+    every j in 0..result.size {
+      every i in 0..j { result[i].0 < result[j].0 }
+    }
+  }
+
+  claim if succeeds {
+    every row in result {
+      @saved_run(row.0) == row.1 and row.1.report.sweep_id == sweep_id
+    }
+  }
+
+  claim if succeeds {
+    every id: Text {
+      if @saved_run(id) is some(run) and run.report.sweep_id == sweep_id {
+        any row in result { row.0 == id }
+      }
+    }
+  }
+
   rows = @runs.all_with_key(it => it.sweep, sweep_id).to_list()
+
+  // Two lists with the same rows, both in the order of their ids, are the same list.
+  prove every j in 0..rows.size {
+    every i in 0..j { rows[i].0 < rows[j].0 }
+  }
+
+  prove every j in 0..wanted.size {
+    every i in 0..j { wanted[i].0 < wanted[j].0 }
+  }
+
+  prove every row in rows {
+    any other in wanted { identical(row, other) }
+  }
+
+  prove every row in wanted {
+    any other in rows { identical(row, other) }
+  }
+
+  proof same_members_sorted(rows, wanted, (a, b) => a.0 < b.0)
   if rows.is_empty() { fail calls.not_found("There's no such sweep.") }
   if rows.any(row => row.1.report.author_id != member.id) {
     fail calls.forbidden("You can only take back your own sweep.")

@@ -140,6 +140,13 @@ export mutation report_sweep(
   for measurement in sweep {
     add(edit db, edit tx, member, turbine_id, pressure, measurement, sweep_id)
   }
+
+  prove every run: Run {
+    db.copies_of(run)
+      == (old db).copies_of(run) + sweep.count(
+        sent => is_as_sent(run, user.id, old tx.now, turbine_id, pressure, sent, sweep_id)
+      )
+  }
 }
 
 spec fn is_as_sent(

@@ -3,7 +3,8 @@
 import calls { Seen }
 import server/backend { Tx, User }
 import ../share/measures { Pressure, Remark }
-import ./records { Run }
+import ./records { Decision, Run }
+import ./roles { Role }
 import ./state { as_member, Member, State }
 
 // What taking a sweep back rests on. Decisions are only ever added, so their count over all its
@@ -49,6 +50,37 @@ export mutation take_back(
   seen: Seen<SweepVersion>,
   reason: Remark,
 ) -> Int {
+  spec its_runs = (old db).saved_sweep(seen.value.id).map(row => row.1)
+  spec withdrawal = Decision { action: :withdraw, by_id: user.id, at: old tx.now, reason }
+
+  claim succeeds
+    == (user.role >= Role.engineer.rank()
+      and its_runs.all(run => run.report.author_id == user.id)
+      and its_runs.sum(run => run.decisions.size) == seen.value.decision_count
+      and its_runs.any(run => is_standing_smooth(run)))
+
+  claim if succeeds { result == its_runs.count(run => is_standing_smooth(run)) }
+
+  // Each of its standing smooth runs is withdrawn, and its history says by whom, when and why.
+  claim if succeeds {
+    every run_id: Text {
+      if (old db).saved_run(run_id) is some(was)
+          and was.report.sweep_id == seen.value.id
+          and is_standing_smooth(was) {
+        adds(was, withdrawal, db.saved_run(run_id))
+      }
+    }
+  }
+
+  // Nobody loses a run that's someone else's, outside the sweep, rough or already set aside.
+  claim every run_id: Text {
+    db.saved_run(run_id) == (old db).saved_run(run_id)
+      or ((old db).saved_run(run_id) is some(was)
+        and was.report.author_id == user.id
+        and was.report.sweep_id == seen.value.id
+        and is_standing_smooth(was))
+  }
+
   member = as_member(user)
   id = seen.value.id
   rows = db.own_sweep(member, id)
@@ -59,6 +91,62 @@ export mutation take_back(
     fail calls.invalid("That sweep has no smooth run that still stands.")
   }
 
-  for (run_id, _) in withdrawable { db.decide(member, tx, run_id, :withdraw, reason) }
+  prove every j in 0..withdrawable.size {
+    every i in 0..j { withdrawable[i].0 < withdrawable[j].0 }
+  }
+
+  prove every row in withdrawable {
+    db.saved_run(row.0) == row.1
+      and row.1.report.sweep_id == id
+      and row.1.report.author_id == user.id
+      and is_standing_smooth(row.1)
+  }
+
+  prove every run_id: Text {
+    if db.saved_run(run_id) is some(was) and was.report.sweep_id == id and is_standing_smooth(was) {
+      any row in withdrawable { row.0 == run_id }
+    }
+  }
+
+  withdraw_all(edit db, member, tx, withdrawable, reason)
   withdrawable.size
 }
+
+fn withdraw_all(edit db: State, member: Member, tx: Tx, rows: [(Text, Run)], reason: Remark) {
+  proved require every j in 0..rows.size {
+    every i in 0..j { rows[i].0 < rows[j].0 }
+  }
+
+  proved require every row in rows {
+    db.saved_run(row.0) == row.1
+      and row.1.report.author_id == member.id
+      and is_standing_smooth(row.1)
+  }
+
+  spec withdrawal = Decision { action: :withdraw, by_id: member.id, at: tx.now, reason }
+  claim succeeds
+  claim every row in rows { adds(row.1, withdrawal, db.saved_run(row.0)) }
+  claim every id: Text {
+    db.saved_run(id) == (old db).saved_run(id) or any row in rows { row.0 == id }
+  }
+
+  for done, (id, _) in rows {
+    invariant every i in 0..done { adds(rows[i].1, withdrawal, db.saved_run(rows[i].0)) }
+    invariant every i in done..rows.size { db.saved_run(rows[i].0) == rows[i].1 }
+    invariant every other: Text {
+      db.saved_run(other) == (old db).saved_run(other) or any row in rows { row.0 == other }
+    }
+
+    db.decide(member, tx, id, :withdraw, reason)
+  }
+}
+
+// Whether the saved run's history is one longer than it was, and ends in this decision.
+spec fn adds(was: Run, decision: Decision, saved: Run?) -> Bool {
+  saved is some(now)
+    and now.decisions.last() == decision
+    and now.decisions.size == was.decisions.size + 1
+}
+
+// This shares nothing with the table in access.stet that it checks.
+spec fn is_standing_smooth(run: Run) -> Bool { run.stands() and run.report.smoothness is :smooth }
