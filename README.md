@@ -5,7 +5,7 @@ Water turbines can shake badly at certain power levels. In this web app, a lab's
 - **Map** draws every turbine's smooth, rough and untested levels at a pressure. Each level opens to show its runs.
 - **Share** takes a total, and gives the most efficient smooth pair and every pair that it checked. It charts the totals that no pair can supply, and says which tests would close the most gaps.
 - **Schedules** plans up to 96 loads in a row, choosing the pairs that pass the fewest rough levels on the way. A leader approves a plan to fix its pairs, and it's on hold while one of them can't be run.
-- **Report** takes one run, or a sweep that's pasted from a spreadsheet, once a turbine and a pressure have been chosen. **Logbook** has them all, to search or download.
+- **Report** takes one run, or a sweep that's pasted from a spreadsheet, once a turbine and a pressure have been chosen. Its author can take a sweep's smooth runs back in one go. **Logbook** has every run, to search or download.
 - **Disputes** lists the rough reports that stand against smooth ones, for a leader to look into.
 - In **Setup** and **People**, leaders list the turbines and pressures, and let people in. A leader can demote or disable any other.
 
@@ -13,6 +13,7 @@ NOTES.md has the rules.
 
 ## Limits
 - If a pasted sweep has no heading, its order and units are taken on trust: power in kW, efficiency in percent, smooth or rough, and any note.
+- Taking a sweep back leaves its rough reports, which a leader has to dismiss one at a time.
 - A run that's written into a note with only spaces, as in "13 87 rough", is just a note.
 - Two people may have the same name. Runs show only the name, and only the People screen has their addresses.
 - A lab's size isn't capped, and Share's work grows with the square of the number of tested levels at one pressure. It gets slow at about 10,000. These were measured on turbines that each had 1,000:
@@ -59,6 +60,9 @@ Of every change that the server can make:
 Of reporting and deciding:
 - A report or a sweep is accepted exactly when its author has been let in, and each run is at a level and a pressure that the lab lists. Each run is then saved just as it was sent, and as many times, and no other is added or lost.
 - A withdrawal, a dismissal or a restoring is accepted exactly when NOTES.md allows it and the screen was up to date. It then takes effect on that run, and on no other.
+- A paste's runs are all saved in one sweep, and a run that's entered by itself is in none. That no two pastes share a sweep is only tested.
+- A request to take a sweep back is accepted exactly when it's from the sweep's author, who has been let in, one of its smooth runs stands, and it rightly says how many decisions its runs have had. That the request has the number from their screen is only tested.
+- Each of the sweep's standing smooth runs is then withdrawn, with the person, the time and the reason, and the reply says how many. No run outside the sweep changes, and nor does a rough report or a run that was set aside.
 
 Of the answers, from the saved rows to the server's reply:
 - The map has every listed turbine, with its name and range. A level is rough exactly when a rough report stands there, and smooth exactly when a smooth run stands and no rough one does. Its counts and its mean efficiency are those of its standing runs.
@@ -100,17 +104,18 @@ Where the proofs stop:
 - That a schedule is saved as it was typed, that a change from an outdated screen is refused and an allowed one accepted, that an edit makes it a draft, and that no schedule blocks a change to a turbine.
 - The logbook, the list of a level's runs, what's shown of each run, and that a leader's changes to the lists are saved as they were typed.
 - That strangers and people who are waiting see nothing in any other reply or in a refusal, and that only leaders manage accounts. The lab's tables are private to one module, whose readers all take a `Member`, which only someone who has been let in can get.
+- The list of a person's own sweeps, with its order and its counts.
 - That a refused sweep saves none of its runs. Races, lost replies, old screens, crashes and restarts are in src/together.tests.
 - That Report saves a run only at a pressure that was chosen or was the lab's only one, that a screen keeps its pressure, and that Report keeps what was typed.
 - That a paste with a problem isn't sent, and that Restore isn't offered for a withdrawn run.
 - The rest of the page, including its charts. Its tests compare figures with answers that were worked out by hand.
 
-test/large_lab.py has 6,000 tested levels at each of two pressures, 16,000 disputes and schedules of 96 steps. It requires every query to answer or refuse within 10 s, even if an argument is enormous.
+test/large_lab.py has 6,000 tested levels at each of two pressures, 16,000 disputes and schedules of 96 steps, and takes back a sweep of 1,000 runs. It requires every query to answer or refuse within 10 s, even if an argument is enormous.
 
 ## Finding your way
-src/ is the server. Start at state.stet, which has the tables and their rules, and access.stet, which says who may do what. levels.stet, pairs.stet and totals.stet are the arithmetic. findings.stet ties the levels to the saved runs, and planner.stet joins them all up. For schedules, smoothest.stet chooses the pairs, moves.stet says what they pass, holds.stet finds the holds, and schedule_plans.stet joins those up. site/ is the page, which starts in site/src/app.stet. share/ has the units that both use, and reads a schedule's steps.
+src/ is the server. Start at state.stet, which has the tables and their rules, and access.stet, which says who may do what. levels.stet, pairs.stet and totals.stet are the arithmetic. findings.stet ties the levels to the saved runs, and planner.stet joins them all up. For schedules, smoothest.stet chooses the pairs, moves.stet says what they pass, holds.stet finds the holds, and schedule_plans.stet joins those up. sweeps.stet lists sweeps and takes them back. site/ is the page, which starts in site/src/app.stet. share/ has the units that both use, and reads a schedule's steps.
 
-The page uses Stet's look, data table, dialogs, tabs, toasts and tooltips. Stet has no chart, so site/src/strip.stet and schedule_chart.stet draw those. A wide one scrolls, and doesn't use extra/zoomable, which is for pictures and takes the arrow keys that move among a chart's cells here. A schedule's steps are in a data table, but the schedules themselves are a plain list like Setup's, since they have no columns to sort or compare.
+The page uses Stet's look, data table, dialogs, tabs, toasts and tooltips. Stet has no chart, so site/src/strip.stet and schedule_chart.stet draw those. A wide one scrolls, and doesn't use extra/zoomable, which is for pictures and takes the arrow keys that move among a chart's cells here. A schedule's steps are in a data table, but the schedules themselves and a person's sweeps are plain lists like Setup's, since they have no columns to sort or compare.
 
 ## Putting it online
 Stet's pages are experimental, and `stet doc KNOWN.pages` lists their known bugs.
