@@ -48,49 +48,54 @@ Open http://127.0.0.1:8081, sign in as that leader, and list two turbines and a 
 `stet prove` checks the proofs, and `stet test --scripts` runs the tests, which need Node 22.15 or later, Chromium and Python 3. Run `stet accept` after changing a saved type.
 
 ## What's proved
+A run *stands* unless it has been withdrawn or dismissed. A *member* is an engineer or a leader, and not someone who is waiting to be let in. The limits of all these proofs are at the end of this section.
+
 Of every change that the server can make:
-- A rough report stands until a leader dismisses it. An engineer can do nothing to a saved run but withdraw a smooth one of their own.
+- A rough report stands until a leader dismisses it. All that an engineer can do to a saved run is withdraw a smooth one of their own.
 - A withdrawn run stays withdrawn.
-- Only someone who has been let in reports a run, and only under their own account.
+- Only a member reports a run, and only under their own account.
 - A run and its history are never edited or deleted.
 - Only a leader changes the lists of turbines and pressures. No change leaves a run without its turbine or its pressure, or a standing run outside its turbine's range.
-- Only someone who has been let in adds a schedule, under their own account, and only they or a leader changes or deletes it. No change leaves a schedule without its pressure.
-- Only a leader approves a schedule, in their own name. Nothing in it then changes until it's a draft again, or is deleted.
+- Only a member adds a schedule, under their own account, and only they or a leader changes or deletes it. No change leaves a schedule without its pressure.
+- Only a leader approves a schedule, in their own name. It then can't change without losing its approval, though its author or a leader can still make it a draft or delete it.
 
 Of reporting and deciding:
-- A report or a sweep is accepted exactly when its author has been let in, and each run is at a level and a pressure that the lab lists. Each run is then saved just as it was sent, and as many times, and no other is added or lost.
-- A withdrawal, a dismissal or a restoring is accepted exactly when NOTES.md allows it and the screen was up to date. It then takes effect on that run, and on no other.
+- A report or a sweep is accepted exactly when it's from a member, and each run is at a level and a pressure that the lab lists. Its runs are then saved just as they were sent, repeats included, and no other run is added or lost.
+- A request to withdraw, dismiss or restore a run is accepted exactly when NOTES.md allows it and the request is up to date. It takes effect on that run, and on no other.
 - A paste's runs are all saved in one sweep, and a run that's entered by itself is in none. That no two pastes share a sweep is only tested.
-- A request to take a sweep back is accepted exactly when it's from the sweep's author, who has been let in, one of its smooth runs stands, and it rightly says how many decisions its runs have had. That the request has the number from their screen is only tested.
-- Each of the sweep's standing smooth runs is then withdrawn, with the person, the time and the reason, and the reply says how many. No run outside the sweep changes, and nor does a rough report or a run that was set aside.
+- A request to take a sweep back is accepted exactly when it's from the member who pasted it, one of its smooth runs stands, and the request is up to date.
+- Each of the sweep's standing smooth runs is then withdrawn, with the person, the time and the reason, and the reply says how many. No run outside the sweep changes, and nor does a rough report or a run that no longer stands.
 
-Of the answers, from the saved rows to the server's reply:
+Of Map, Share and Disputes:
+- Every member gets the map, Share's answer and its chart at any listed pressure, and nobody else does.
 - The map has every listed turbine, with its name and range. A level is rough exactly when a rough report stands there, and smooth exactly when a smooth run stands and no rough one does. Its counts and its mean efficiency are those of its standing runs.
-- A suggested pair is on two turbines that are in service and ticked, and adds up exactly to the request. At the chosen pressure, each of its levels has a smooth run that stands, and no rough report that does.
-- A pair is suggested whenever there is such a pair, and none is more efficient by its levels' means.
-- The list of checked pairs has every pair of tested levels on those turbines that adds up to the request, and no other. Each is rightly called smooth or rough, and it and the suggestion have the right percentage.
+- A suggested pair is on two turbines that are in service and ticked, and adds up exactly to the request. Both its levels are smooth at the chosen pressure.
+- A pair is suggested whenever there is such a pair. None is more efficient, going by each level's mean efficiency to the nearest 0.01%.
+- The list of checked pairs has every pair of tested levels on those turbines that adds up to the request, and no other. Each is rightly called smooth or rough. Its efficiency is right, and so is the suggestion's.
 - The chart has every total that two of those turbines' ranges could give, and a gap exactly where there's no smooth pair.
 - The name beside a level is that of its own turbine, in a suggestion, a checked pair, a test to try next and a dispute. A test to try is within its turbine's range.
-- Each run that's listed under a dispute has the id of a rough report that stands at that level and pressure.
-- Anyone who has been let in gets the map, the plan and the chart at any listed pressure, and nobody else does.
+- A dispute lists only rough reports that stand at its level and pressure.
 
-Of schedules, from the saved rows to the server's reply:
-- Anyone who has been let in gets any schedule, with the steps that were saved, and nobody else does.
-- Every pair that it offers, draft or approved, adds up exactly to its step, on two ticked turbines in service, under their own names, at levels that are smooth now at its pressure.
-- A draft has a pair for every step that a smooth pair can supply, and any other step above 0 kW is a gap. No plan passes fewer rough levels, and its figure for those is right.
-- An approval saves just the pressure, the steps and the pairs that the leader's request says they saw. That the request has those on their screen is only tested.
-- Each step of an approved schedule shows its approved pair or rest, unless one of that pair's levels isn't smooth or one of its turbines is out of service. Exactly then the step is held, and the schedule is on hold in the list and on its own screen, which then has no chart, moves or figures.
+Of a schedule:
+- Every member can open any schedule's plan, which has the steps that were saved, and nobody else can.
+- Every pair that it offers, draft or approved, adds up exactly to its step. It's on two ticked turbines in service, under their own names, at levels that are smooth now at the schedule's saved pressure. That the schedule is labeled with that pressure, and with its own name, is only tested.
+- A draft has a pair for every step that a smooth pair can supply, and any other step above 0 kW is a gap. No other choice of pairs passes fewer rough levels, and the total that it gives for those is right. Which rough levels each move names is only tested.
+- An approval fixes just the pressure, the steps and the pairs that are in the leader's request.
+- An approved step is held exactly when one of its levels isn't smooth, or one of its turbines is out of service. Otherwise it shows its approved pair, or its rest.
+- A schedule is on hold exactly when one of its steps is held, both in the list and on its own screen. It then has no chart, moves or figures.
 
-Of pasted rows:
-- Unless a problem is shown, there are at least as many runs as lines that have a digit, and just as many rough runs as lines with a cell that says "rough".
+Of pasted rows and typed steps, only this much:
+- Unless a problem is shown, a paste gives at least as many runs as it has lines with a digit, and just as many rough runs as it has lines with a cell that says "rough".
 - A line only gives a run of 1% or less if its efficiency ends in a % sign.
-- A schedule's steps and problems together are as many as its lines that aren't blank. Reading a step is only tested.
-- Splitting a line into cells, the rest of reading its figures, checking a heading, accepting a good row and noticing a second run on the same line are only tested.
+- A schedule gets one step or one problem for each line that isn't blank.
+
+The rest of reading them is only tested. That includes splitting a line into cells, reading its figures, checking a heading, accepting a good line and noticing a second run on the same line.
 
 Where the proofs stop:
-- They take Stet's store and sign-in on trust, and end at the reply. What the page sends and draws is only tested.
-- They don't cover a call that panics or runs out of time, which gets an error and saves nothing.
-- The rules about changes cover this build's. Of rows that another release saved, a start only checks that each run has its turbine, level and pressure, and each schedule its pressure.
+- Apart from those on pasting and typing, they run from the saved rows to the server's reply, and take Stet's store and sign-in on trust. What the page sends and draws is only tested.
+- So "up to date" means that a request rightly says how many decisions its run or sweep has had. That any request matches what the person saw on their screen is only tested.
+- They don't cover a call that panics, or runs out of time or memory, which gets an error and saves nothing.
+- The rules about changes don't cover data that another release saved. When it starts, the server only checks that each run has its turbine, level and pressure, and each schedule its pressure.
 
 ## What's checked on every change, but not proved
 - No two turbines have the same name.
@@ -101,7 +106,7 @@ Where the proofs stop:
 - Which of two equally efficient pairs is suggested, the order of the turbines and of the checked pairs, the reason for a gap, the heights of the chart's bars, that the chart is no wider than it needs to be, that every dispute is listed with all its reports, and which tests to try next. src/model.tests compares these, and the proved answers too, with a plain model on generated labs.
 - Which of the plans that pass the fewest rough levels is chosen: by starts, by water and then by Share's order. src/smoothest.tests compares that with trying every plan, on generated labs.
 - A schedule's moves, its chart, its other figures, a gap's reason and nearest totals, the reason for a hold, the navigation's count, and that the list has every schedule.
-- That a schedule is saved as it was typed, that a change from an outdated screen is refused and an allowed one accepted, that an edit makes it a draft, and that no schedule blocks a change to a turbine.
+- That a schedule is saved as it was typed, that a change from an outdated screen is refused and an allowed one accepted, that an edit makes it a draft, and that no schedule blocks a change to a turbine. These tests miss a bug that's in REVIEWS.md: an edit screen that was opened before an approval can undo it, with no warning.
 - The logbook, the list of a level's runs, what's shown of each run, and that a leader's changes to the lists are saved as they were typed.
 - That strangers and people who are waiting see nothing in any other reply or in a refusal, and that only leaders manage accounts. The lab's tables are private to one module, whose readers all take a `Member`, which only someone who has been let in can get.
 - The list of a person's own sweeps, with its order and its counts.
