@@ -1,8 +1,5 @@
 # Notes
 
-## Open questions for the owner
-- Should taking a sweep back withdraw its rough reports too? The ticket says that its "standing runs" are withdrawn, and has no case with a rough one. SPEC.md says that a rough report stands until the leader dismisses it, and that rule was kept. So only the smooth runs go, and the author is told that the rough ones stay. A sweep that was pasted in the wrong place thus leaves its rough levels there, until a leader dismisses each report.
-
 ## Rules that always hold
 A run *stands* unless it has been withdrawn or dismissed.
 
