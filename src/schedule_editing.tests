@@ -3,7 +3,9 @@ import test_tabs { BrowserTab, css, role }
 import server/scenarios { wait }
 import ./lab { Lab }
 import ./main { play }
-import ./schedule_lab { add_day, approval, open_tested_lab, plan_words, reopening, shown }
+import ./schedule_lab {
+  add_day, approval, new_steps, open_tested_lab, plan_words, reopening, shown,
+}
 
 with scenarios, test_tabs
 
@@ -61,5 +63,88 @@ test "steps that were typed before an approval are only quoted after Back or a r
 
     expect tab.value("Steps") == "18, 60\n22, 60\n18, 60" and is_quoted(tab, "22,90")
     expect summary(lab, id) == "Day, Approved: {day_pairs}"
+  })
+}
+
+type Way = reload | back | link
+
+type Event =
+  | edit_elsewhere
+  | approve_or_reopen
+  | pause
+  | type_name
+  | leave(Way)  // They come back by that way when they next type or save.
+  | save
+
+// What the engineer has done and seen, which is all that says whether a save may go through.
+data Visit { tab: BrowserTab, typed: Text? = none, is_outdated: Bool = false, away: Way? = none }
+
+fn Visit.come_back(edit self) {
+  way = @away.take() else return
+  match way {
+    :reload => @tab.reload()
+    :back => @tab.back()
+    :link => @tab.click(css("a[href$='/edit']"))
+  }
+
+  // Typing that's back in its field is as old as it was. Otherwise this is a new screen.
+  if @typed is some(name) {
+    if @tab.value("Name") == name { return }
+    expect is_quoted(@tab, name)
+  }
+
+  (@typed, @is_outdated) = (none, false)
+}
+
+fn Visit.try_to_save(edit self, lab: Lab, id: Str) {
+  @come_back()
+  before = shown(lab.bo, id)
+  save(@tab)
+  if @is_outdated {
+    expect shown(lab.bo, id) == before and is_told(@tab)
+    if @typed is some(name) { expect @tab.value("Name") == name }
+  } else {
+    after = shown(lab.bo, id)
+    expect after.listed.name == (@typed.take() else before.listed.name)
+    expect after.steps.map(it => it.step) == before.steps.map(it => it.step)
+    @tab.click("Edit")
+  }
+
+  @is_outdated = false
+}
+
+test "a save is stopped exactly when the schedule has changed since the engineer saw it" (
+  events: [Event; 100],
+) {
+  set_time_limit(3m)
+  play(() => {
+    (lab, _) = open_tested_lab()
+    id = add_day(lab)
+    var visit = Visit { tab: lab.ann.open_tab("/schedules/{id}/edit") }
+    for i, event in events {
+      match event {
+        :edit_elsewhere => _ = lab.leader.send(new_steps(lab.leader, id, "18,{i + 1}"))
+        :approve_or_reopen => lab.leader.send(
+          if shown(lab.bo, id).approval is none { approval(lab, id) } else { reopening(lab, id) }
+        )
+        :pause => wait(5s)
+        :type_name => {
+          visit.come_back()
+          visit.tab.type("Name", "Night {i}")
+          visit.typed = "Night {i}"
+        }
+        :leave(way) => {
+          visit.come_back()
+          if way is not :reload { visit.tab.click(css("nav a[href='/schedules']")) }
+          visit.away = way
+        }
+        :save => visit.try_to_save(lab, id)
+      }
+
+      if event is :edit_elsewhere | :approve_or_reopen { visit.is_outdated = true }
+    }
+
+    // Someone who has been told can always save again.
+    for _ in 0..2 { visit.try_to_save(lab, id) }
   })
 }
