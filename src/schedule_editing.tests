@@ -1,11 +1,13 @@
 // The Edit screen never costs a schedule its approval unnoticed.
+import calls { Seen }
 import test_tabs { BrowserTab, css, role }
 import server/scenarios { wait }
-import ./lab { Lab }
+import ./lab { Lab, open_lab }
 import ./main { play }
 import ./schedule_lab {
   add_day, approval, new_steps, open_tested_lab, plan_words, reopening, shown,
 }
+import ./turbines
 
 with scenarios, test_tabs
 
@@ -63,6 +65,26 @@ test "steps that were typed before an approval are only quoted after Back or a r
 
     expect tab.value("Steps") == "18, 60\n22, 60\n18, 60" and is_quoted(tab, "22,90")
     expect summary(lab, id) == "Day, Approved: {day_pairs}"
+  })
+}
+
+test "typing comes back to a schedule that hasn't changed, and a removed turbine stops nothing" {
+  play(() => {
+    lab = open_lab()
+    id = add_day(lab)
+    tab = lab.ann.open_tab("/schedules/{id}/edit")
+    lab.leader.send(Server.turbines.remove(Seen.of(lab.leader.send(Server.turbines.list())[0])))
+    wait(5s)
+    tab.type("Name", "Night")
+    if each(true, false) {
+      tab.click(role(:link, "Map"))
+      tab.back()
+    } else if each(true, false) {
+      tab.reload()
+    }
+
+    tab.click("Save")
+    expect shown(lab.bo, id).listed.name == "Night"
   })
 }
 

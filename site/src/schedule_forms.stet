@@ -1,10 +1,11 @@
 // The screens on which a member adds a schedule, or edits one.
+import calls { Edit }
 import editing { Draft }
 import router
 import ../../share/measures { Pressure }
 import ../../share/steps { read_steps, TypedSteps }
 import ../../src/pressures { ListedPressure }
-import ../../src/schedules { ScheduleDetails }
+import ../../src/schedules { Editable, ScheduleDetails }
 import ../../src/turbines { ListedTurbine }
 import ./layout { Field, Heading, Shell }
 import ./pressure_picker { NeedsSetup, PressurePicker }
@@ -67,17 +68,37 @@ view EditScheduleScreen(id: Text) at "/schedules/{id}/edit" in Shell {
   live all_pressures = await Server.pressures.list()
   live all_turbines = await Server.turbines.list()
   live saved = await Server.schedules.editable(id)
-  var draft = Draft.of(@saved)
+
+  // A form that followed `saved` would take up a new revision unnoticed, if nothing had been typed.
+  // So it keeps to the one that the person knows of, and the server refuses that if it's outdated.
+  var known = @saved
+  var draft = Draft.of(@known)
+
+  // This is in the form's key, so that typing isn't put back onto a later revision, but quoted.
+  var opened_revision = @saved.revision
+
+  // A removed turbine drops out with no change of revision.
+  task follow_same_revision {
+    restart on @saved
+
+    if @saved.revision == @known.revision { @known = @saved }
+  }
+
+  fn save(edited: Edit<Editable>) {
+    await Server.schedules.change(id, edited) catch refusal {
+      if refusal.code == "changed_elsewhere" { @known = @saved }
+      fail refusal
+    }
+
+    router.replace("/schedules/{id}")
+  }
 
   <Heading title="Edit a schedule" about="Once it's saved, it's planned afresh as a draft."/>
   <form
     class="entry schedule-form"
     edits={edit @draft}
-    key={id}
-    on.submit={
-      await Server.schedules.change(id, form)
-      router.replace("/schedules/{id}")
-    }
+    key={(id, @opened_revision)}
+    on.submit={await save(form)}
   >
     <ScheduleFields
       draft={edit @draft.details}
