@@ -2,7 +2,7 @@
 import calls { Seen }
 import test_tabs { BrowserTab, css, role }
 import server/scenarios { wait }
-import ./lab { Lab, open_lab }
+import ./lab { Lab, open_lab, rough }
 import ./main { play }
 import ./schedule_lab {
   add_day, approval, new_steps, open_tested_lab, plan_words, reopening, shown,
@@ -168,5 +168,45 @@ test "a save is stopped exactly when the schedule has changed since the engineer
 
     // Someone who has been told can always save again.
     for _ in 0..2 { visit.try_to_save(lab, id) }
+  })
+}
+
+// ## An approved schedule
+
+test "Edit says who approved a schedule, and saving it unchanged keeps that approval" {
+  play(() => {
+    (lab, _) = open_tested_lab()
+    id = add_day(lab)
+    lab.leader.send(approval(lab, id))
+    approved = shown(lab.bo, id)
+    wait(1m)
+    tab = lab.ann.open_tab("/schedules/{id}/edit")
+    opening_text = tab.screen()
+    if each(false, true) { tab.type("Steps", "18;60\n22;60\n18;60") }
+    tab.click("Save")
+    expect tab.address() == "/schedules/{id}" and shown(lab.bo, id) == approved
+    expect opening_text.contains("Lab leader approved this schedule.")
+  })
+}
+
+test "a change to a schedule that's on hold is only saved once its author agrees to a draft" {
+  play(() => {
+    (lab, _) = open_tested_lab()
+    id = add_day(lab)
+    lab.leader.send(approval(lab, id))
+    lab.bo.send(rough(lab.kaplan, 10))
+    tab = lab.ann.open_tab("/schedules/{id}/edit")
+    tab.type("Steps", "18,90")
+    tab.click("Save")
+    expect summary(lab, id) == "Day, On hold: F12 + K6, K10 rough, F12 + K6"
+    expect tab.is_visible("Make Day a draft again? Its pairs may change.")
+
+    tab.click(css("dialog button", text: "Cancel"))
+    expect summary(lab, id) == "Day, On hold: F12 + K6, K10 rough, F12 + K6"
+    expect tab.value("Steps") == "18,90"
+
+    tab.click("Save")
+    tab.click("Make it a draft")
+    expect summary(lab, id) == "Day, Draft: F12 + K6" and tab.count(css("#notices *")) == 0
   })
 }
