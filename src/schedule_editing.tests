@@ -7,6 +7,7 @@ import ./main { play }
 import ./schedule_lab {
   add_day, approval, new_steps, open_tested_lab, plan_words, reopening, shown,
 }
+import ./schedules { Stage }
 import ./turbines
 
 with scenarios, test_tabs
@@ -208,5 +209,61 @@ test "a change to a schedule that's on hold is only saved once its author agrees
     tab.click("Save")
     tab.click("Make it a draft")
     expect summary(lab, id) == "Day, Draft: F12 + K6" and tab.count(css("#notices *")) == 0
+  })
+}
+
+// Each thing that can be done to the form, and whether the schedule then differs.
+table Touch       | is_change: Bool {
+  nothing         | false
+  padded_name     | false
+  respaced_steps  | false
+  undone          | false
+  name            | true
+  pressure        | true
+  tick            | true
+  untick          | true
+  minutes         | true
+  reordered_steps | true
+}
+
+fn touch_form(tab: BrowserTab, touch: Touch) {
+  match touch {
+    :nothing => {}
+    :padded_name => tab.type("Name", " Day ")
+    :respaced_steps => tab.type("Steps", " 18 | 60\n\n22|60\n18|  60\n")
+    :undone => for label in ["Francis", "300 kPa", "Francis", "200 kPa"] { tab.click(label) }
+    :name => tab.type("Name", "day")
+    :pressure => tab.click("300 kPa")
+    :tick => tab.click("Pelton")
+    :untick => tab.click("Kaplan")
+    :minutes => tab.type("Steps", "18,60\n22,60\n18,61")
+    :reordered_steps => tab.type("Steps", "18,60\n18,60\n22,60")
+  }
+}
+
+test "only a real change is saved, and only one to an approved schedule asks first" {
+  set_time_limit(3m)
+  play(() => {
+    ((lab, _), stage, touch) = (open_tested_lab(), each(Stage.all), each(Touch.all))
+    id = add_day(lab)
+    if stage is not :draft { lab.leader.send(approval(lab, id)) }
+    if stage is :on_hold { lab.bo.send(rough(lab.kaplan, 10)) }
+    before = shown(lab.bo, id)
+    tab = lab.ann.open_tab("/schedules/{id}/edit")
+    opening_text = tab.screen()
+    touch_form(tab, touch)
+    tab.click("Save")
+    expect tab.is_visible("Make it a draft") == (touch.is_change and stage is not :draft)
+    if tab.is_visible("Make it a draft") {
+      tab.press("escape")
+      expect shown(lab.bo, id) == before
+      save(tab)
+    }
+
+    after = shown(lab.bo, id)
+    expect (after == before) == not touch.is_change
+    expect after.listed.stage == if touch.is_change { :draft } else { stage }
+    expect tab.address() == "/schedules/{id}"
+    expect opening_text.contains("Lab leader approved") == (stage is not :draft)
   })
 }

@@ -91,10 +91,26 @@ export mutation add(user: User, edit db: State, edit tx: Tx, details: ScheduleDe
 }
 
 export mutation change(user: User, edit db: State, id: Text, edited: Edit<Editable>) -> Editable {
+  // A save that alters nothing costs no approval, and outdates nobody's screen.
+  claim if succeeds {
+    (old db).saved_schedule(id) is some(earlier)
+      and db.saved_schedule(id) is some(later)
+      and (identical(later, earlier) or not reads_the_same(db, earlier, later))
+  }
+
   member = as_member(user)
   changed = edited.over(to_edit(db, member, id)).details.to_schedule(db, member)
   db.replace_schedule(member, id, changed)
   to_edit(db, member, id)
+}
+
+spec fn reads_the_same(db: State, a: Schedule, b: Schedule) -> Bool {
+  a.name == b.name
+    and a.pressure == b.pressure
+    and a.steps == b.steps
+    and every id: Text {
+      if db.listed_turbine(id) is not none { a.turbine_ids.has(id) == b.turbine_ids.has(id) }
+    }
 }
 
 export mutation reopen(user: User, edit db: State, seen: Seen<ScheduleVersion>) {
