@@ -33,6 +33,7 @@ Schedules:
 - Every pair that a schedule offers, draft or approved, adds up exactly to its step, on two ticked turbines in service, at levels that are smooth now at its pressure.
 - No plan passes fewer rough levels than a draft's.
 - Approved pairs never change until the schedule is a draft again.
+- An approval is never lost to a save from an outdated screen, or without the person agreeing to that.
 - Every schedule is at a listed pressure.
 - No schedule blocks a report, a decision on a run, or a change to a turbine.
 
@@ -79,7 +80,8 @@ Of schedules:
 - A step's water is each level's power divided by its efficiency, to the nearest watt with halves up, times its minutes. A plan's efficiency is all the energy given over all that water, to the nearest 0.01%. With no pair, it has none.
 - A draft also gives its figures for taking Share's suggestion at every step.
 - A leader can approve a draft that has no gap, unless its steps or pairs differ from those they saw. Pairs at another pressure count as different. An approved schedule's moves and figures still follow the runs.
-- Reopening a schedule, or saving any edit of it, makes it a draft again.
+- Reopening a schedule, or saving a change to it, makes it a draft again. If it's approved, on hold or not, Edit says by whom, and a change asks first, as Reopen does. Declining saves nothing, and keeps the typing.
+- Saving the same name, pressure, ticks and steps leaves a schedule just as it is, and asks nothing. Spaces round the name, and how the steps are spaced or separated, make no difference.
 - A screen is outdated once the schedule has been edited, approved or reopened, even if that has been undone, and whether or not anything had been typed. Its next save is stopped, and keeps the typing. Only then does the form show what has changed, and it can be saved again.
 - Typing that was left on Edit is only quoted, and isn't put back, if the schedule has changed since that screen was opened.
 - An approved schedule is on hold while one of its levels isn't smooth, or one of its pairs' turbines is out of service. Those steps then give the reasons in place of a pair, and it has no chart, moves or figures. It's approved again once the cause has gone. The navigation counts those on hold.

@@ -134,6 +134,8 @@ test "only a leader approves, once, and an edit by its author makes it a draft" 
 
     expect lab.bo.send(reopening(lab, id)) fails e and e.kind is :forbidden
     expect lab.ann.send(edit_of_draft) fails e and e.code == "changed_elsewhere"
+    expect lab.ann.send(new_steps(lab.ann, id, "20,60", may_reopen: false)) fails e
+      and e.message == "That schedule is approved, and a change would make it a draft again."
     expect standing(lab, id) == approved_day
     _ = lab.ann.send(new_steps(lab.ann, id, "18,60\n22,90\n18,60"))
     expect standing(lab, id) == "Draft: F12 + K6, F12 + K10, F12 + K6"

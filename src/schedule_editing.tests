@@ -5,10 +5,10 @@ import server/scenarios { wait }
 import ./lab { Lab, open_lab, rough }
 import ./main { play }
 import ./schedule_lab {
-  add_day, approval, new_steps, open_tested_lab, plan_words, reopening, shown,
+  add_day, approval, day, new_steps, open_tested_lab, plan_words, reopening, shown,
 }
-import ./schedules { Stage }
-import ./turbines
+import ./schedules { ScheduleDetails, Stage }
+import ./turbines { Details }
 
 with scenarios, test_tabs
 
@@ -265,5 +265,35 @@ test "only a real change is saved, and only one to an approved schedule asks fir
     expect after.listed.stage == if touch.is_change { :draft } else { stage }
     expect tab.address() == "/schedules/{id}"
     expect opening_text.contains("Lab leader approved") == (stage is not :draft)
+  })
+}
+
+test "agreeing to a draft doesn't undo an approval that was given while the question was open" {
+  play(() => {
+    (lab, _) = open_tested_lab()
+    id = add_day(lab)
+    lab.leader.send(approval(lab, id))
+    tab = lab.ann.open_tab("/schedules/{id}/edit")
+    tab.type("Name", "Night")
+    tab.click("Save")
+    lab.leader.send(reopening(lab, id))
+    lab.leader.send(approval(lab, id))
+    wait(each(0s, 5s))
+    tab.click("Make it a draft")
+    expect is_told(tab) and summary(lab, id) == "Day, Approved: {day_pairs}"
+  })
+}
+
+test "a turbine that has dropped out of an approved schedule isn't taken for a change" {
+  play(() => {
+    (lab, _) = open_tested_lab()
+    bulb = lab.leader.send(Server.turbines.add(Details { name: "Bulb", lowest: 9, highest: 12 }))
+    ticked = ScheduleDetails { ..day(lab), turbine_ids: [lab.francis, lab.kaplan, bulb] }
+    id = lab.ann.send(Server.schedules.add(ticked))
+    lab.leader.send(approval(lab, id))
+    lab.leader.send(Server.turbines.remove(Seen.of(lab.leader.send(Server.turbines.list())[3])))
+    tab = lab.ann.open_tab("/schedules/{id}/edit")
+    tab.click("Save")
+    expect tab.address() == "/schedules/{id}" and summary(lab, id) == "Day, Approved: {day_pairs}"
   })
 }

@@ -38,10 +38,15 @@ pub fn add_day(lab: Lab, steps: Str = day_steps, pressure: Pressure = 200) -> Te
 }
 
 // The edit that `member` would send from a screen that they opened now.
-pub fn new_steps(member: TestClient, id: Str, steps: Str) -> ExportCall<Editable> {
+pub fn new_steps(
+  member: TestClient,
+  id: Str,
+  steps: Str,
+  may_reopen: Bool = true,
+) -> ExportCall<Editable> {
   was = member.send(Server.schedules.editable(id))
   now = Editable { ..was, details: ScheduleDetails { ..was.details, steps } }
-  Server.schedules.change(id, Edit.of(was, now))
+  Server.schedules.change(id, Edit.of(was, now), may_reopen: may_reopen)
 }
 
 pub fn shown(member: TestClient, id: Str) -> ShownSchedule {

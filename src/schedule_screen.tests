@@ -201,6 +201,7 @@ test "its author reopens an approved schedule, or edits it, and it's a draft aga
     tab.click("Edit")
     tab.type("Steps", "18,60\n22,90\n18,60")
     tab.click("Save")
+    tab.click("Make it a draft")
     expect stage_on(tab) == ["Draft"] and tab.is_visible("22 kW for 90 min")
   })
 }

@@ -18,7 +18,7 @@ pub data ScheduleDetails {
 }
 
 // An edit is refused if its revision is outdated, even if the details are still the same.
-pub data Editable { revision: Int, details: ScheduleDetails }
+pub data Editable { revision: Int, approved_by: Text?, details: ScheduleDetails }
 
 pub data ScheduleVersion { id: Text, revision: Int }
 
@@ -90,7 +90,34 @@ export mutation add(user: User, edit db: State, edit tx: Tx, details: ScheduleDe
   id
 }
 
-export mutation change(user: User, edit db: State, id: Text, edited: Edit<Editable>) -> Editable {
+// Whether saving these details would make an approved schedule a draft. The page then asks first.
+export query would_reopen(user: User, db: State, id: Text, details: ScheduleDetails) -> Bool {
+  member = as_member(user)
+  schedule = db.schedule_to_change(member, id)
+  schedule.approval is not none and differs(db, member, schedule, details.to_schedule(db, member))
+}
+
+// `may_reopen` says that the person has agreed to make an approved schedule a draft.
+export mutation change(
+  user: User,
+  edit db: State,
+  id: Text,
+  edited: Edit<Editable>,
+  may_reopen: Bool = false,
+) -> Editable {
+  // An approval is only lost by agreement, and never to an edit of some other revision.
+  claim if succeeds and (old db).saved_schedule(id)?.approval is not none and not may_reopen {
+    identical(db.saved_schedule(id), (old db).saved_schedule(id))
+  }
+
+  claim every was: Editable {
+    every now: Editable {
+      if succeeds and identical(edited, Edit.of(was, now)) {
+        (old db).saved_schedule(id)?.revision == was.revision
+      }
+    }
+  }
+
   // A save that alters nothing costs no approval, and outdates nobody's screen.
   claim if succeeds {
     (old db).saved_schedule(id) is some(earlier)
@@ -100,17 +127,30 @@ export mutation change(user: User, edit db: State, id: Text, edited: Edit<Editab
 
   member = as_member(user)
   changed = edited.over(to_edit(db, member, id)).details.to_schedule(db, member)
-  db.replace_schedule(member, id, changed)
+  schedule = db.schedule_to_change(member, id)
+  if differs(db, member, schedule, changed) {
+    if schedule.approval is not none and not may_reopen {
+      fail calls.invalid("That schedule is approved, and a change would make it a draft again.")
+    }
+
+    db.replace_schedule(member, id, changed)
+  }
+
   to_edit(db, member, id)
 }
 
+fn differs(db: State, member: Member, saved: Schedule, typed: Schedule) -> Bool {
+  typed.name != saved.name
+    or typed.pressure != saved.pressure
+    or typed.steps != saved.steps
+    or db.all_turbines(member)
+      .any((id, _) => typed.turbine_ids.has(id) != saved.turbine_ids.has(id))
+}
+
 spec fn reads_the_same(db: State, a: Schedule, b: Schedule) -> Bool {
-  a.name == b.name
-    and a.pressure == b.pressure
-    and a.steps == b.steps
-    and every id: Text {
-      if db.listed_turbine(id) is not none { a.turbine_ids.has(id) == b.turbine_ids.has(id) }
-    }
+  a.name == b.name and a.pressure == b.pressure and a.steps == b.steps and every id: Text {
+    if db.listed_turbine(id) is not none { a.turbine_ids.has(id) == b.turbine_ids.has(id) }
+  }
 }
 
 export mutation reopen(user: User, edit db: State, seen: Seen<ScheduleVersion>) {
@@ -134,9 +174,11 @@ fn as_seen(db: State, member: Member, seen: Seen<ScheduleVersion>) -> Schedule {
 }
 
 fn to_edit(db: State, member: Member, id: Str) -> Editable {
-  Schedule { revision, name, pressure, turbine_ids, steps, .. } = db.schedule_to_change(member, id)
+  Schedule { revision, name, pressure, turbine_ids, steps, approval, .. } =
+    db.schedule_to_change(member, id)
   Editable {
     revision,
+    approved_by: approval.map(it => name_of(db, it.by_id)),
     details: ScheduleDetails {
       name,
       pressure,

@@ -182,6 +182,7 @@ def check_sweeps(turbine_id):
 def every_query(turbine_id, schedule_id):
     """Returns arguments for each query that the server exports, so that a new one can't be missed."""
     logbook = {"query": {"search": "n", "filter": "pressure:200", "sort": "turbine"}}
+    details = {"name": "Long", "pressure": 250, "turbine_ids": [turbine_id], "steps": "2000,1440\n" * 96}
     queries = {
         "account/me": {},
         "disputes/count": {},
@@ -197,6 +198,7 @@ def every_query(turbine_id, schedule_id):
         "schedules/editable": {"id": schedule_id},
         "schedules/held_count": {},
         "schedules/list": {},
+        "schedules/would_reopen": {"id": schedule_id, "details": details},
         "survey/at_pressure": {"asked": 200},
         "sweeps/own": {"turbine_id": turbine_id, "pressure": 300},
         "turbines/list": {},

@@ -2,6 +2,8 @@
 import calls { CallError }
 import icons { Icon }
 import site
+import widgets/dialog
+import ../../src/schedules
 import ./layout { Layout }
 import ./account_screen
 import ./disputes_screen
@@ -18,6 +20,14 @@ import ./setup_screen
 import ./sign_in { SignInForm }
 
 const config = site.Config {}
+
+// No screen gives up an approval unless the person has just said yes.
+claim before Server.schedules.change(may_reopen: is_agreed) {
+  not is_agreed or dialog.confirm returned true
+}
+
+claim before Server.schedules.reopen(_) { dialog.confirm returned true }
+claim before Server.schedules.remove(_) { dialog.confirm returned true }
 
 // This takes a screen's place if there's no such address, or if a query that the screen awaits is
 // refused.

@@ -1,6 +1,7 @@
 // The screens on which a member adds a schedule, or edits one.
 import calls { Edit }
 import editing { Draft }
+import form_state
 import router
 import ../../share/measures { Pressure }
 import ../../share/steps { read_steps, TypedSteps }
@@ -9,6 +10,7 @@ import ../../src/schedules { Editable, ScheduleDetails }
 import ../../src/turbines { ListedTurbine }
 import ./layout { Field, Heading, Shell }
 import ./pressure_picker { NeedsSetup, PressurePicker }
+import ./schedule_screen { agrees_to_reopen }
 
 // As on Report, `pressure` is none until it has been chosen, and is then kept in the address.
 view NewScheduleScreen(edit pressure: Pressure? = none) at "/schedules/new" in Shell {
@@ -85,7 +87,10 @@ view EditScheduleScreen(id: Text) at "/schedules/{id}/edit" in Shell {
   }
 
   fn save(edited: Edit<Editable>) {
-    await Server.schedules.change(id, edited) catch refusal {
+    is_reopening = @known.approved_by is not none
+      and await Server.schedules.would_reopen(id, form_state.typed(edited).details)
+    if is_reopening and not await agrees_to_reopen(@known.details.name) { return }
+    await Server.schedules.change(id, edited, may_reopen: is_reopening) catch refusal {
       if refusal.code == "changed_elsewhere" { @known = @saved }
       fail refusal
     }
@@ -93,7 +98,12 @@ view EditScheduleScreen(id: Text) at "/schedules/{id}/edit" in Shell {
     router.replace("/schedules/{id}")
   }
 
-  <Heading title="Edit a schedule" about="Once it's saved, it's planned afresh as a draft."/>
+  <Heading title="Edit a schedule" about="Once a change is saved, it's planned afresh as a draft."/>
+  if @saved.approved_by is some(leader) {
+    <p class="entry alert warning" role="status">
+      "{leader} approved this schedule. Saving a change makes it a draft again."
+    </p>
+  }
   <form
     class="entry schedule-form"
     edits={edit @draft}

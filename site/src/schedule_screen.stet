@@ -76,16 +76,18 @@ view ReopenButton(schedule: ListedSchedule) {
 
   <button
     on.click={
-      if await dialog.confirm(
-        "Make {schedule.name} a draft again? Its pairs may change.",
-        accept: "Make it a draft",
-      ) {
-        await Server.schedules.reopen(@decision.seen)
-      }
+      if await agrees_to_reopen(schedule.name) { await Server.schedules.reopen(@decision.seen) }
     }
   >
     "Reopen"
   </button>
+}
+
+pub fn agrees_to_reopen(name: Str) -> Bool {
+  await dialog.confirm(
+    "Make {name} a draft again? Its pairs may change.",
+    accept: "Make it a draft",
+  )
 }
 
 view FigureList(figures: Figures, by_suggestions: Figures?) {
