@@ -2,7 +2,7 @@
 import calls { Seen }
 import test_tabs { BrowserTab, css, role }
 import server/scenarios { becomes_true, wait }
-import ./lab { Lab, open_lab, smooth }
+import ./lab { Lab, open_lab, runs_at, smooth }
 import ./main { play }
 import ./pressures { ListedPressure }
 import ./survey
@@ -224,4 +224,67 @@ fn choose_place(tab: BrowserTab, is_turbine_first: Bool) {
 
 fn is_kept(tab: BrowserTab, form: Form, typed: Str) -> Bool {
   tab.value(form.field) == typed or tab.has_text(css("body"), "You had typed: “{typed}”")
+}
+
+// Types rows under one tab and a run under the other, for Francis at 200 kPa.
+fn type_under_both_tabs(lab: Lab) -> BrowserTab {
+  tab = lab.ann.open_tab("/report")
+  choose_francis(tab)
+  tab.click(Form.sweep.title)
+  tab.type("Rows", "15,81,rough\n17,88,smooth")
+  tab.click(Form.one_run.title)
+  type_run(tab, "18", "85", "Rough")
+  tab.type("Note", "knocks")
+  tab
+}
+
+fn choose_francis(tab: BrowserTab) {
+  tab.type("Turbine", "Francis")
+  tab.click("200 kPa")
+}
+
+fn is_quoted(tab: BrowserTab, typed: Str) -> Bool { tab.count(css("#notices"), showing: typed) > 0 }
+
+// Whether this text is in the form's field or in a notice. It leaves that form showing.
+fn has_typing(tab: BrowserTab, form: Form, typed: Str) -> Bool {
+  tab.click(form.title)
+  tab.value(form.field).contains(typed) or is_quoted(tab, typed)
+}
+
+type Trip = link | back | reload
+
+fn take_trip(tab: BrowserTab, trip: Trip) {
+  if trip is not :reload { tab.click(role(:link, "Map")) }
+  match trip {
+    :link => {
+      tab.click(role(:link, "Report"))
+      choose_francis(tab)
+    }
+    :back => tab.back()
+    :reload => tab.reload()
+  }
+}
+
+test "what's typed under both tabs comes back, whichever was showing" {
+  set_time_limit(3m)
+  play(() => {
+    lab = open_lab()
+    tab = type_under_both_tabs(lab)
+    tab.click(each(Form.all).title)
+    take_trip(tab, each(Trip.all))
+    expect has_typing(tab, :sweep, "15,81,rough") and has_typing(tab, :sweep, "17,88,smooth")
+    expect has_typing(tab, :one_run, "knocks") and tested(lab).is_empty()
+  })
+}
+
+test "a run that has been reported doesn't come back with the rows" {
+  set_time_limit(3m)
+  play(() => {
+    lab = open_lab()
+    tab = type_under_both_tabs(lab)
+    tab.click("Report for Francis at 200 kPa")
+    take_trip(tab, each(Trip.all))
+    expect has_typing(tab, :sweep, "15,81,rough") and not has_typing(tab, :one_run, "knocks")
+    expect runs_at(lab.bo, lab.francis, 18).size == 1 and tested(lab).size == 1
+  })
 }
