@@ -288,3 +288,55 @@ test "a run that has been reported doesn't come back with the rows" {
     expect runs_at(lab.bo, lab.francis, 18).size == 1 and tested(lab).size == 1
   })
 }
+
+type Doing = type_in(Form) | show(Form) | report(Form) | detour(Detour) | trip(Trip)
+
+test "through any series of steps, a run is in its field or is quoted, until it's reported" (
+  doings: [Doing; 40],
+) {
+  set_time_limit(3m)
+  play(() => {
+    lab = open_lab()
+    tab = lab.ann.open_tab("/report")
+    choose_francis(tab)
+
+    // Each run is known by its note.
+    var unreported = Map<Form, Text>(), reported = List<Text>()
+    for i, doing in doings {
+      match doing {
+        :type_in(form) => {
+          type_noted_run(tab, form, "note {i}.")
+          unreported[form] = "note {i}."
+        }
+        :show(form) => tab.click(form.title)
+        :report(form) => if unreported.swap_remove(form) is some(note) {
+          tab.click(form.title)
+          tab.click("Report for Francis at 200 kPa")
+          reported.push(note)
+          wait(1s)
+        }
+        :detour(detour) => take_detour(lab, tab, detour)
+        :trip(trip) => take_trip(tab, trip)
+      }
+
+      // Looking at a tab could itself save or lose its typing, so this reads the hidden one too.
+      unreported.retain((_, note) => not is_quoted(tab, note))
+      for form, note in unreported { expect text_in(tab, form).contains(note) }
+      for note in reported {
+        expect not is_quoted(tab, note) and not Form.all.any(it => text_in(tab, it).contains(note))
+      }
+    }
+
+    expect runs_at(lab.bo, lab.francis, 18).map(run => Text(run.note)) == reported.reversed()
+  })
+}
+
+fn type_noted_run(tab: BrowserTab, form: Form, note: Str) {
+  tab.click(form.title)
+  if form is :one_run { type_run(tab, "18", "85", "Rough") }
+  tab.type(form.field, if form is :sweep { "18,85,rough,{note}" } else { "{note}" })
+}
+
+fn text_in(tab: BrowserTab, form: Form) -> Text {
+  tab.value(css(if form is :sweep { ".entry textarea" } else { ".entry [name=note]" }))
+}
