@@ -16,6 +16,7 @@ Runs:
 - A run that is withdrawn never stands again. Only a dismissed run can be restored.
 - A member's report at a listed level and pressure is accepted, and saved as it was sent.
 - Report saves a run only at a pressure that was chosen for it, or that was the lab's only one.
+- What's typed on Report and not yet reported is always kept or quoted.
 - Nobody reports a run under someone else's account.
 - A pasted row is never left out with no problem shown.
 - A pasted figure is saved as it's written, or a problem is shown and nothing is saved. Nothing is converted.
@@ -53,7 +54,7 @@ Schedules:
 - Report opens with no pressure chosen, unless its address names one or the lab lists only one. Until there is one, it asks for it, and has no levels and no forms. The choice then stays, whatever is listed later.
 - Of equally efficient pairs, the one that's suggested is on the turbine that was listed first, at its lowest power.
 - The planner offers up to three untested levels to try next: those that would close the most gaps, leaving out any whose nearest tested levels on both sides are rough.
-- What's typed on the Report screen stays through a change of tab, turbine or pressure, and while a level is open. After a link to another screen and back, it's put back or quoted once the same turbine and pressure are chosen.
+- What's typed on the Report screen stays through a change of tab, turbine or pressure, and while a level is open. After a link to another screen and back, Back or a reload, what was typed under each tab is put back or quoted once the same turbine and pressure are chosen, whichever tab was showing. What has been reported doesn't come back.
 - A pasted sweep has up to 1,000 runs, and is saved whole or not at all.
 - Each pasted line is one run. So a note that spans lines is a problem, a smooth run can't have a cell that just says "rough", and no note can have a figure and then a verdict, as in "87, rough".
 - The first pasted line is a heading if it begins with "Power", and has no digit and no cell that just says "smooth" or "rough". Its first cell has to be just "Power", or end in "kW", "kW)" or "kW]". Any second cell, even an empty one, has to begin with "Eff". Case doesn't matter, and any other heading is a problem on row 1.

@@ -289,6 +289,16 @@ test "a run that has been reported doesn't come back with the rows" {
   })
 }
 
+test "rows aren't taken to be saved because a run was reported beside them" {
+  play(() => {
+    lab = open_lab()
+    tab = type_under_both_tabs(lab)
+    tab.click("Report for Francis at 200 kPa")
+    take_detour(lab, tab, :no_turbine)
+    expect has_typing(tab, :sweep, "15,81,rough")
+  })
+}
+
 type Doing = type_in(Form) | show(Form) | report(Form) | detour(Detour) | trip(Trip)
 
 test "through any series of steps, a run is in its field or is quoted, until it's reported" (

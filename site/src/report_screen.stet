@@ -1,5 +1,6 @@
 // Where an engineer reports runs, one at a time or a whole sweep at once.
 import calls
+import editing { Draft }
 import router
 import widgets/tabs
 import widgets/toasts
@@ -123,11 +124,12 @@ view EntryForms(turbine: TurbineSurvey, pressure: Pressure) {
     view label(tab) { {tab.label} }
   </tabs.Tabs>
   <tabs.Panel id="entry" class="entry">
-    // A form that's hidden keeps its typing, and one that isn't drawn doesn't.
-    <div hidden={@entry is not :one_run}>
+    // As the screen is left, the page keeps the typing of a form that's only invisible. It drops that
+    // of one that says `hidden`, or isn't drawn.
+    <div class.folded={@entry is not :one_run}>
       <OneRunForm turbine={turbine} pressure={pressure} place={@place}/>
     </div>
-    <div hidden={@entry is not :sweep}>
+    <div class.folded={@entry is not :sweep}>
       <SweepForm turbine={turbine} pressure={pressure} place={@place}/>
     </div>
     if @entry is :sweep {
@@ -146,6 +148,7 @@ view OneRunForm(turbine: TurbineSurvey, pressure: Pressure, place: Str) {
   }
 
   <form
+    key={1}
     on.submit={
       await report(form)
       form.reset()
@@ -167,23 +170,30 @@ view OneRunForm(turbine: TurbineSurvey, pressure: Pressure, place: Str) {
 }
 
 view SweepForm(turbine: TurbineSurvey, pressure: Pressure, place: Str) {
-  var text = ""
-  live pasted = pasted_runs.read(@text, turbine.details.lowest, turbine.details.highest)
+  // The page would take text in a plain var to be saved, once the other form had been reported.
+  var rows = Draft<Text>.blank()
+  live pasted = pasted_runs.read(@rows.text(), turbine.details.lowest, turbine.details.highest)
 
   fn report() {
     sweep = Sweep.of(@pasted.runs) else fail calls.invalid("Paste up to 1,000 runs at a time.")
     await Server.runs.report_sweep(turbine.id, pressure, sweep)
-    @text = ""
     toasts.show("Reported {sweep.size.with_noun("run", "runs")}.", kind: :success)
   }
 
-  <form on.submit={await report()}>
+  <form
+    edits={edit @rows}
+    key={1}
+    on.submit={
+      await report()
+      form.reset()
+    }
+  >
     <label>
       "Rows"
       <textarea
         rows="6"
         placeholder="24, 88.5, smooth\n25, 87.9, rough, knocks at 2 Hz"
-        value={edit @text}
+        value={edit @rows}
       ></textarea>
     </label>
     <p class="muted hint">
