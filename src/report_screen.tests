@@ -299,6 +299,44 @@ test "rows aren't taken to be saved because a run was reported beside them" {
   })
 }
 
+fn type_in_panel(tab: BrowserTab, note: Str) {
+  tab.type(css(".level-sheet [name=efficiency]"), "81")
+  tab.click(css(".level-sheet [value=rough]"))
+  tab.type(css(".level-sheet [name=note]"), note)
+}
+
+type Exit = higher | lower | close | escape
+
+fn leave_level(tab: BrowserTab, exit: Exit) {
+  match exit {
+    :higher => tab.click("Higher level")
+    :lower => tab.click("Lower level")
+    :close => tab.click("Close")
+    :escape => tab.press("escape")
+  }
+}
+
+test "a run that's left in a level's panel is quoted, unless it was reported" {
+  set_time_limit(3m)
+  play(() => {
+    (lab, exit, is_reported) = (open_lab(), each(Exit.all), each(false, true))
+    tab = lab.ann.open_tab("/report")
+    choose_francis(tab)
+    tab.click("Francis, 15 kW: untested")
+    type_in_panel(tab, "knocks")
+    if is_reported { tab.click(role(:button, "Report")) }
+    leave_level(tab, exit)
+
+    expect is_quoted(tab, "knocks") == not is_reported
+    expect tested(lab) == if is_reported { ["200 kPa 15 kW 81.00% rough"] } else { [] }
+    if exit is :higher | :lower {
+      expect tab.is_visible("Francis at {if exit is :higher { 16 } else { 14 }} kW")
+      expect tab.value(css(".level-sheet [name={each("efficiency", "note")}]")) == ""
+      expect not tab.is_checked(css(".level-sheet [value=rough]"))
+    }
+  })
+}
+
 type Doing = type_in(Form) | show(Form) | report(Form) | detour(Detour) | trip(Trip)
 
 test "through any series of steps, a run is in its field or is quoted, until it's reported" (
