@@ -337,7 +337,14 @@ test "a run that's left in a level's panel is quoted, unless it was reported" {
   })
 }
 
-type Doing = type_in(Form) | show(Form) | report(Form) | detour(Detour) | trip(Trip)
+type Doing =
+  | type_in(Form)
+  | show(Form)
+  | report(Form)
+  | detour(Detour)
+  | trip(Trip)
+  | leave_panel(Exit)
+  | trip_from_panel(Trip)
 
 test "through any series of steps, a run is in its field or is quoted, until it's reported" (
   doings: [Doing; 40],
@@ -345,7 +352,8 @@ test "through any series of steps, a run is in its field or is quoted, until it'
   set_time_limit(3m)
   play(() => {
     lab = open_lab()
-    tab = lab.ann.open_tab("/report")
+    tab = lab.ann.open_tab("/logbook")
+    tab.click(role(:link, "Report"))
     choose_francis(tab)
 
     // Each run is known by its note.
@@ -365,6 +373,8 @@ test "through any series of steps, a run is in its field or is quoted, until it'
         }
         :detour(detour) => take_detour(lab, tab, detour)
         :trip(trip) => take_trip(tab, trip)
+        :leave_panel(exit) => abandon_runs(tab, exit, "level {i}")
+        :trip_from_panel(trip) => abandon_screen(tab, trip, "level {i}.")
       }
 
       // Looking at a tab could itself save or lose its typing, so this reads the hidden one too.
@@ -377,6 +387,34 @@ test "through any series of steps, a run is in its field or is quoted, until it'
 
     expect runs_at(lab.bo, lab.francis, 18).map(run => Text(run.note)) == reported.reversed()
   })
+}
+
+// If that exit leads to another level, a run is left there too.
+fn abandon_runs(tab: BrowserTab, exit: Exit, note: Str) {
+  tab.click("Francis, 12 kW: untested")
+  type_in_panel(tab, "{note}.")
+  leave_level(tab, exit)
+  if exit is :higher | :lower {
+    type_in_panel(tab, "{note} again.")
+    leave_level(tab, :close)
+    expect is_quoted(tab, "{note} again.")
+  }
+
+  expect is_quoted(tab, "{note}.")
+}
+
+// The panel covers the navigation, so only the browser's own buttons lead away from it.
+fn abandon_screen(tab: BrowserTab, trip: Trip, note: Str) {
+  tab.click("Francis, 12 kW: untested")
+  type_in_panel(tab, note)
+  if trip is :reload { tab.reload() } else { tab.back() }
+  if trip is :back { tab.forward() }
+  if trip is :link {
+    tab.click(role(:link, "Report"))
+    choose_francis(tab)
+  }
+
+  expect is_quoted(tab, note)
 }
 
 fn type_noted_run(tab: BrowserTab, form: Form, note: Str) {
