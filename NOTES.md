@@ -55,6 +55,7 @@ Schedules:
 - Of equally efficient pairs, the one that's suggested is on the turbine that was listed first, at its lowest power.
 - The planner offers up to three untested levels to try next: those that would close the most gaps, leaving out any whose nearest tested levels on both sides are rough.
 - What's typed on the Report screen stays through a change of tab, turbine or pressure, and while a level is open. After a link to another screen and back, Back or a reload, what was typed under each tab is put back or quoted once the same turbine and pressure are chosen, whichever tab was showing. What has been reported doesn't come back.
+- A run that's typed in a level's panel on Report is quoted in a notice when that level is left, and never moves to another. If the whole screen was left, the notice comes once the same turbine and pressure are showing again.
 - A pasted sweep has up to 1,000 runs, and is saved whole or not at all.
 - Each pasted line is one run. So a note that spans lines is a problem, a smooth run can't have a cell that just says "rough", and no note can have a figure and then a verdict, as in "87, rough".
 - The first pasted line is a heading if it begins with "Power", and has no digit and no cell that just says "smooth" or "rough". Its first cell has to be just "Power", or end in "kW", "kW)" or "kW]". Any second cell, even an empty one, has to begin with "Eff". Case doesn't matter, and any other heading is a problem on row 1.

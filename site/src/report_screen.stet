@@ -89,9 +89,17 @@ view ReportScreen(edit pressure: Pressure? = none, edit turbine: Text = "") at "
   }
 }
 
-// A level opens here, since leaving for the map would throw away what has been typed.
+// A level opens here, since leaving for the map would throw away what has been typed. Unlike the
+// map's, it isn't in the address, or typing that was left with it open would only come back there.
 view KnownLevels(turbine: TurbineSurvey, pressure: Pressure) {
   var open_power: Power? = none
+
+  // The page quotes a form's typing if `router.replace` removes the form, but takes a var's change
+  // alone for a cancel. So the address is replaced first, though it stays the same.
+  fn leave_level(next: Power?) {
+    router.replace(router.with_current_query("/report"))
+    @open_power = next
+  }
 
   <TurbineChart
     turbine={turbine}
@@ -104,8 +112,8 @@ view KnownLevels(turbine: TurbineSurvey, pressure: Pressure) {
       turbine={turbine}
       pressure={pressure}
       power={power}
-      on.move={@open_power = Power.of(value)}
-      on.close={@open_power = none}
+      on.move={leave_level(Power.of(value))}
+      on.close={leave_level(none)}
     />
   }
 }
