@@ -2,6 +2,7 @@
 import calls { Seen }
 import test_tabs { BrowserTab, css, role }
 import server/scenarios { wait }
+import ../share/measures { Pressure }
 import ./lab { Lab, open_lab, rough, smooth }
 import ./main { play }
 import ./pressures { ListedPressure }
@@ -69,5 +70,79 @@ test "Share opens at the lowest pressure once the last one is no longer listed" 
     remove_400_kpa(lab)
     go(tab, "Share")
     expect chosen(tab) == "200 kPa" and tab.count(role(:alert)) == 0
+  })
+}
+
+table Head | pressure: Pressure {
+  low      | 200
+  middle   | 300
+  high     | 400
+}
+
+table Elsewhere | link: Str {
+  schedules     | "Schedules"
+  logbook       | "Logbook"
+  disputes      | "Disputes"
+  setup         | "Setup"
+  account       | "Your account"
+}
+
+type Move =
+  | map
+  | share
+  | report
+  | new_schedule
+  | schedule(Bool)  // whether it's the one at 300 kPa
+  | edit_schedule(Bool)
+  | elsewhere(Elsewhere)
+  | pick(Head)
+  | list_or_remove_400
+
+test "after any moves, Map and Share open at the last pressure shown, and the forms at none" (
+  moves: [Move; 40],
+) {
+  set_time_limit(3m)
+  play(() => {
+    lab = open_lab()
+    lab.leader.send(Server.pressures.add(400, ""))
+    (low_id, middle_id) = (add_day(lab), add_day(lab, pressure: 300))
+    tab = lab.ann.open_tab("/logbook")
+    var last: Pressure? = none, has_400 = true
+    for move in moves {
+      match move {
+        :map | :share => {
+          go(tab, if move is :map { "Map" } else { "Share" })
+          if last is none or (last == 400 and not has_400) { last = 200 }
+          expect chosen(tab) == "{last else 0} kPa"
+        }
+        :report => if not tab.address().starts_with("/report") {
+          go(tab, "Report")
+          expect chosen(tab) == ""
+        }
+        :new_schedule => {
+          for link in ["Schedules", "New schedule"] { go(tab, link) }
+          expect chosen(tab) == ""
+        }
+        :schedule(is_middle) => {
+          go(tab, "Schedules")
+          tab.click(css("a[href='/schedules/{if is_middle { middle_id } else { low_id }}']"))
+          last = if is_middle { 300 } else { 200 }
+        }
+        :edit_schedule(is_middle) => {
+          go(tab, "Schedules")
+          tab.click(css("a[href='/schedules/{if is_middle { middle_id } else { low_id }}/edit']"))
+        }
+        :elsewhere(screen) => go(tab, screen.link)
+        :pick(head) => if tab.is_visible(role(:button, "{head.pressure} kPa")) {
+          tab.click("{head.pressure} kPa")
+          if not tab.address().ends_with("/edit") { last = head.pressure }
+        }
+        :list_or_remove_400 => {
+          if has_400 { remove_400_kpa(lab) } else { lab.leader.send(Server.pressures.add(400, "")) }
+          has_400 = not has_400
+          wait(5s)
+        }
+      }
+    }
   })
 }
