@@ -50,7 +50,8 @@ Schedules:
 - Dismissing or restoring a run takes a reason, which the whole lab can read. A leader may dismiss a smooth run too, or one of their own.
 - A run's last decision says whether it stands. So one that an earlier release restored after a withdrawal still stands, and can be dismissed, restored or withdrawn like any other.
 - A run keeps standing when its author leaves the lab.
-- Map and Share show the last screen's pressure, or else the lowest, until another is chosen. Opening a level or asking for a total keeps them at their pressure, whatever is listed later.
+- The navigation opens Map and Share at the last pressure that this browser tab showed on Map, Share, Report, a new schedule or a schedule's own screen. Other screens, Edit among them, leave it as it was, and so do those two forms until one is chosen. If there's none, or it's no longer listed, they open at the lowest. A reload may forget it, and an address that names a pressure wins.
+- On Map and Share, opening a level or asking for a total keeps them at their pressure, whatever is listed later.
 - Report opens with no pressure chosen, unless its address names one or the lab lists only one. Until there is one, it asks for it, and has no levels and no forms. The choice then stays, whatever is listed later.
 - Of equally efficient pairs, the one that's suggested is on the turbine that was listed first, at its lowest power.
 - The planner offers up to three untested levels to try next: those that would close the most gaps, leaving out any whose nearest tested levels on both sides are rough.

@@ -73,6 +73,42 @@ test "Share opens at the lowest pressure once the last one is no longer listed" 
   })
 }
 
+test "an address's pressure wins over the last one, and only counts on a screen that shows it" {
+  play(() => {
+    lab = open_lab()
+    tab = lab.ann.open_tab("/logbook?pressure=300")
+    go(tab, "Map")
+    expect chosen(tab) == "200 kPa"
+
+    // The logbook's link to a level names that level's pressure.
+    lab.bo.send(rough(lab.francis, 16, pressure: 300))
+    go(tab, "Logbook")
+    tab.click(css("main a[href*='pressure=300']"))
+    tab.click("Close")
+    go(tab, "Share")
+    expect chosen(tab) == "300 kPa"
+
+    // Another tab has a memory of its own, and Back shows a pressure as any other move does.
+    other = lab.ann.open_tab("/logbook")
+    go(other, "Share")
+    expect chosen(other) == "200 kPa"
+    for _ in 0..3 { tab.back() }
+    go(tab, "Share")
+    expect chosen(tab) == "200 kPa"
+  })
+}
+
+test "a pressure that has been pressed is carried on before the server has answered" {
+  play(() => {
+    tab = open_lab().ann.open_tab(each("/", "/share", "/report"))
+    tab.set_network(:late_reply(2s), only: "survey/at_pressure")
+    tab.click("300 kPa")
+    for link in ["Logbook", "Share"] { go(tab, link) }
+    wait(10s)
+    expect tab.address() == "/share?pressure=300" and chosen(tab) == "300 kPa"
+  })
+}
+
 table Head | pressure: Pressure {
   low      | 200
   middle   | 300

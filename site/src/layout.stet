@@ -8,7 +8,9 @@ import widgets/tooltips
 import ../../src/account
 import ../../src/disputes
 import ../../src/people
+import ../../src/pressures { ListedPressure }
 import ../../src/schedules
+import ./last_pressure
 import ./sign_in { SignInAgain }
 
 // Goes around every screen.
@@ -55,12 +57,13 @@ pub view Shell(children: view()) in Layout {
 view Navigation(is_leader: Bool) {
   live dispute_count = Server.disputes.count()
   live held_count = Server.schedules.held_count()
+  live all_pressures = Server.pressures.list()
 
   <nav>
-    <a href={at_same_pressure("/")} aria-current={current("")}>
+    <a href={at_last_pressure("/", @all_pressures)} aria-current={current("")}>
       <Icon name={icons.chart_column}/>"Map"
     </a>
-    <a href={at_same_pressure("/share")} aria-current={current("share")}>
+    <a href={at_last_pressure("/share", @all_pressures)} aria-current={current("share")}>
       <Icon name={icons.scale}/>"Share"
     </a>
     <a href="/schedules" aria-current={current("schedules")}>
@@ -97,9 +100,11 @@ view Count(of: Int?) {
   if of is some(count) and count > 0 { <span class="badge danger">"{count}"</span> }
 }
 
-// Carries the chosen pressure from one screen to the next.
-fn at_same_pressure(path: Href) -> Href {
-  if router.query("pressure") is some(pressure) { "{path}?pressure={pressure}" } else { path }
+// With no pressure in its address, a screen opens at the lowest. `listed` is none until it has come.
+fn at_last_pressure(path: Href, listed: List<ListedPressure>?) -> Href {
+  pressure = last_pressure.last_shown else return path
+  is_removed = listed?.all(it => it.kilopascals != pressure) else false
+  if is_removed { path } else { "{path}?pressure={pressure}" }
 }
 
 // A pressure that was looked at on another screen needn't be the one that a run was made at.

@@ -2,6 +2,7 @@
 import ../../share/measures { Percent, Power, Pressure }
 import ../../src/pressures
 import ../../src/survey { Survey, TurbineSurvey }
+import ./last_pressure { RememberPressure }
 import ./layout { Heading, Shell }
 import ./level_sheet { LevelSheet }
 import ./level_strip { LevelCounts, LevelLegend, LevelStrip }
@@ -30,6 +31,7 @@ view MapScreen(
   >
     if @found is some(shown) {
       <PressurePicker listed={@all_pressures} chosen={shown.pressure} on.pick={@pressure = value}/>
+      <RememberPressure shown={pinned(@pressure, shown.pressure)}/>
     }
   </Heading>
   if @found is some(shown) and not shown.turbines.is_empty() {

@@ -4,6 +4,7 @@ import ../../src/planner
 import ../../src/pressures
 import ../../src/survey { TurbineSurvey }
 import ./checked_pairs { CheckedPairs }
+import ./last_pressure { RememberPressure }
 import ./layout { Heading, Shell }
 import ./pressure_picker { NeedsSetup, pinned, PressurePicker }
 import ./suggestion { Suggestion }
@@ -33,6 +34,7 @@ view PlannerScreen(
   >
     if @surveyed is some(shown) {
       <PressurePicker listed={@all_pressures} chosen={shown.pressure} on.pick={@pressure = value}/>
+      <RememberPressure shown={pinned(@pressure, shown.pressure)}/>
     }
   </Heading>
   if @surveyed is some(shown) and shown.turbines.size >= 2 {

@@ -8,6 +8,7 @@ import ../../share/measures { Measurement, Power, Pressure, Sweep }
 import ../../src/pressures
 import ../../src/runs
 import ../../src/survey { TurbineSurvey }
+import ./last_pressure { RememberPressure }
 import ./layout { Field, Heading, Shell }
 import ./level_sheet { LevelSheet }
 import ./map_screen { shared_scale, TurbineChart }
@@ -53,6 +54,7 @@ view ReportScreen(edit pressure: Pressure? = none, edit turbine: Text = "") at "
   if @turbines.is_empty() {
     <NeedsSetup what="a turbine and a water pressure"/>
   } else {
+    <RememberPressure shown={@pressure}/>
     <div class="run-place">
       <label>
         "Turbine"

@@ -8,6 +8,7 @@ import ../../share/steps { read_steps, TypedSteps }
 import ../../src/pressures { ListedPressure }
 import ../../src/schedules { Editable, ScheduleDetails }
 import ../../src/turbines { ListedTurbine }
+import ./last_pressure { RememberPressure }
 import ./layout { Field, Heading, Shell }
 import ./pressure_picker { NeedsSetup, PressurePicker }
 import ./schedule_screen { agrees_to_reopen }
@@ -27,6 +28,7 @@ view NewScheduleScreen(edit pressure: Pressure? = none) at "/schedules/new" in S
   if @all_turbines.size < 2 or @all_pressures.is_empty() {
     <NeedsSetup what="two turbines and a water pressure"/>
   } else {
+    <RememberPressure shown={@pressure}/>
     <NewScheduleForm pressures={@all_pressures} turbines={@all_turbines} pressure={edit @pressure}/>
   }
 }

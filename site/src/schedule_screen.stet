@@ -6,6 +6,7 @@ import widgets/dialog
 import ../../src/moves { Figures }
 import ../../src/schedule_plans { Proposal, ShownSchedule }
 import ../../src/schedules { ListedSchedule }
+import ./last_pressure { RememberPressure }
 import ./layout { Heading, Shell }
 import ./schedule_chart { PowerChart }
 import ./schedule_steps { StepTable }
@@ -14,6 +15,7 @@ import ./schedules_screen { StageBadge }
 view ScheduleScreen(id: Text) at "/schedules/{id}" in Shell {
   live shown = await Server.schedule_plans.show(id)
 
+  <RememberPressure shown={@shown.listed.pressure}/>
   <Heading title={@shown.listed.name} about={about(@shown)}>
     <div class="row">
       if @shown.listed.may_change {
