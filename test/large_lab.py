@@ -146,6 +146,15 @@ def check_schedule():
     assert call("schedule_plans/show", id=schedule_id)["course"] == draft["course"]
     assert call("schedules/held_count") == 0
 
+    # Other separators are no change, and a shorter last step is one.
+    was = call("schedules/editable", id=schedule_id)
+    for steps, is_change in [(was["details"]["steps"].replace(",", ";"), False), (was["details"]["steps"][:-1], True)]:
+        details = was["details"] | {"steps": steps}
+        assert call("schedules/would_reopen", id=schedule_id, details=details) == is_change
+        edited = {"was": was, "now": was | {"details": details}}
+        saved = call("schedules/change", id=schedule_id, edited=edited, may_reopen=is_change)
+        assert (saved == was) != is_change
+
     # These have the most pairs, and the gap takes a search for the nearest totals as well.
     return add([1] + [1001] * 95)
 
