@@ -4,7 +4,7 @@ Water turbines can shake badly at certain power levels. In this web app, a lab's
 
 - **Map** draws every turbine's smooth, rough and untested levels at a pressure. Each level opens to show its runs.
 - **Share** takes a total, and gives the most efficient smooth pair and every pair that it checked. It charts the totals that no pair can supply, and says which tests would close the most gaps.
-- **Schedules** plans up to 96 loads in a row, choosing the pairs that pass the fewest rough levels on the way. A leader approves a plan to fix its pairs, and it's on hold while one of them can't be run.
+- **Schedules** plans up to 96 loads in a row, choosing the pairs that pass the fewest rough levels on the way. A leader approves a plan to fix its pairs, and it's on hold while one of them can't be run. Editing it asks before making it a draft again.
 - **Report** takes one run, or a sweep that's pasted from a spreadsheet, once a turbine and a pressure have been chosen. Its author can take a sweep's smooth runs back in one go. **Logbook** has every run, to search or download.
 - **Disputes** lists the rough reports that stand against smooth ones, for a leader to look into.
 - In **Setup** and **People**, leaders list the turbines and pressures, and let people in. A leader can demote or disable any other.
@@ -16,6 +16,7 @@ NOTES.md has the rules.
 - Taking a sweep back leaves its rough reports, which a leader has to dismiss one at a time.
 - A run that's written into a note with only spaces, as in "13 87 rough", is just a note.
 - Two people may have the same name. Runs show only the name, and only the People screen has their addresses.
+- Unreported typing is kept by the browser, for up to a day or until its author signs out. After Report is left, it only shows again at the same turbine and pressure. A notice quotes the text, but not the choice of smooth or rough.
 - A lab's size isn't capped, and Share's work grows with the square of the number of tested levels at one pressure. It gets slow at about 10,000. These were measured on turbines that each had 1,000:
 
   | Tested levels | The chart | A request for a total |
@@ -84,6 +85,12 @@ Of a schedule:
 - An approved step is held exactly when one of its levels isn't smooth, or one of its turbines is out of service. Otherwise it shows its approved pair, or its rest.
 - A schedule is on hold exactly when one of its steps is held, both in the list and on its own screen. It then has no chart, moves or figures.
 
+Of editing a schedule:
+- An edit is only accepted if it names the schedule's present revision. That the Edit screen names the one that the person knew of is only tested.
+- An edit leaves an approved schedule just as it is, unless the request says that making it a draft was agreed to.
+- The page only says so, or reopens or deletes a schedule, after a yes in a confirmation. What that confirmation asks is only tested.
+- If an edit leaves the name, the pressure, the ticks of listed turbines and the steps the same, the whole schedule stays the same, with any approval. That steps which are only spaced or separated differently read as the same is only tested.
+
 Of pasted rows and typed steps, only this much:
 - Unless a problem is shown, a paste gives at least as many runs as it has lines with a digit, and just as many rough runs as it has lines with a cell that says "rough".
 - A line only gives a run of 1% or less if its efficiency ends in a % sign.
@@ -92,7 +99,7 @@ Of pasted rows and typed steps, only this much:
 The rest of reading them is only tested. That includes splitting a line into cells, reading its figures, checking a heading, accepting a good line and noticing a second run on the same line.
 
 Where the proofs stop:
-- Apart from those on pasting and typing, they run from the saved rows to the server's reply, and take Stet's store and sign-in on trust. What the page sends and draws is only tested.
+- Apart from those on pasting, typing and confirmations, they run from the saved rows to the server's reply, and take Stet's store and sign-in on trust. What else the page sends, and what it draws, is only tested.
 - So "up to date" means that a request rightly says how many decisions its run or sweep has had. That any request matches what the person saw on their screen is only tested.
 - They don't cover a call that panics, or runs out of time or memory, which gets an error and saves nothing.
 - The rules about changes don't cover data that another release saved. When it starts, the server only checks that each run has its turbine, level and pressure, and each schedule its pressure.
@@ -106,21 +113,22 @@ Where the proofs stop:
 - Which of two equally efficient pairs is suggested, the order of the turbines and of the checked pairs, the reason for a gap, the heights of the chart's bars, that the chart is no wider than it needs to be, that every dispute is listed with all its reports, and which tests to try next. src/model.tests compares these, and the proved answers too, with a plain model on generated labs.
 - Which of the plans that pass the fewest rough levels is chosen: by starts, by water and then by Share's order. src/smoothest.tests compares that with trying every plan, on generated labs.
 - A schedule's moves, its chart, its other figures, a gap's reason and nearest totals, the reason for a hold, the navigation's count, and that the list has every schedule.
-- That a schedule is saved as it was typed, that a change from an outdated screen is refused and an allowed one accepted, that an edit makes it a draft, and that no schedule blocks a change to a turbine. These tests miss a bug that's in REVIEWS.md: an edit screen that was opened before an approval can undo it, with no warning.
+- That a schedule is saved as it was typed, that a change from an outdated screen is refused and an allowed one accepted, that a change makes it a draft, and that no schedule blocks a change to a turbine. src/schedule_editing.tests draws histories of the Edit screen, and checks when it stops a save. It also tries each kind of edit, and checks when it asks.
 - The logbook, the list of a level's runs, what's shown of each run, and that a leader's changes to the lists are saved as they were typed.
 - That strangers and people who are waiting see nothing in any other reply or in a refusal, and that only leaders manage accounts. The lab's tables are private to one module, whose readers all take a `Member`, which only someone who has been let in can get.
 - The list of a person's own sweeps, with its order and its counts.
 - That a refused sweep saves none of its runs. Races, lost replies, old screens, crashes and restarts are in src/together.tests.
-- That Report saves a run only at a pressure that was chosen or was the lab's only one, that a screen keeps its pressure, and that Report keeps what was typed.
+- That Report saves a run only at a pressure that was chosen or was the lab's only one, that a screen keeps its pressure, and that the navigation opens Map and Share at the last one shown.
+- That Report keeps or quotes what's typed under either tab or in a level's panel. This rests on Stet's own keeping of typing, and src/report_screen.tests draws series of steps to check it.
 - That a paste with a problem isn't sent, and that Restore isn't offered for a withdrawn run.
 - The rest of the page, including its charts. Its tests compare figures with answers that were worked out by hand.
 
-test/large_lab.py has 6,000 tested levels at each of two pressures, 16,000 disputes and schedules of 96 steps, and takes back a sweep of 1,000 runs. It requires every query to answer or refuse within 10 s, even if an argument is enormous.
+test/large_lab.py has 6,000 tested levels at each of two pressures, 16,000 disputes and schedules of 96 steps, edits an approved one, and takes back a sweep of 1,000 runs. It requires every query to answer or refuse within 10 s, even if an argument is enormous.
 
 ## Finding your way
 src/ is the server. Start at state.stet, which has the tables and their rules, and access.stet, which says who may do what. levels.stet, pairs.stet and totals.stet are the arithmetic. findings.stet ties the levels to the saved runs, and planner.stet joins them all up. For schedules, smoothest.stet chooses the pairs, moves.stet says what they pass, holds.stet finds the holds, and schedule_plans.stet joins those up. sweeps.stet lists sweeps and takes them back. site/ is the page, which starts in site/src/app.stet. share/ has the units that both use, and reads a schedule's steps.
 
-The page uses Stet's look, data table, dialogs, tabs, toasts and tooltips. Stet has no chart, so site/src/strip.stet and schedule_chart.stet draw those. A wide one scrolls, and doesn't use extra/zoomable, which is for pictures and takes the arrow keys that move among a chart's cells here. A schedule's steps are in a data table, but the schedules themselves and a person's sweeps are plain lists like Setup's, since they have no columns to sort or compare.
+The page uses Stet's look, data table, dialogs, tabs, toasts and tooltips. Stet has no chart, so site/src/strip.stet and schedule_chart.stet draw those. A wide one scrolls, and doesn't use extra/zoomable, which is for pictures and takes the arrow keys that move among a chart's cells here. A schedule's steps are in a data table, but the schedules themselves and a person's sweeps are plain lists like Setup's, since they have no columns to sort or compare. Report doesn't use drafts.Autosave, whose drafts belong to a screen's path, and so would bring a run back at another turbine or pressure.
 
 ## Putting it online
 Stet's pages are experimental, and `stet doc KNOWN.pages` lists their known bugs.
