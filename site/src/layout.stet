@@ -100,7 +100,8 @@ view Count(of: Int?) {
   if of is some(count) and count > 0 { <span class="badge danger">"{count}"</span> }
 }
 
-// With no pressure in its address, a screen opens at the lowest. `listed` is none until it has come.
+// With no pressure in its address, a screen opens at the lowest. `listed` is none until it has
+// come.
 fn at_last_pressure(path: Href, listed: List<ListedPressure>?) -> Href {
   pressure = last_pressure.last_shown else return path
   is_removed = listed?.all(it => it.kilopascals != pressure) else false

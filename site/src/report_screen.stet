@@ -134,8 +134,8 @@ view EntryForms(turbine: TurbineSurvey, pressure: Pressure) {
     view label(tab) { {tab.label} }
   </tabs.Tabs>
   <tabs.Panel id="entry" class="entry">
-    // As the screen is left, the page keeps the typing of a form that's only invisible. It drops that
-    // of one that says `hidden`, or isn't drawn.
+    // As the screen is left, the page keeps the typing of a form that's only invisible. It drops
+    // that of one that says `hidden`, or isn't drawn.
     <div class.folded={@entry is not :one_run}>
       <OneRunForm turbine={turbine} pressure={pressure} place={@place}/>
     </div>
