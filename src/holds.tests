@@ -15,7 +15,7 @@ with scenarios
 const approved_day = "Approved: F12 + K6, F12 + K10, F12 + K6"
 
 // Of a lab's only schedule. Its screen, the list and the count have to agree.
-fn standing(lab: Lab, id: Str) -> Text {
+fn stage_and_pairs(lab: Lab, id: Str) -> Text {
   schedule = shown(lab.bo, id)
   is_held = schedule.listed.stage is :on_hold
   expect lab.bo.send(Server.schedules.list()) == [schedule.listed]
@@ -32,7 +32,7 @@ test "a draft with a gap can't be approved, but one with a rest can" {
       and e.message == "A schedule with a gap can't be approved."
     _ = lab.ann.send(new_steps(lab.ann, id, "0,30\n18,60"))
     lab.leader.send(approval(lab, id))
-    expect standing(lab, id) == "Approved: rest, F12 + K6"
+    expect stage_and_pairs(lab, id) == "Approved: rest, F12 + K6"
   })
 }
 
@@ -52,7 +52,7 @@ test "a leader approves only the steps and pairs that they saw" {
     current = approval(lab, id)
     lab.bo.send(smooth(lab.francis, 12, 70))
     lab.leader.send(current)
-    expect standing(lab, id) == "Approved: F12 + K6, F16 + K6, F12 + K6"
+    expect stage_and_pairs(lab, id) == "Approved: F12 + K6, F16 + K6, F12 + K6"
   })
 }
 
@@ -68,7 +68,7 @@ test "the same pairs at another pressure aren't the ones that were seen" {
     now = Editable { ..was, details: ScheduleDetails { ..was.details, pressure: 300 } }
     _ = lab.ann.send(Server.schedules.change(id, Edit.of(was, now)))
     expect lab.leader.send(at_200) fails e and e.code == "changed_elsewhere"
-    expect standing(lab, id) == "Draft: F12 + K6"
+    expect stage_and_pairs(lab, id) == "Draft: F12 + K6"
   })
 }
 
@@ -78,30 +78,31 @@ test "approved pairs stay put, and are on hold just while they can't be run" {
     id = add_day(lab)
     lab.leader.send(approval(lab, id))
     lab.bo.send(smooth(lab.francis, 10, 95))
-    expect standing(lab, id) == approved_day
+    expect stage_and_pairs(lab, id) == approved_day
     kill()
     start([])
-    expect standing(lab, id) == approved_day
+    expect stage_and_pairs(lab, id) == approved_day
 
     lab.bo.send(rough(lab.kaplan, 10))
-    expect standing(lab, id) == "On hold: F12 + K6, K10 rough, F12 + K6"
+    expect stage_and_pairs(lab, id) == "On hold: F12 + K6, K10 rough, F12 + K6"
     lab.leader.send(decision(:dismiss, runs_at(lab.bo, lab.kaplan, 10)[0]))
-    expect standing(lab, id) == approved_day
+    expect stage_and_pairs(lab, id) == approved_day
 
     set_in_service(lab, lab.kaplan, false)
-    expect standing(lab, id) == "On hold: K6 out_of_service, K10 out_of_service, K6 out_of_service"
+    expect stage_and_pairs(lab, id)
+      == "On hold: K6 out_of_service, K10 out_of_service, K6 out_of_service"
     set_in_service(lab, lab.kaplan, true)
     lab.leader.send(decision(:dismiss, runs_at(lab.bo, lab.kaplan, 10)[1]))
-    expect standing(lab, id) == "On hold: F12 + K6, K10 untested, F12 + K6"
+    expect stage_and_pairs(lab, id) == "On hold: F12 + K6, K10 untested, F12 + K6"
     lab.leader.send(decision(:restore, runs_at(lab.bo, lab.kaplan, 10)[1]))
 
     // Neither of these is one of its levels.
     set_in_service(lab, pelton, false)
     lab.bo.send(rough(lab.kaplan, 10, pressure: 300))
-    expect standing(lab, id) == approved_day
+    expect stage_and_pairs(lab, id) == approved_day
 
     lab.ann.send(reopening(lab, id))
-    expect standing(lab, id) == "Draft: F10 + K8, F10 + K12, F10 + K8"
+    expect stage_and_pairs(lab, id) == "Draft: F10 + K8, F10 + K12, F10 + K8"
     expect figure_words(shown(lab.bo, id).course?.figures) == "0, 2 and 90.12%"
   })
 }
@@ -112,7 +113,7 @@ test "an approved schedule's moves and figures follow the runs" {
     id = add_day(lab)
     lab.leader.send(approval(lab, id))
     for run in [rough(lab.kaplan, 7), smooth(lab.francis, 12, 100)] { lab.bo.send(run) }
-    expect standing(lab, id) == approved_day
+    expect stage_and_pairs(lab, id) == approved_day
 
     // 58 kW, over 3 × 13.333 + 2 × 6.667 + 12.5.
     schedule = shown(lab.bo, id)
@@ -136,9 +137,9 @@ test "only a leader approves, once, and an edit by its author makes it a draft" 
     expect lab.ann.send(edit_of_draft) fails e and e.code == "changed_elsewhere"
     expect lab.ann.send(new_steps(lab.ann, id, "20,60", may_reopen: false)) fails e
       and e.message == "That schedule is approved, and a change would make it a draft again."
-    expect standing(lab, id) == approved_day
+    expect stage_and_pairs(lab, id) == approved_day
     _ = lab.ann.send(new_steps(lab.ann, id, "18,60\n22,90\n18,60"))
-    expect standing(lab, id) == "Draft: F12 + K6, F12 + K10, F12 + K6"
+    expect stage_and_pairs(lab, id) == "Draft: F12 + K6, F12 + K10, F12 + K6"
   })
 }
 
@@ -154,7 +155,7 @@ test "a late request to reopen or delete doesn't undo a newer approval" {
     lab.leader.send(reopening(lab, id))
     lab.leader.send(approval(lab, id))
     expect lab.ann.send(late) fails e and e.code == "changed_elsewhere"
-    expect standing(lab, id) == approved_day
+    expect stage_and_pairs(lab, id) == approved_day
   })
 }
 

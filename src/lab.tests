@@ -6,6 +6,7 @@ import ./account { signed_in }
 import ./people { invited }
 import ./runs { Action, RunVersion, ShownRun }
 import ./turbines { Details }
+import ./planner
 import ./pressures
 
 // A leader, two engineers, and the ids of two turbines. The lab studies 200 and 300 kPa.
@@ -50,4 +51,17 @@ pub fn runs_at(member: TestClient, turbine_id: Str, power: Power) -> List<ShownR
 pub fn decision(action: Action, run: ShownRun, reason: Str = "A loose sensor") -> ExportCall<()> {
   version = RunVersion { id: run.id, decision_count: run.decisions.size }
   Server.runs.decide(Seen.of(version), action, reason)
+}
+
+pub fn remove_pressure(lab: Lab, pressure: Pressure) {
+  listed = lab.leader.send(Server.pressures.list()).first_where(it => it.kilopascals == pressure)
+    else panic("it's listed")
+  lab.leader.send(Server.pressures.remove(Seen.of(listed)))
+}
+
+// What Share suggests, as in "Francis 12 + Kaplan 7 at 84.94".
+pub fn suggested(lab: Lab, total: Int, pressure: Pressure = 200, without: List<Text> = []) -> Text {
+  pair = lab.bo.send(Server.planner.plan(pressure, without, total))?.best else return "no pair"
+  shares = [pair.first, pair.second].map(it => "{it.turbine} {it.level.power}")
+  "{shares.join(" + ")} at {pair.efficiency}"
 }

@@ -1,27 +1,14 @@
 // The navigation opens Map and Share at the pressure that the tab last showed.
-import calls { Seen }
-import test_tabs { BrowserTab, css, role }
+import test_tabs { css, role }
 import server/scenarios { wait }
 import ../share/measures { Pressure }
-import ./lab { Lab, open_lab, rough, smooth }
+import ./browsing { chosen_pressure, go }
+import ./lab { open_lab, remove_pressure, rough, smooth }
 import ./main { play }
-import ./pressures { ListedPressure }
+import ./pressures
 import ./schedule_lab { add_day }
 
 with scenarios, test_tabs
-
-fn go(tab: BrowserTab, link: Str) { tab.click(role(:link, link)) }
-
-// As in "300 kPa". It's empty if none is chosen.
-fn chosen(tab: BrowserTab) -> Text {
-  pressed = css(".pressure-picker [aria-pressed=true]")
-  if tab.count(pressed) == 0 { "" } else { tab.name_of(pressed) }
-}
-
-fn remove_400_kpa(lab: Lab) {
-  lab.leader.send(Server.pressures.remove(Seen.of(ListedPressure { kilopascals: 400, label: "" })))
-  wait(5s)
-}
 
 test "Share and Map open at a schedule's pressure, even by way of other screens" {
   play(() => {
@@ -41,20 +28,20 @@ test "Share and Map open at a schedule's pressure, even by way of other screens"
     expect tab.texts(css(".outcome"))[1].starts_with("Gap")
     go(tab, "Share")
     tab.type("Total power (kW)", "22")
-    expect chosen(tab) == "300 kPa" and tab.count(css(".suggestion.refused")) == 1
+    expect chosen_pressure(tab) == "300 kPa" and tab.count(css(".suggestion.refused")) == 1
 
     for link in ["Logbook", "Disputes", "Map"] { go(tab, link) }
-    expect chosen(tab) == "300 kPa"
+    expect chosen_pressure(tab) == "300 kPa"
     go(tab, "Report")
-    expect chosen(tab) == ""
+    expect chosen_pressure(tab) is none
     go(tab, "Share")
-    expect chosen(tab) == "300 kPa"
+    expect chosen_pressure(tab) == "300 kPa"
 
     go(tab, "Schedules")
     tab.click(css("a[href='/schedules/{day_id}']"))
     go(tab, "Share")
     tab.type("Total power (kW)", "22")
-    expect chosen(tab) == "200 kPa"
+    expect chosen_pressure(tab) == "200 kPa"
     expect tab.texts(css(".suggestion h2")) == ["Run Francis at 16 kW and Kaplan at 6 kW"]
     expect tab.texts(css(".figure strong")) == ["90.00%"]
   })
@@ -67,9 +54,10 @@ test "Share opens at the lowest pressure once the last one is no longer listed" 
     tab = lab.ann.open_tab("/")
     tab.click("400 kPa")
     go(tab, "Logbook")
-    remove_400_kpa(lab)
+    remove_pressure(lab, 400)
+    wait(5s)
     go(tab, "Share")
-    expect chosen(tab) == "200 kPa" and tab.count(role(:alert)) == 0
+    expect chosen_pressure(tab) == "200 kPa" and tab.count(role(:alert)) == 0
   })
 }
 
@@ -78,7 +66,7 @@ test "an address's pressure wins over the last one, and only counts on a screen 
     lab = open_lab()
     tab = lab.ann.open_tab("/logbook?pressure=300")
     go(tab, "Map")
-    expect chosen(tab) == "200 kPa"
+    expect chosen_pressure(tab) == "200 kPa"
 
     // The logbook's link to a level names that level's pressure.
     lab.bo.send(rough(lab.francis, 16, pressure: 300))
@@ -86,15 +74,15 @@ test "an address's pressure wins over the last one, and only counts on a screen 
     tab.click(css("main a[href*='pressure=300']"))
     tab.click("Close")
     go(tab, "Share")
-    expect chosen(tab) == "300 kPa"
+    expect chosen_pressure(tab) == "300 kPa"
 
     // Another tab has a memory of its own, and Back shows a pressure as any other move does.
     other = lab.ann.open_tab("/logbook")
     go(other, "Share")
-    expect chosen(other) == "200 kPa"
+    expect chosen_pressure(other) == "200 kPa"
     for _ in 0..3 { tab.back() }
     go(tab, "Share")
-    expect chosen(tab) == "200 kPa"
+    expect chosen_pressure(tab) == "200 kPa"
   })
 }
 
@@ -105,7 +93,7 @@ test "a pressure that has been pressed is carried on before the server has answe
     tab.click("300 kPa")
     for link in ["Logbook", "Share"] { go(tab, link) }
     wait(10s)
-    expect tab.address() == "/share?pressure=300" and chosen(tab) == "300 kPa"
+    expect tab.address() == "/share?pressure=300" and chosen_pressure(tab) == "300 kPa"
   })
 }
 
@@ -149,15 +137,15 @@ test "after any moves, Map and Share open at the last pressure shown, and the fo
         :map | :share => {
           go(tab, if move is :map { "Map" } else { "Share" })
           if last is none or (last == 400 and not has_400) { last = 200 }
-          expect chosen(tab) == "{last else 0} kPa"
+          expect chosen_pressure(tab) == "{last else 0} kPa"
         }
         :report => if not tab.address().starts_with("/report") {
           go(tab, "Report")
-          expect chosen(tab) == ""
+          expect chosen_pressure(tab) is none
         }
         :new_schedule => {
           for link in ["Schedules", "New schedule"] { go(tab, link) }
-          expect chosen(tab) == ""
+          expect chosen_pressure(tab) is none
         }
         :schedule(is_middle) => {
           go(tab, "Schedules")
@@ -174,7 +162,12 @@ test "after any moves, Map and Share open at the last pressure shown, and the fo
           if not tab.address().ends_with("/edit") { last = head.pressure }
         }
         :list_or_remove_400 => {
-          if has_400 { remove_400_kpa(lab) } else { lab.leader.send(Server.pressures.add(400, "")) }
+          if has_400 {
+            remove_pressure(lab, 400)
+          } else {
+            lab.leader.send(Server.pressures.add(400, ""))
+          }
+
           has_400 = not has_400
           wait(5s)
         }

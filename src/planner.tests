@@ -1,7 +1,7 @@
 import calls { Edit }
 import test_tabs { becomes_true, css, role, wait }
 import server/scenarios
-import ./lab { decision, Lab, open_lab, rough, runs_at, smooth }
+import ./lab { decision, Lab, open_lab, rough, runs_at, smooth, suggested }
 import ./main { play }
 import ./turbines { Details }
 
@@ -27,21 +27,15 @@ fn tested_lab() -> Lab {
   lab
 }
 
-fn suggested(lab: Lab, total: Int, pressure: Pressure = 200, without: List<Text> = []) -> Text {
-  best = lab.ann.send(Server.planner.plan(pressure, without, total))?.best else return "none"
-  Sharing { first, second, .. } = best
-  "{first.turbine} {first.level.power} + {second.turbine} {second.level.power}"
-}
-
 test "a suggestion uses only what was tested at the chosen pressure" {
   play(() => {
     lab = tested_lab()
-    expect suggested(lab, 25) == "Francis 12 + Kaplan 13"
-    expect suggested(lab, 25, pressure: 300) == "Francis 18 + Kaplan 7"
+    expect suggested(lab, 25) == "Francis 12 + Kaplan 13 at 85.37"
+    expect suggested(lab, 25, pressure: 300) == "Francis 18 + Kaplan 7 at 99.00"
 
     // Francis at 18 and Kaplan at 5 have both been tested, but at different pressures.
-    expect suggested(lab, 23, pressure: each(200, 300)) == "none"
-    expect suggested(lab, each(-1, 0, Int.max_value())) == "none"
+    expect suggested(lab, 23, pressure: each(200, 300)) == "no pair"
+    expect suggested(lab, each(-1, 0, Int.max_value())) == "no pair"
   })
 }
 
@@ -49,9 +43,9 @@ test "a rough report keeps a level out of suggestions for just as long as it sta
   play(() => {
     lab = tested_lab()
     lab.leader.send(decision(:dismiss, runs_at(lab.leader, lab.francis, 15)[0]))
-    expect suggested(lab, 25) == "Francis 15 + Kaplan 10"
+    expect suggested(lab, 25) == "Francis 15 + Kaplan 10 at 93.78"
     lab.leader.send(decision(:restore, runs_at(lab.leader, lab.francis, 15)[0]))
-    expect suggested(lab, 25) == "Francis 12 + Kaplan 13"
+    expect suggested(lab, 25) == "Francis 12 + Kaplan 13 at 85.37"
   })
 }
 
@@ -61,12 +55,12 @@ test "a turbine that's left out, or is out of service, is in no pair" {
     pelton = Details { name: "Pelton", lowest: 1, highest: 9 }
     id = lab.leader.send(Server.turbines.add(pelton))
     lab.ann.send(smooth(id, 5, 90))
-    expect suggested(lab, 25) == "Francis 20 + Pelton 5"
-    expect suggested(lab, 25, without: [id]) == "Francis 12 + Kaplan 13"
+    expect suggested(lab, 25) == "Francis 20 + Pelton 5 at 90.00"
+    expect suggested(lab, 25, without: [id]) == "Francis 12 + Kaplan 13 at 85.37"
 
     retired = Details { ..pelton, is_in_service: false }
     _ = lab.leader.send(Server.turbines.change(id, Edit.of(pelton, retired)))
-    expect suggested(lab, 25) == "Francis 12 + Kaplan 13"
+    expect suggested(lab, 25) == "Francis 12 + Kaplan 13 at 85.37"
   })
 }
 

@@ -1,6 +1,7 @@
 // Only the person changes the pressure that they're working at.
 import test_tabs { BrowserTab, css }
 import server/scenarios { wait }
+import ./browsing { chosen_pressure }
 import ./lab { open_lab }
 import ./main { play }
 import ./pressures
@@ -24,10 +25,6 @@ fn begin(tab: BrowserTab, start: Start) {
   }
 }
 
-fn shown_pressure(tab: BrowserTab) -> Text? {
-  tab.attribute(css(".pressure-picker [aria-pressed=true]"), "aria-label")
-}
-
 test "work stays at the pressure that was chosen, or else shown, when it began" {
   set_time_limit(3m)
   play(() => {
@@ -46,9 +43,9 @@ test "work stays at the pressure that was chosen, or else shown, when it began" 
     wait(5s)
     expect tab.count(css(".pressure-picker button")) == 3
     if start is :pick_turbine and chosen is none {
-      expect tab.count(css(".pressure-picker [aria-pressed=true]")) == 0
+      expect chosen_pressure(tab) is none
     } else {
-      expect shown_pressure(tab) == (chosen else "200 kPa")
+      expect chosen_pressure(tab) == (chosen else "200 kPa")
     }
   })
 }

@@ -1,21 +1,15 @@
 // The Report screen saves a run where its engineer meant it, and keeps what they've typed.
-import calls { Seen }
 import test_tabs { BrowserTab, css, role }
 import server/scenarios { becomes_true, wait }
-import ./lab { Lab, open_lab, runs_at, smooth }
+import ./browsing { chosen_pressure, go, is_quoted, quotes, Trip }
+import ./lab { Lab, open_lab, remove_pressure, runs_at, smooth }
 import ./main { play }
-import ./pressures { ListedPressure }
+import ./pressures
 import ./survey
 
 with scenarios, test_tabs
 
 // ## The pressure
-
-fn chosen_pressures(tab: BrowserTab) -> List<Text> {
-  ["200 kPa", "300 kPa"]
-    .filter(label => tab.is_visible(label) and tab.attribute(label, "aria-pressed") == "true")
-    .map(label => Text(label))
-}
 
 fn type_run(tab: BrowserTab, power: Str, efficiency: Str, smoothness: Str) {
   tab.type("Power (kW)", power)
@@ -36,19 +30,15 @@ fn tested(lab: Lab) -> List<Text> {
   found
 }
 
-fn remove_300_kpa(lab: Lab) {
-  lab.leader.send(Server.pressures.remove(Seen.of(ListedPressure { kilopascals: 300, label: "" })))
-}
-
 test "Report asks for a pressure, whatever the last screen showed, and then keeps it" {
   play(() => {
     lab = open_lab()
     tab = lab.ann.open_tab("/share")
     tab.click("200 kPa")
     tab.type("Total power (kW)", "25")
-    tab.click(role(:link, "Report"))
+    go(tab, "Report")
     tab.type("Turbine", "Francis")
-    expect chosen_pressures(tab).is_empty()
+    expect chosen_pressure(tab) is none
     expect tab.texts(css(".empty")) == ["Choose the pressure that you tested."]
     expect tab.count(css(".chart")) == 0 and tab.count(css("form")) == 0
 
@@ -65,9 +55,9 @@ test "Report asks for a pressure, whatever the last screen showed, and then keep
 test "a lab's only pressure is chosen already, and stays so when another is listed" {
   play(() => {
     lab = open_lab()
-    remove_300_kpa(lab)
+    remove_pressure(lab, 300)
     tab = lab.ann.open_tab("/report")
-    expect chosen_pressures(tab) == ["200 kPa"]
+    expect chosen_pressure(tab) == "200 kPa"
     tab.type("Turbine", "Francis")
     type_run(tab, "12", "81", "Rough")
 
@@ -120,7 +110,7 @@ test "no other screen chooses the pressure for Report, whatever its own address 
 
     // The second press comes while the other screen is still showing.
     tab.set_network(:late_reply(2s), only: "survey/at_pressure")
-    for _ in 0..2 { tab.click(role(:link, "Report")) }
+    for _ in 0..2 { go(tab, "Report") }
     wait(5s)
     for way in Way.all { try_to_report(tab, way) }
     expect tested(lab).is_empty() and tab.count(css(".chart")) == 0
@@ -178,15 +168,21 @@ fn take_detour(lab: Lab, tab: BrowserTab, detour: Detour) {
     :other_turbine => for name in ["Kaplan", "Francis"] { tab.type("Turbine", name) }
     :no_turbine => for name in ["Choose one", "Francis"] { tab.type("Turbine", name) }
     :map => {
-      tab.click(role(:link, "Map"))
+      go(tab, "Map")
       tab.back()
     }
-    :own_link => tab.click(role(:link, "Report"))
+    :own_link => go(tab, "Report")
     :reload => tab.reload()
     :colleague => lab.bo.send(smooth(lab.francis, 15))
   }
 
   wait(5s)
+}
+
+// What's in the form's field, and what the notices quote. It leaves that form showing.
+fn kept(tab: BrowserTab, form: Form) -> List<Text> {
+  tab.click(form.title)
+  [tab.value(form.field)] + quotes(tab)
 }
 
 test "after any detour, what was typed is still in its field or is quoted in a notice" {
@@ -197,8 +193,7 @@ test "after any detour, what was typed is still in its field or is quoted in a n
     tab.click(form.title)
     tab.type(form.field, typed)
     take_detour(lab, tab, each(Detour.all))
-    tab.click(form.title)
-    expect is_kept(tab, form, typed)
+    expect kept(tab, form).has(typed)
   })
 }
 
@@ -209,10 +204,9 @@ test "typing outlasts a link to the map and back, in whichever order the choices
     choose_place(tab, is_turbine_first: each(false, true))
     tab.click(form.title)
     tab.type(form.field, typed)
-    for link in ["Map", "Report"] { tab.click(role(:link, link)) }
+    for link in ["Map", "Report"] { go(tab, link) }
     choose_place(tab, is_turbine_first: each(false, true))
-    tab.click(form.title)
-    expect is_kept(tab, form, typed)
+    expect kept(tab, form).has(typed)
   })
 }
 
@@ -220,10 +214,6 @@ fn choose_place(tab: BrowserTab, is_turbine_first: Bool) {
   if is_turbine_first { tab.type("Turbine", "Francis") }
   tab.click("300 kPa")
   if not is_turbine_first { tab.type("Turbine", "Francis") }
-}
-
-fn is_kept(tab: BrowserTab, form: Form, typed: Str) -> Bool {
-  tab.value(form.field) == typed or tab.has_text(css("body"), "You had typed: “{typed}”")
 }
 
 // Types rows under one tab and a run under the other, for Francis at 200 kPa.
@@ -243,21 +233,11 @@ fn choose_francis(tab: BrowserTab) {
   tab.click("200 kPa")
 }
 
-fn is_quoted(tab: BrowserTab, typed: Str) -> Bool { tab.count(css("#notices"), showing: typed) > 0 }
-
-// Whether this text is in the form's field or in a notice. It leaves that form showing.
-fn has_typing(tab: BrowserTab, form: Form, typed: Str) -> Bool {
-  tab.click(form.title)
-  tab.value(form.field).contains(typed) or is_quoted(tab, typed)
-}
-
-type Trip = link | back | reload
-
 fn take_trip(tab: BrowserTab, trip: Trip) {
-  if trip is not :reload { tab.click(role(:link, "Map")) }
+  if trip is not :reload { go(tab, "Map") }
   match trip {
     :link => {
-      tab.click(role(:link, "Report"))
+      go(tab, "Report")
       choose_francis(tab)
     }
     :back => tab.back()
@@ -272,8 +252,9 @@ test "what's typed under both tabs comes back, whichever was showing" {
     tab = type_under_both_tabs(lab)
     tab.click(each(Form.all).title)
     take_trip(tab, each(Trip.all))
-    expect has_typing(tab, :sweep, "15,81,rough") and has_typing(tab, :sweep, "17,88,smooth")
-    expect has_typing(tab, :one_run, "knocks") and tested(lab).is_empty()
+    rows = kept(tab, :sweep).join(" ")
+    expect rows.contains("15,81,rough") and rows.contains("17,88,smooth")
+    expect kept(tab, :one_run).any(it => it.contains("knocks")) and tested(lab).is_empty()
   })
 }
 
@@ -284,7 +265,8 @@ test "a run that has been reported doesn't come back with the rows" {
     tab = type_under_both_tabs(lab)
     tab.click("Report for Francis at 200 kPa")
     take_trip(tab, each(Trip.all))
-    expect has_typing(tab, :sweep, "15,81,rough") and not has_typing(tab, :one_run, "knocks")
+    expect kept(tab, :sweep).any(it => it.contains("15,81,rough"))
+    expect kept(tab, :one_run)[0] == "" and not is_quoted(tab, "knocks")
     expect runs_at(lab.bo, lab.francis, 18).size == 1 and tested(lab).size == 1
   })
 }
@@ -295,7 +277,7 @@ test "rows aren't taken to be saved because a run was reported beside them" {
     tab = type_under_both_tabs(lab)
     tab.click("Report for Francis at 200 kPa")
     take_detour(lab, tab, :no_turbine)
-    expect has_typing(tab, :sweep, "15,81,rough")
+    expect kept(tab, :sweep).any(it => it.contains("15,81,rough"))
   })
 }
 
@@ -353,7 +335,7 @@ test "through any series of steps, a run is in its field or is quoted, until it'
   play(() => {
     lab = open_lab()
     tab = lab.ann.open_tab("/logbook")
-    tab.click(role(:link, "Report"))
+    go(tab, "Report")
     choose_francis(tab)
 
     // Each run is known by its note.
@@ -410,7 +392,7 @@ fn abandon_screen(tab: BrowserTab, trip: Trip, note: Str) {
   if trip is :reload { tab.reload() } else { tab.back() }
   if trip is :back { tab.forward() }
   if trip is :link {
-    tab.click(role(:link, "Report"))
+    go(tab, "Report")
     choose_francis(tab)
   }
 

@@ -1,7 +1,8 @@
 // The Edit screen never costs a schedule its approval unnoticed.
 import calls { Seen }
-import test_tabs { BrowserTab, css, role }
+import test_tabs { BrowserTab, css }
 import server/scenarios { wait }
+import ./browsing { go, quotes, Trip }
 import ./lab { Lab, open_lab, rough }
 import ./main { play }
 import ./schedule_lab {
@@ -27,10 +28,6 @@ fn save(tab: BrowserTab) {
 }
 
 fn is_told(tab: BrowserTab) -> Bool { tab.has_text(css("main form"), "has changed since") }
-
-fn is_quoted(tab: BrowserTab, typed: Str) -> Bool {
-  tab.has_text(css("#notices"), "You had typed: “{typed}”")
-}
 
 // ## An outdated screen
 
@@ -60,11 +57,11 @@ test "steps that were typed before an approval are only quoted after Back or a r
     tab = lab.ann.open_tab("/schedules/{id}/edit")
     tab.type("Steps", "22,90")
     has_left = each(true, false)
-    if has_left { tab.click(role(:link, "Map")) }
+    if has_left { go(tab, "Map") }
     lab.leader.send(approval(lab, id))
     if has_left { tab.back() } else { tab.reload() }
 
-    expect tab.value("Steps") == "18, 60\n22, 60\n18, 60" and is_quoted(tab, "22,90")
+    expect tab.value("Steps") == "18, 60\n22, 60\n18, 60" and quotes(tab).has("22,90")
     expect summary(lab, id) == "Day, Approved: {day_pairs}"
   })
 }
@@ -78,7 +75,7 @@ test "typing comes back to a schedule that hasn't changed, and a removed turbine
     wait(5s)
     tab.type("Name", "Night")
     if each(true, false) {
-      tab.click(role(:link, "Map"))
+      go(tab, "Map")
       tab.back()
     } else if each(true, false) {
       tab.reload()
@@ -89,22 +86,20 @@ test "typing comes back to a schedule that hasn't changed, and a removed turbine
   })
 }
 
-type Way = reload | back | link
-
 type Event =
   | edit_elsewhere
   | approve_or_reopen
   | pause
   | type_name
-  | leave(Way)  // They come back by that way when they next type or save.
+  | leave(Trip)  // They come back by that trip when they next type or save.
   | save
 
 // What the engineer has done and seen, which is all that says whether a save may go through.
-data Visit { tab: BrowserTab, typed: Text? = none, is_outdated: Bool = false, away: Way? = none }
+data Visit { tab: BrowserTab, typed: Text? = none, is_outdated: Bool = false, away: Trip? = none }
 
 fn Visit.come_back(edit self) {
-  way = @away.take() else return
-  match way {
+  trip = @away.take() else return
+  match trip {
     :reload => @tab.reload()
     :back => @tab.back()
     :link => @tab.click(css("a[href$='/edit']"))
@@ -113,7 +108,7 @@ fn Visit.come_back(edit self) {
   // Typing that's back in its field is as old as it was. Otherwise this is a new screen.
   if @typed is some(name) {
     if @tab.value("Name") == name { return }
-    expect is_quoted(@tab, name)
+    expect quotes(@tab).has(name)
   }
 
   (@typed, @is_outdated) = (none, false)
@@ -156,10 +151,10 @@ test "a save is stopped exactly when the schedule has changed since the engineer
           visit.tab.type("Name", "Night {i}")
           visit.typed = "Night {i}"
         }
-        :leave(way) => {
+        :leave(trip) => {
           visit.come_back()
-          if way is not :reload { visit.tab.click(css("nav a[href='/schedules']")) }
-          visit.away = way
+          if trip is not :reload { visit.tab.click(css("nav a[href='/schedules']")) }
+          visit.away = trip
         }
         :save => visit.try_to_save(lab, id)
       }

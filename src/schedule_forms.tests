@@ -1,10 +1,10 @@
 // Adding, editing and deleting a schedule on the page.
-import calls { Seen }
 import test_tabs { BrowserTab, css, role }
 import server/scenarios { wait }
-import ./lab { Lab, open_lab }
+import ./browsing { chosen_pressure }
+import ./lab { Lab, open_lab, remove_pressure }
 import ./main { play }
-import ./pressures { ListedPressure }
+import ./pressures
 import ./schedule_lab { add_day, day, new_steps, open_tested_lab }
 import ./schedules { ScheduleDetails }
 import ./turbines { Details }
@@ -30,7 +30,7 @@ test "a new schedule can't be saved until it has a pressure, whatever the last s
     tab.click("New schedule")
     type_day(tab)
     tab.click("Pelton")
-    expect tab.count(css("[aria-pressed=true]")) == 0 and tab.is_disabled("Save")
+    expect chosen_pressure(tab) is none and tab.is_disabled("Save")
     tab.press_in("Name", "enter")
     expect saved(lab).is_empty()
 
@@ -46,11 +46,7 @@ test "a new schedule can't be saved until it has a pressure, whatever the last s
 test "a lab's only pressure is chosen already, and what's listed later isn't" {
   play(() => {
     lab = open_lab()
-    lab.leader.send(Server.pressures.remove(Seen.of(ListedPressure {
-      kilopascals: 300,
-      label: "",
-    })))
-
+    remove_pressure(lab, 300)
     tab = lab.ann.open_tab("/schedules/new")
     lab.leader.send(Server.pressures.add(100, ""))
     _ = lab.leader.send(Server.turbines.add(Details { name: "Bulb", lowest: 9, highest: 12 }))

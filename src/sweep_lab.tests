@@ -3,7 +3,6 @@ import calls { ExportCall, Seen }
 import server/scenarios { TestClient }
 import ../share/measures { Efficiency, Measurement, Power, Pressure }
 import ./lab { Lab, open_lab, smooth }
-import ./planner
 import ./runs
 import ./survey
 import ./sweeps { ShownSweep }
@@ -64,11 +63,4 @@ pub fn kaplan_levels(lab: Lab) -> Text {
       "{it.power} at {it.efficiency}"
     })
     .join(", ")
-}
-
-// What Share suggests at 200 kPa, as in "F12 + K7 at 84.94".
-pub fn suggested(lab: Lab, total: Power) -> Text {
-  pair = lab.bo.send(Server.planner.plan(200, [], total))?.best else return "no pair"
-  shares = [pair.first, pair.second].map(it => "{it.turbine.first_bytes(1)}{it.level.power}")
-  "{shares.join(" + ")} at {pair.efficiency}"
 }

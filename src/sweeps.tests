@@ -1,14 +1,14 @@
 import extra/data_table { Query }
 import server/scenarios { anonymous, kill, start, wait }
 import ./account { joined }
-import ./lab { decision, runs_at, smooth }
+import ./lab { decision, runs_at, smooth, suggested }
 import ./main { play }
 import ./people { invited }
 import ./runs { Action, ShownDecision }
 import ./schedule_lab { add_day, approval, plan_words, shown }
 import ./sweep_lab {
-  first_rows, kaplan_levels, open_pasted_lab, paste, rough_row, smooth_row, standing, suggested,
-  sweeps_of, taking_back,
+  first_rows, kaplan_levels, open_pasted_lab, paste, rough_row, smooth_row, standing, sweeps_of,
+  taking_back,
 }
 import ./logbook
 
@@ -62,12 +62,14 @@ test "a sweep that's taken back stops counting, and each run's history says why"
   play(() => {
     lab = open_pasted_lab()
     expect kaplan_levels(lab) == with_sweep
-    expect suggested(lab, 19) == "F12 + K7 at 84.94" and suggested(lab, 28) == "F18 + K10 at 88.15"
+    expect suggested(lab, 19) == "Francis 12 + Kaplan 7 at 84.94"
+      and suggested(lab, 28) == "Francis 18 + Kaplan 10 at 88.15"
 
     wait(1h)
     expect lab.ann.send(taking_back(sweeps_of(lab.ann, lab.kaplan)[0], "Meant for 300 kPa")) == 3
     expect kaplan_levels(lab) == without_sweep
-    expect suggested(lab, 19) == "no pair" and suggested(lab, 28) == "F18 + K10 at 86.15"
+    expect suggested(lab, 19) == "no pair"
+      and suggested(lab, 28) == "Francis 18 + Kaplan 10 at 86.15"
     for power in [7, 10, 12] {
       run = runs_at(lab.bo, lab.kaplan, power)[0]
       expect run.decisions.map(it => "{it.action.name} by {it.by}: {it.reason}")
@@ -101,7 +103,8 @@ test "a run that was entered by itself outlasts its author's sweep" {
     lab.ann.send(smooth(lab.kaplan, 7, 91))
     expect standing(lab.ann, lab.kaplan) == ["3 of 3"]
     expect lab.ann.send(taking_back(sweeps_of(lab.ann, lab.kaplan)[0])) == 3
-    expect kaplan_levels(lab).contains("7 at 91.00") and suggested(lab, 19) == "F12 + K7 at 83.73"
+    expect kaplan_levels(lab).contains("7 at 91.00")
+      and suggested(lab, 19) == "Francis 12 + Kaplan 7 at 83.73"
   })
 }
 
@@ -128,7 +131,7 @@ test "a sweep's rough reports still stand, even if its author is a leader" {
     author.send(paste(lab.kaplan, [smooth_row(9), rough_row(10)]))
     expect author.send(taking_back(sweeps_of(author, lab.kaplan)[0])) == 1
     expect kaplan_levels(lab) == "6 at 90.00, 7 at 95.00, 8 at 90.00, 10 rough, 12 at 85.00"
-    expect suggested(lab, 28) == "F16 + K12 at 87.79"
+    expect suggested(lab, 28) == "Francis 16 + Kaplan 12 at 87.79"
 
     left = sweeps_of(author, lab.kaplan)[0]
     expect (left.standing_count, left.withdrawable_count) == (1, 0)
