@@ -2,7 +2,7 @@
 import calls { Seen }
 import tasks
 import test_tabs { css, role }
-import server/scenarios { kill, start, wait }
+import server/scenarios { Call, kill, start, wait }
 import ../share/measures { Measurement }
 import ./account { signed_in }
 import ./lab { decision, open_lab, rough, runs_at, smooth }
@@ -18,6 +18,15 @@ import ./turbines
 
 with scenarios
 
+// Sends the calls at once, in many orders. After each, `judge` gets their statuses.
+fn race(racers: [Call], judge: fn([Int])) {
+  simulate(only: [], () => judge(tasks.map_index(racers.size, i => racers[i].send().status())))
+}
+
+fn has_one_winner(statuses: [Int]) -> Bool {
+  statuses.count(it => it == 200) == 1 and statuses.all(it => it < 500)
+}
+
 test "a rough report that arrives as another is dismissed still stands" {
   play(() => {
     lab = open_lab()
@@ -26,13 +35,12 @@ test "a rough report that arrives as another is dismissed still stands" {
     }
 
     racers = [
-      (copy lab.leader, decision(:dismiss, runs_at(lab.leader, lab.francis, 15)[0])),
-      (copy lab.bo, rough(lab.francis, 15)),
-      (copy lab.ann, smooth(lab.francis, 15)),
+      lab.leader.new_call(decision(:dismiss, runs_at(lab.leader, lab.francis, 15)[0])),
+      lab.bo.new_call(rough(lab.francis, 15)),
+      lab.ann.new_call(smooth(lab.francis, 15)),
     ]
-    simulate(only: [], () => {
-      replies = tasks.map_index(racers.size, i => racers[i].0.post_call(racers[i].1))
-      expect replies.all(reply => reply.status() == 200)
+    race(racers, statuses => {
+      expect statuses == [200, 200, 200]
 
       plan = lab.ann.send(Server.planner.plan(200, [], 25)) else panic("a total was asked for")
       expect plan.best is none
@@ -48,13 +56,12 @@ test "of three people who set a run aside at once, exactly one does" {
     lab.ann.send(smooth(lab.francis, 15))
     run = runs_at(lab.ann, lab.francis, 15)[0]
     racers = [
-      (copy lab.leader, decision(:dismiss, run)),
-      (deputy, decision(:dismiss, run)),
-      (copy lab.ann, decision(:withdraw, run)),
+      lab.leader.new_call(decision(:dismiss, run)),
+      deputy.new_call(decision(:dismiss, run)),
+      lab.ann.new_call(decision(:withdraw, run)),
     ]
-    simulate(only: [], () => {
-      replies = tasks.map_index(racers.size, i => racers[i].0.post_call(racers[i].1))
-      expect replies.count(reply => reply.status() == 200) == 1
+    race(racers, statuses => {
+      expect has_one_winner(statuses)
       expect runs_at(lab.bo, lab.francis, 15)[0].decisions.size == 1
     })
   })
@@ -65,14 +72,10 @@ test "a turbine is removed or gets its first run, but not both" {
     lab = open_lab()
     listed = lab.leader.send(Server.turbines.list())[0]
     racers = [
-      (copy lab.leader, Server.turbines.remove(Seen.of(listed))),
-      (copy lab.ann, rough(lab.francis, 15)),
+      lab.leader.new_call(Server.turbines.remove(Seen.of(listed))),
+      lab.ann.new_call(rough(lab.francis, 15)),
     ]
-    simulate(only: [], () => {
-      replies = tasks.map_index(racers.size, i => racers[i].0.post_call(racers[i].1))
-      expect replies.count(reply => reply.status() == 200) == 1
-      expect replies.all(reply => reply.status() < 500)
-    })
+    race(racers, statuses => { expect has_one_winner(statuses) })
   })
 }
 
@@ -80,13 +83,14 @@ test "of two leaders who demote or disable each other at once, one is still a le
   play(() => {
     ((cy, cy_id), (di, di_id)) = (invited("cy", :leader), invited("di", :leader))
     racers = [
-      (cy, Server.people.set_role(di_id, :engineer)),
-      (di, each(Server.people.set_role(cy_id, :engineer), Server.people.set_disabled(cy_id, true))),
+      cy.new_call(Server.people.set_role(di_id, :engineer)),
+      di.new_call(
+        each(Server.people.set_role(cy_id, :engineer), Server.people.set_disabled(cy_id, true))
+      ),
     ]
-    simulate(only: [], () => {
-      replies = tasks.map_index(racers.size, i => racers[i].0.post_call(racers[i].1))
-      expect replies.count(reply => reply.status() == 200) == 1
-      expect racers.count(racer => racer.0.post_call(Server.people.list()).status() == 200) == 1
+    race(racers, statuses => {
+      expect has_one_winner(statuses)
+      expect [cy, di].count(it => it.post_call(Server.people.list()).status() == 200) == 1
     })
   })
 }
@@ -174,13 +178,9 @@ test "of two requests to take a sweep back and a dismissal at once, exactly one 
     lab = open_pasted_lab()
     request = taking_back(sweeps_of(lab.ann, lab.kaplan)[0])
     dismissal = decision(:dismiss, runs_at(lab.leader, lab.kaplan, 12)[0])
-    simulate(only: [], () => {
-      statuses = tasks.map_index(3, i => match i {
-        0 => lab.leader.post_call(dismissal).status()
-        else => lab.ann.post_call(request).status()
-      })
-
-      expect statuses.count(it => it == 200) == 1 and statuses.all(it => it < 500)
+    racers = [lab.leader.new_call(dismissal), lab.ann.new_call(request), lab.ann.new_call(request)]
+    race(racers, statuses => {
+      expect has_one_winner(statuses)
       expect [7, 10, 12].map(power => runs_at(lab.bo, lab.kaplan, power)[0].status.name).join(" ")
         == if statuses[0] == 200 {
           "standing standing dismissed"
@@ -195,12 +195,8 @@ test "the same rows that are pasted as a sweep is taken back are a new sweep, an
   play(() => {
     lab = open_pasted_lab()
     request = taking_back(sweeps_of(lab.ann, lab.kaplan)[0])
-    simulate(only: [], () => {
-      statuses = tasks.map_index(2, i => match i {
-        0 => lab.ann.post_call(request).status()
-        else => lab.ann.post_call(paste(lab.kaplan, first_rows())).status()
-      })
-
+    racers = [lab.ann.new_call(request), lab.ann.new_call(paste(lab.kaplan, first_rows()))]
+    race(racers, statuses => {
       expect statuses == [200, 200] and standing(lab.ann, lab.kaplan) == ["3 of 3", "0 of 3"]
     })
   })
@@ -224,12 +220,11 @@ test "an approval that races a rough report never leaves the rough level on offe
   play(() => {
     (lab, _) = open_tested_lab()
     id = add_day(lab)
-    racers = [(copy lab.leader, approval(lab, id)), (copy lab.bo, rough(lab.kaplan, 10))]
-    simulate(only: [], () => {
-      replies = tasks.map_index(racers.size, i => racers[i].0.post_call(racers[i].1))
+    racers = [lab.leader.new_call(approval(lab, id)), lab.bo.new_call(rough(lab.kaplan, 10))]
+    race(racers, statuses => {
       schedule = shown(lab.ann, id)
-      expect replies[1].status() == 200
-      expect "{replies[0].status()} {schedule.listed.stage.label}: {plan_words(schedule)}" is "200 On hold: F12 + K6, K10 rough, F12 + K6"
+      expect statuses[1] == 200
+      expect "{statuses[0]} {schedule.listed.stage.label}: {plan_words(schedule)}" is "200 On hold: F12 + K6, K10 rough, F12 + K6"
         | "400 Draft: F12 + K6, F16 + K6, F12 + K6"
     })
   })
@@ -239,18 +234,15 @@ test "of two approvals and two edits at once, exactly one is saved" {
   play(() => {
     ((lab, _), (deputy, _)) = (open_tested_lab(), invited("deputy", :leader))
     id = add_day(lab)
-    (approving, edits) =
-      (approval(lab, id), ["20,60", "24,60"].map(it => new_steps(lab.ann, id, it)))
-    simulate(only: [], () => {
-      statuses = tasks.map_index(4, i => match i {
-        0 => lab.ann.post_call(edits[0]).status()
-        1 => lab.leader.post_call(edits[1]).status()
-        2 => lab.leader.post_call(approving).status()
-        else => deputy.post_call(approving).status()
-      })
-
+    racers = [
+      lab.ann.new_call(new_steps(lab.ann, id, "20,60")),
+      lab.leader.new_call(new_steps(lab.ann, id, "24,60")),
+      lab.leader.new_call(approval(lab, id)),
+      deputy.new_call(approval(lab, id)),
+    ]
+    race(racers, statuses => {
       schedule = shown(lab.bo, id)
-      expect statuses.count(it => it == 200) == 1 and statuses.all(it => it < 500)
+      expect has_one_winner(statuses)
       expect "{statuses.find(200) else -1} {schedule.approval?.by else "draft"} {schedule.steps[0].step.total}" is "0 draft 20"
         | "1 draft 24" | "2 Lab leader 18" | "3 deputy 18"
     })
@@ -260,14 +252,11 @@ test "of two approvals and two edits at once, exactly one is saved" {
 test "a pressure is removed or gets its first schedule, but not both" {
   play(() => {
     lab = open_lab()
-    removal = Server.pressures.remove(Seen.of(lab.leader.send(Server.pressures.list())[1]))
-    simulate(only: [], () => {
-      statuses = tasks.map_index(2, i => match i {
-        0 => lab.leader.post_call(removal).status()
-        else => lab.ann.post_call(Server.schedules.add(day(lab, pressure: 300))).status()
-      })
-
-      expect statuses.count(it => it == 200) == 1 and statuses.all(it => it < 500)
-    })
+    listed = lab.leader.send(Server.pressures.list())[1]
+    racers = [
+      lab.leader.new_call(Server.pressures.remove(Seen.of(listed))),
+      lab.ann.new_call(Server.schedules.add(day(lab, pressure: 300))),
+    ]
+    race(racers, statuses => { expect has_one_winner(statuses) })
   })
 }
