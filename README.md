@@ -113,7 +113,7 @@ Where the proofs stop:
 - Which of two equally efficient pairs is suggested, the order of the turbines and of the checked pairs, the reason for a gap, the heights of the chart's bars, that the chart is no wider than it needs to be, that every dispute is listed with all its reports, and which tests to try next. src/model.tests compares these, and the proved answers too, with a plain model on generated labs.
 - Which of the plans that pass the fewest rough levels is chosen: by starts, by water and then by Share's order. src/smoothest.tests compares that with trying every plan, on generated labs.
 - A schedule's moves, its chart, its other figures, a gap's reason and nearest totals, the reason for a hold, the navigation's count, and that the list has every schedule.
-- That a schedule is saved as it was typed, that a change from an outdated screen is refused and an allowed one accepted, that a change makes it a draft, and that no schedule blocks a change to a turbine. src/schedule_editing.tests draws histories of the Edit screen, and checks when it stops a save. It also tries each kind of edit, and checks when it asks.
+- That a schedule is saved as it was typed, that a change from an outdated screen is refused and an allowed one accepted, that a change makes it a draft, and that no schedule blocks a change to a turbine. src/edit_schedule_screen.tests draws histories of the Edit screen, and checks when it stops a save. It also tries each kind of edit, and checks when it asks.
 - The logbook, the list of a level's runs, what's shown of each run, and that a leader's changes to the lists are saved as they were typed.
 - That strangers and people who are waiting see nothing in any other reply or in a refusal, and that only leaders manage accounts. The lab's tables are private to one module, whose readers all take a `Member`, which only someone who has been let in can get.
 - The list of a person's own sweeps, with its order and its counts.

@@ -49,6 +49,12 @@ pub fn new_steps(
   Server.schedules.change(id, Edit.of(was, now), may_reopen: may_reopen)
 }
 
+// As they would be edited, newest first.
+pub fn saved_schedules(lab: Lab) -> List<ScheduleDetails> {
+  lab.leader.send(Server.schedules.list())
+    .map(it => lab.leader.send(Server.schedules.editable(it.version.id)).details)
+}
+
 pub fn shown(member: TestClient, id: Str) -> ShownSchedule {
   member.send(Server.schedule_plans.show(id))
 }

@@ -1,11 +1,10 @@
-// What a schedule's own screen shows.
+// A schedule's own screen, and the list that leads to it.
 import test_tabs { BrowserTab, css, role }
 import server/scenarios { wait }
-import ./lab { decision, rough, runs_at }
+import ./lab { decision, open_lab, rough, runs_at }
 import ./main { play }
-import ./schedule_lab { add_day, approval, day, open_tested_lab, set_in_service }
+import ./schedule_lab { add_day, approval, day, open_tested_lab, saved_schedules, set_in_service }
 import ./schedules { ScheduleDetails }
-import ./schedules
 
 with scenarios, test_tabs
 
@@ -121,6 +120,21 @@ test "a long name doesn't run off a phone's screen" {
   })
 }
 
+test "its author deletes a schedule, and another engineer isn't offered that or Edit" {
+  play(() => {
+    lab = open_lab()
+    _ = add_day(lab)
+    other = lab.bo.open_tab("/schedules")
+    expect other.is_visible("200 kPa · ann")
+    expect not other.is_visible("Edit Day") and not other.is_visible("Delete Day")
+
+    tab = lab.ann.open_tab("/schedules")
+    tab.click("Delete Day")
+    tab.click("Delete")
+    expect saved_schedules(lab).is_empty()
+  })
+}
+
 // ## Approval
 
 fn stage_on(tab: BrowserTab) -> List<Text> { tab.texts(css("main .badge")) }
@@ -186,7 +200,7 @@ test "a schedule on hold gives its reasons, has no chart, moves or figures, and 
   })
 }
 
-test "its author reopens an approved schedule, or edits it, and it's a draft again" {
+test "its author reopens an approved schedule, and it's a draft again" {
   play(() => {
     (lab, _) = open_tested_lab()
     id = add_day(lab)
@@ -195,27 +209,5 @@ test "its author reopens an approved schedule, or edits it, and it's a draft aga
     tab.click("Reopen")
     tab.click("Make it a draft")
     expect stage_on(tab) == ["Draft"] and not tab.is_visible("Reopen")
-
-    lab.leader.send(approval(lab, id))
-    wait(5s)
-    tab.click("Edit")
-    tab.type("Steps", "18,60\n22,90\n18,60")
-    tab.click("Save")
-    tab.click("Make it a draft")
-    expect stage_on(tab) == ["Draft"] and tab.is_visible("22 kW for 90 min")
-  })
-}
-
-test "an edit that began before an approval is stopped" {
-  play(() => {
-    (lab, _) = open_tested_lab()
-    id = add_day(lab)
-    tab = lab.ann.open_tab("/schedules/{id}/edit")
-    tab.type("Name", "Night")
-    lab.leader.send(approval(lab, id))
-    wait(each(0s, 5s))
-    tab.click("Save")
-    expect tab.has_text(css("form"), "changed")
-    expect lab.bo.send(Server.schedules.list())[0].stage is :approved
   })
 }

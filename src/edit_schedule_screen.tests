@@ -1,4 +1,4 @@
-// The Edit screen never costs a schedule its approval unnoticed.
+// The Edit screen saves what's typed, and never undoes someone's edit or approval unnoticed.
 import calls { Seen }
 import test_tabs { BrowserTab, css }
 import server/scenarios { wait }
@@ -6,7 +6,7 @@ import ./browsing { go, quotes, Trip }
 import ./lab { Lab, open_lab, rough }
 import ./main { play }
 import ./schedule_lab {
-  add_day, approval, day, new_steps, open_tested_lab, plan_words, reopening, shown,
+  add_day, approval, day, new_steps, open_tested_lab, plan_words, reopening, saved_schedules, shown,
 }
 import ./schedules { ScheduleDetails, Stage }
 import ./turbines { Details }
@@ -29,7 +29,57 @@ fn save(tab: BrowserTab) {
 
 fn is_told(tab: BrowserTab) -> Bool { tab.has_text(css("main form"), "has changed since") }
 
+test "its author edits a schedule's steps, its pressure and its ticks" {
+  play(() => {
+    lab = open_lab()
+    _ = add_day(lab)
+    tab = lab.ann.open_tab("/schedules")
+    tab.click("Edit Day")
+    expect tab.value("Steps") == "18, 60\n22, 60\n18, 60"
+    tab.type("Steps", "22,90")
+    tab.click("300 kPa")
+    tab.click("Francis")
+    tab.click("Save")
+    expect saved_schedules(lab)
+      == [ScheduleDetails { ..day(lab, "22, 90", 300), turbine_ids: [lab.kaplan] }]
+
+    // The list doesn't take their own edit for someone else's.
+    go(tab, "Schedules")
+    tab.click("Delete Day")
+    tab.click("Delete")
+    expect saved_schedules(lab).is_empty()
+  })
+}
+
 // ## An outdated screen
+
+test "an edit that began with the old steps doesn't overwrite the new ones" {
+  play(() => {
+    lab = open_lab()
+    id = add_day(lab)
+    tab = lab.leader.open_tab("/schedules/{id}/edit")
+    tab.type("Steps", "18,60\n22,60\n20,60")
+    _ = lab.ann.send(new_steps(lab.ann, id, "22,90"))
+    wait(each(0s, 5s))
+    tab.click("Save")
+    expect tab.has_text(css("form"), "changed")
+    expect saved_schedules(lab) == [day(lab, "22, 90")]
+  })
+}
+
+test "an edit that began before an approval is stopped" {
+  play(() => {
+    (lab, _) = open_tested_lab()
+    id = add_day(lab)
+    tab = lab.ann.open_tab("/schedules/{id}/edit")
+    tab.type("Name", "Night")
+    lab.leader.send(approval(lab, id))
+    wait(each(0s, 5s))
+    tab.click("Save")
+    expect tab.has_text(css("form"), "changed")
+    expect lab.bo.send(Server.schedules.list())[0].stage is :approved
+  })
+}
 
 test "an edit is stopped once by an approval that came before anything was typed" {
   play(() => {
@@ -182,6 +232,21 @@ test "Edit says who approved a schedule, and saving it unchanged keeps that appr
     tab.click("Save")
     expect tab.address() == "/schedules/{id}" and shown(lab.bo, id) == approved
     expect opening_text.contains("Lab leader approved this schedule.")
+  })
+}
+
+test "its author edits an approved schedule from its own screen, which then shows a draft" {
+  play(() => {
+    (lab, _) = open_tested_lab()
+    id = add_day(lab)
+    tab = lab.ann.open_tab("/schedules/{id}")
+    lab.leader.send(approval(lab, id))
+    wait(5s)
+    tab.click("Edit")
+    tab.type("Steps", "18,60\n22,90\n18,60")
+    tab.click("Save")
+    tab.click("Make it a draft")
+    expect tab.texts(css("main .badge")) == ["Draft"] and tab.is_visible("22 kW for 90 min")
   })
 }
 

@@ -1,20 +1,14 @@
-// Adding, editing and deleting a schedule on the page.
+// The screen on which a schedule is added.
 import test_tabs { BrowserTab, css, role }
 import server/scenarios { wait }
 import ./browsing { chosen_pressure }
-import ./lab { Lab, open_lab, remove_pressure }
+import ./lab { open_lab, remove_pressure }
 import ./main { play }
 import ./pressures
-import ./schedule_lab { add_day, day, new_steps, open_tested_lab }
-import ./schedules { ScheduleDetails }
+import ./schedule_lab { day, open_tested_lab, saved_schedules }
 import ./turbines { Details }
 
 with scenarios, test_tabs
-
-fn saved(lab: Lab) -> List<ScheduleDetails> {
-  lab.leader.send(Server.schedules.list())
-    .map(it => lab.leader.send(Server.schedules.editable(it.version.id)).details)
-}
 
 fn type_day(tab: BrowserTab) {
   tab.type("Name", " Day ")
@@ -32,14 +26,14 @@ test "a new schedule can't be saved until it has a pressure, whatever the last s
     tab.click("Pelton")
     expect chosen_pressure(tab) is none and tab.is_disabled("Save")
     tab.press_in("Name", "enter")
-    expect saved(lab).is_empty()
+    expect saved_schedules(lab).is_empty()
 
     tab.click("200 kPa")
     tab.click("300 kPa")
     expect tab.address() == "/schedules/new?pressure=300"
     expect tab.is_visible("2 steps, over 120 minutes.")
     tab.click("Save")
-    expect saved(lab) == [day(lab, "18, 60\n22, 60", 300)]
+    expect saved_schedules(lab) == [day(lab, "18, 60\n22, 60", 300)]
   })
 }
 
@@ -54,7 +48,7 @@ test "a lab's only pressure is chosen already, and what's listed later isn't" {
     expect tab.is_visible("100 kPa") and not tab.is_checked("Bulb")
     type_day(tab)
     tab.click("Save")
-    expect saved(lab) == [day(lab, "18, 60\n22, 60", 200)]
+    expect saved_schedules(lab) == [day(lab, "18, 60\n22, 60", 200)]
   })
 }
 
@@ -73,44 +67,6 @@ test "a bad line is a problem on its row, and nothing is saved" {
     expect tab.is_visible("Row 97: a schedule has up to 96 steps.") and tab.is_disabled("Save")
     tab.type("Steps", "18,60\n".repeat(96))
     tab.click("Save")
-    expect saved(lab).map(it => it.steps.lines().size) == [96]
-  })
-}
-
-test "its author edits and deletes a schedule, and another engineer isn't offered that" {
-  play(() => {
-    lab = open_lab()
-    _ = add_day(lab)
-    other = lab.bo.open_tab("/schedules")
-    expect other.is_visible("200 kPa · ann")
-    expect not other.is_visible("Edit Day") and not other.is_visible("Delete Day")
-
-    tab = lab.ann.open_tab("/schedules")
-    tab.click("Edit Day")
-    expect tab.value("Steps") == "18, 60\n22, 60\n18, 60"
-    tab.type("Steps", "22,90")
-    tab.click("300 kPa")
-    tab.click("Francis")
-    tab.click("Save")
-    expect saved(lab) == [ScheduleDetails { ..day(lab, "22, 90", 300), turbine_ids: [lab.kaplan] }]
-
-    tab.click(role(:link, "Schedules"))
-    tab.click("Delete Day")
-    tab.click("Delete")
-    expect saved(lab).is_empty()
-  })
-}
-
-test "an edit that began with the old steps doesn't overwrite the new ones" {
-  play(() => {
-    lab = open_lab()
-    id = add_day(lab)
-    tab = lab.leader.open_tab("/schedules/{id}/edit")
-    tab.type("Steps", "18,60\n22,60\n20,60")
-    _ = lab.ann.send(new_steps(lab.ann, id, "22,90"))
-    wait(each(0s, 5s))
-    tab.click("Save")
-    expect tab.has_text(css("form"), "changed")
-    expect saved(lab) == [day(lab, "22, 90")]
+    expect saved_schedules(lab).map(it => it.steps.lines().size) == [96]
   })
 }
