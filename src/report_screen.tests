@@ -1,21 +1,118 @@
-// The Report screen saves a run where its engineer meant it, and keeps what they've typed.
+// The Report screen saves a run where its engineer meant it, and keeps what they've typed. Its
+// list of sweeps has own_sweeps.tests, and site/src/pasted_runs.tests tries the reading of rows.
 import test_tabs { BrowserTab, css, role }
 import server/scenarios { becomes_true, wait }
 import ./browsing { chosen_pressure, go, is_quoted, quotes, Trip }
 import ./lab { Lab, open_lab, remove_pressure, runs_at, smooth }
 import ./main { play }
 import ./pressures
+import ./runs
 import ./survey
 
 with scenarios, test_tabs
-
-// ## The pressure
 
 fn type_run(tab: BrowserTab, power: Str, efficiency: Str, smoothness: Str) {
   tab.type("Power (kW)", power)
   tab.type("Efficiency (%)", efficiency)
   tab.click(role(:radio, smoothness))
 }
+
+// ## One run, and a pasted sweep
+
+test "the report screen saves a run for the turbine and the pressure that are chosen" {
+  play(() => {
+    lab = open_lab()
+    tab = lab.ann.open_tab("/report")
+    tab.type("Turbine", "Kaplan")
+    tab.click("300 kPa")
+    tab.type("Power (kW)", "16")
+    tab.type("Efficiency (%)", "84.25")
+    tab.click(role(:radio, "Rough"))
+    tab.type("Note", "Knocking")
+    tab.click("Report for Kaplan at 300 kPa")
+    expect tab.is_visible("Kaplan runs from 5 to 15 kW, and not at 16 kW.")
+
+    tab.type("Power (kW)", "6")
+    tab.click("Report for Kaplan at 300 kPa")
+    expect tab.texts(css(".counts")) == ["0 smooth · 10 untested · rough at 6 kW"]
+    expect tab.value("Power (kW)") == "" and tab.is_focused("Power (kW)")
+    saved = lab.bo.send(Server.runs.at_level(lab.kaplan, 300, 6))
+    expect saved.map(run => "{run.author} {run.efficiency} {run.note}") == ["ann 84.25 Knocking"]
+  })
+}
+
+test "a pasted sweep is only sent once every row can be read" {
+  play(() => {
+    lab = open_lab()
+    tab = lab.ann.open_tab("/report?turbine={lab.francis}&pressure=200")
+    tab.click("Paste from a spreadsheet")
+    tab.type("Rows", "10,80,smooth\n12,81,shaky\n11,82,rough")
+    expect tab.texts(css(".preview")) == ["Row 2: “shaky” should be smooth or rough."]
+    expect tab.is_disabled("Report for Francis at 200 kPa")
+
+    tab.type("Rows", "10,80,smooth\n12,81,rough\n11,82,rough")
+    expect tab.texts(css(".preview")) == ["3 runs, with rough ones at 11–12 kW."]
+    tab.click("Report for Francis at 200 kPa")
+    expect tab.texts(css(".counts")) == ["1 smooth · 8 untested · rough at 11–12 kW"]
+    expect tab.value("Rows") == ""
+  })
+}
+
+test "a pasted fraction saves nothing, though the form for one run takes so little" {
+  play(() => {
+    lab = open_lab()
+    tab = lab.ann.open_tab("/report?turbine={lab.francis}&pressure=200")
+    tab.click("Paste from a spreadsheet")
+    tab.type("Rows", "12,88,smooth\n13,0.87,rough")
+    expect tab.has_text(css(".preview"), "Row 2: “0.87” may be a fraction.")
+    expect tab.is_disabled("Report for Francis at 200 kPa")
+
+    tab.type("Rows", "12,0.88%,rough\n12,1.01,smooth")
+    tab.click("Report for Francis at 200 kPa")
+    tab.click("One run")
+    tab.type("Power (kW)", "12")
+    tab.type("Efficiency (%)", "0.5")
+    tab.click(role(:radio, "Smooth"))
+    tab.click("Report for Francis at 200 kPa")
+    expect runs_at(lab.bo, lab.francis, 12).map(run => "{run.efficiency} {run.smoothness.name}")
+      == ["0.50 smooth", "1.01 smooth", "0.88 rough"]
+    expect runs_at(lab.bo, lab.francis, 13).is_empty()
+  })
+}
+
+test "a sweep isn't sent under a heading with other units" {
+  play(() => {
+    lab = open_lab()
+    tab = lab.ann.open_tab("/report?turbine={lab.francis}&pressure=200")
+    tab.click("Paste from a spreadsheet")
+    tab.type("Rows", "Power (hp),Efficiency,Result\n12,88,smooth")
+    expect tab.has_text(css(".preview"), "Row 1: the columns have to be Power (kW), Efficiency (%)")
+    expect tab.is_disabled("Report for Francis at 200 kPa")
+
+    tab.type("Rows", "Power (kW),Efficiency,Result\n12,88,smooth")
+    tab.click("Report for Francis at 200 kPa")
+    expect runs_at(lab.bo, lab.francis, 12).map(run => "{run.efficiency}") == ["88.00"]
+  })
+}
+
+test "every pasted row is saved as it was typed, even where a level was run again" {
+  play(() => {
+    lab = open_lab()
+    tab = lab.ann.open_tab("/report?turbine={lab.francis}&pressure=200")
+    tab.click("Paste from a spreadsheet")
+    tab.type("Rows", "12\t88.5\tsmooth\t\"ditto\n13\t87\trough\t\"")
+    expect tab.count(css(".preview li")) == 2 and tab.is_disabled("Report for Francis at 200 kPa")
+
+    tab.type("Rows", "12,80,smooth\n12,81.5,rough,Knocks\n12,80,smooth\n12,80,smooth")
+    expect tab.texts(css(".preview")) == ["4 runs, with rough ones at 12 kW."]
+    tab.click("Report for Francis at 200 kPa")
+    saved = runs_at(lab.bo, lab.francis, 12).reversed()
+    expect saved.map(run => "{run.efficiency},{run.smoothness.name},{run.note}")
+      == ["80.00,smooth,", "81.50,rough,Knocks", "80.00,smooth,", "80.00,smooth,"]
+  })
+}
+
+// ## The pressure that a run is saved at
 
 // Every level that has a run, at any pressure.
 fn tested(lab: Lab) -> List<Text> {
@@ -67,6 +164,40 @@ test "a lab's only pressure is chosen already, and stays so when another is list
     expect tab.value("Power (kW)") == "12" and tab.value("Efficiency (%)") == "81"
     tab.click("Report for Francis at 200 kPa")
     expect tested(lab) == ["200 kPa 12 kW 81.00% rough"]
+  })
+}
+
+test "the level's form and a pasted sweep both report at the pressure that's chosen" {
+  play(() => {
+    lab = open_lab()
+    lab.bo.send(smooth(lab.francis, 12))
+    tab = lab.ann.open_tab("/report?turbine={lab.francis}&pressure=300")
+    tab.click("Paste from a spreadsheet")
+    tab.type("Rows", "12,81,smooth")
+    tab.click("Report for Francis at 300 kPa")
+
+    tab.click("Francis, 12 kW: smooth, 81.00%")
+    tab.type("Efficiency (%)", "82")
+    tab.click(role(:radio, "Rough"))
+    tab.click(role(:button, "Report"))
+    expect tab.texts(css(".run .number")) == ["82.00%", "81.00%"]
+    expect runs_at(lab.ann, lab.francis, 12).map(run => run.author) == ["bo"]
+  })
+}
+
+test "a run is reported at the pressure that was chosen, even on a slow network" {
+  play(() => {
+    lab = open_lab()
+    tab = lab.ann.open_tab("/report")
+    tab.set_network(:late_reply(2s), only: "survey/at_pressure")
+    tab.click("300 kPa")
+    tab.type("Turbine", "Kaplan")
+    wait(5s)
+    tab.type("Power (kW)", "6")
+    tab.type("Efficiency (%)", "84")
+    tab.click(role(:radio, "Rough"))
+    tab.press_in("Power (kW)", "enter")
+    expect lab.bo.send(Server.runs.at_level(lab.kaplan, 300, 6)).size == 1
   })
 }
 
@@ -139,6 +270,24 @@ test "a run is saved at the last pressure that was named or pressed, and else no
 }
 
 // ## What's typed, which is the only copy of a run until it's saved
+
+test "a pasted sweep outlasts a look at the other tab, and at a level's runs" {
+  play(() => {
+    lab = open_lab()
+    tab = lab.ann.open_tab("/report?turbine={lab.francis}&pressure=200")
+    tab.click("Paste from a spreadsheet")
+    tab.type("Rows", "12,81,rough")
+    tab.click("One run")
+    tab.click("Paste from a spreadsheet")
+    expect tab.value("Rows") == "12,81,rough"
+
+    tab.click("Francis, 12 kW: untested")
+    expect tab.texts(css(".level-sheet hgroup")) == ["Francis at 12 kW 200 kPa"]
+    tab.click("Close")
+    tab.click("Report for Francis at 200 kPa")
+    expect runs_at(lab.bo, lab.francis, 12).size == 1
+  })
+}
 
 table Form | title: Str                 | field: Str {
   one_run  | "One run"                  | "Note"

@@ -137,22 +137,6 @@ test "a leader whose dialog is out of date is told, and doesn't undo a restoring
   })
 }
 
-test "a run is reported at the pressure that was chosen, even on a slow network" with test_tabs {
-  play(() => {
-    lab = open_lab()
-    tab = lab.ann.open_tab("/report")
-    tab.set_network(:late_reply(2s), only: "survey/at_pressure")
-    tab.click("300 kPa")
-    tab.type("Turbine", "Kaplan")
-    wait(5s)
-    tab.type("Power (kW)", "6")
-    tab.type("Efficiency (%)", "84")
-    tab.click(role(:radio, "Rough"))
-    tab.press_in("Power (kW)", "enter")
-    expect lab.bo.send(Server.runs.at_level(lab.kaplan, 300, 6)).size == 1
-  })
-}
-
 test "a rough report outlasts a restart, a year, and its author's place in the lab" {
   play(() => {
     (lab, (cy, cy_id)) = (open_lab(), invited("cy"))
