@@ -8,7 +8,7 @@ import ./turbines { Details }
 with scenarios
 
 // At 200 kPa, 25 kW can be shared as 15 + 10, which is rough, or as 12 + 13 or 20 + 5.
-fn tested_lab() -> Lab {
+pub fn tested_lab() -> Lab {
   lab = open_lab()
   for run in [
     smooth(lab.francis, 12, 80),
@@ -137,16 +137,6 @@ test "each of the planner's links opens the level that it names, at the chosen p
     )
     tab.click(css(links, text: level))
     expect tab.texts(css(".level-sheet hgroup")) == ["{level} 300 kPa"]
-  })
-}
-
-test "the pressure that's chosen on the map goes to the planner too" with test_tabs {
-  play(() => {
-    tab = tested_lab().bo.open_tab("/")
-    tab.click("300 kPa")
-    tab.click("Share")
-    tab.type("Total power (kW)", "25")
-    expect tab.is_visible("The only smooth pair for 25 kW at 300 kPa.")
   })
 }
 

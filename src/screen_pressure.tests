@@ -1,14 +1,72 @@
-// The navigation opens Map and Share at the pressure that the tab last showed.
-import test_tabs { css, role }
+// Which pressure a screen is at, and which the navigation opens Map and Share at. The tests of what
+// Report and a new schedule then save are with those screens' own.
+import test_tabs { BrowserTab, css, role }
 import server/scenarios { wait }
 import ../share/measures { Pressure }
 import ./browsing { chosen_pressure, go }
 import ./lab { open_lab, remove_pressure, rough, smooth }
 import ./main { play }
+import ./planner { tested_lab }
 import ./pressures
 import ./schedule_lab { add_day }
 
 with scenarios, test_tabs
+
+// ## Only the person changes the pressure that they're working at
+
+// The ways to begin work on each screen that has a pressure.
+table Start    | address: Str {
+  open_level   | "/"
+  pick_turbine | "/report"
+  type_total   | "/share"
+  pick_total   | "/share"
+}
+
+fn begin(tab: BrowserTab, start: Start) {
+  match start {
+    :open_level => tab.click("Francis, 12 kW: untested")
+    :pick_turbine => tab.type("Turbine", "Kaplan")
+    :type_total => tab.type("Total power (kW)", "25")
+    :pick_total => tab.click("25 kW: no tested pair")
+  }
+}
+
+test "work stays at the pressure that was chosen, or else shown, when it began" {
+  set_time_limit(3m)
+  play(() => {
+    (lab, start, chosen) = (open_lab(), each(Start.all), each(none, some("300 kPa")))
+    tab = lab.ann.open_tab(start.address)
+    if chosen is some(pressure) {
+      tab.set_network(:late_reply(2s), only: "survey/at_pressure")
+      tab.click(pressure)
+    }
+
+    begin(tab, start)
+    wait(5s)
+
+    // Map and Share show the lowest pressure if they've been given none.
+    lab.leader.send(Server.pressures.add(100, ""))
+    wait(5s)
+    expect tab.count(css(".pressure-picker button")) == 3
+    if start is :pick_turbine and chosen is none {
+      expect chosen_pressure(tab) is none
+    } else {
+      expect chosen_pressure(tab) == (chosen else "200 kPa")
+    }
+  })
+}
+
+// ## The last pressure shown
+
+test "the pressure that's chosen on the map goes to the planner too" {
+  play(() => {
+    tab = tested_lab().bo.open_tab("/")
+    tab.click("300 kPa")
+    tab.click("Share")
+    tab.type("Total power (kW)", "25")
+    expect tab.is_visible("The only smooth pair for 25 kW at 300 kPa.")
+  })
+}
 
 test "Share and Map open at a schedule's pressure, even by way of other screens" {
   play(() => {
