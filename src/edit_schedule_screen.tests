@@ -6,7 +6,8 @@ import ./browsing { go, quotes, Trip }
 import ./lab { Lab, open_lab, rough }
 import ./main { play }
 import ./schedule_lab {
-  add_day, approval, day, new_steps, open_tested_lab, plan_words, reopening, saved_schedules, shown,
+  add_day, approval, day, figure_words, new_steps, open_tested_lab, open_two_pressure_lab,
+  plan_words, reopening, saved_schedules, shown,
 }
 import ./schedules { ScheduleDetails, Stage }
 import ./turbines { Details }
@@ -64,6 +65,24 @@ test "an edit that began with the old steps doesn't overwrite the new ones" {
     tab.click("Save")
     expect tab.has_text(css("form"), "changed")
     expect saved_schedules(lab) == [day(lab, "22, 90")]
+  })
+}
+
+test "someone else's steps only show once a save has been stopped, and are then saved too" {
+  play(() => {
+    (lab, id) = open_two_pressure_lab()
+    tab = lab.ann.open_tab("/schedules/{id}/edit")
+    tab.type("Name", "Night")
+    _ = lab.leader.send(new_steps(lab.leader, id, "22,30"))
+    wait(5s)
+    expect tab.value("Steps") == "18, 60\n22, 60\n18, 60"
+
+    tab.click("Save")
+    expect is_told(tab) and summary(lab, id) == "Day, Draft: F12 + K10"
+    expect tab.value("Name") == "Night" and tab.value("Steps") == "22, 30"
+    tab.click("Save")
+    expect summary(lab, id) == "Night, Draft: F12 + K10"
+    expect figure_words(shown(lab.bo, id).course?.figures) == "0, 2 and 80.00%"
   })
 }
 

@@ -2,8 +2,10 @@
 import test_tabs { becomes_true, css, role }
 import server/scenarios
 import ./account { signed_in }
+import ./browsing { quotes }
 import ./lab { open_lab, rough, runs_at, smooth }
 import ./main { play }
+import ./schedule_lab { open_two_pressure_lab }
 import ./turbines { Details }
 
 with scenarios, test_tabs
@@ -132,6 +134,17 @@ test "a report needs a possible efficiency, and a choice of smooth or rough" {
     tab.click(role(:button, "Report"))
     expect tab.count(css(".field-error")) == 1
     expect runs_at(lab.ann, lab.francis, each(11, 12)).is_empty()
+  })
+}
+
+test "a note that's left at one level is quoted, and doesn't move to the next" {
+  play(() => {
+    tab = open_two_pressure_lab().0.ann.open_tab("/?pressure=200")
+    tab.click("Francis, 15 kW: untested")
+    tab.type("Note", "knocks")
+    tab.click("Higher level")
+    expect quotes(tab) == ["knocks"]
+    expect tab.is_visible("Francis at 16 kW") and tab.value("Note") == ""
   })
 }
 

@@ -5,7 +5,9 @@ import ./browsing { chosen_pressure }
 import ./lab { open_lab, remove_pressure }
 import ./main { play }
 import ./pressures
-import ./schedule_lab { day, open_tested_lab, saved_schedules }
+import ./schedule_lab {
+  day, open_tested_lab, open_two_pressure_lab, saved_schedules, set_in_service,
+}
 import ./turbines { Details }
 
 with scenarios, test_tabs
@@ -68,5 +70,26 @@ test "a bad line is a problem on its row, and nothing is saved" {
     tab.type("Steps", "18,60\n".repeat(96))
     tab.click("Save")
     expect saved_schedules(lab).map(it => it.steps.lines().size) == [96]
+  })
+}
+
+test "a turbine that's out of service starts unticked, and if it's ticked, runs once it's back" {
+  play(() => {
+    (lab, _) = open_two_pressure_lab()
+    set_in_service(lab, lab.kaplan, false)
+    tab = lab.ann.open_tab("/schedules/new?pressure=200")
+    expect tab.is_checked("Francis") and not tab.is_checked("Kaplan (out of service)")
+    tab.click("Kaplan (out of service)")
+    tab.type("Name", "Minute")
+    tab.type("Steps", "18,1")
+    expect tab.texts(css(".preview")) == ["1 step, over 1 minute."]
+
+    tab.click("Save")
+    expect tab.texts(css(".outcome"))
+      == ["Gap: no tested pair. Nearest that can be supplied: none below, none above."]
+    set_in_service(lab, lab.kaplan, true)
+    wait(5s)
+    expect tab.texts(css(".outcome")) == ["Francis at 12 kW + Kaplan at 6 kW"]
+    expect tab.texts(css(".stats dd"))[4] == "83.08%"
   })
 }

@@ -7,6 +7,7 @@ import ./lab { Lab, open_lab, remove_pressure, runs_at, smooth }
 import ./main { play }
 import ./pressures
 import ./runs
+import ./schedule_lab { open_two_pressure_lab }
 import ./survey
 
 with scenarios, test_tabs
@@ -109,6 +110,36 @@ test "every pasted row is saved as it was typed, even where a level was run agai
     saved = runs_at(lab.bo, lab.francis, 12).reversed()
     expect saved.map(run => "{run.efficiency},{run.smoothness.name},{run.note}")
       == ["80.00,smooth,", "81.50,rough,Knocks", "80.00,smooth,", "80.00,smooth,"]
+  })
+}
+
+test "pasted rows stay through a change of turbine, and are read against its range" {
+  play(() => {
+    (lab, _) = open_two_pressure_lab()
+    tab = lab.ann.open_tab("/report?pressure=200&turbine={lab.francis}")
+    tab.click("Paste from a spreadsheet")
+    tab.type("Rows", "18,85,smooth")
+    expect tab.texts(css(".preview")) == ["1 run, all smooth."]
+
+    tab.type("Turbine", "Kaplan")
+    expect tab.value("Rows") == "18,85,smooth" and tab.is_disabled("Report for Kaplan at 200 kPa")
+    expect tab.texts(css(".preview")) == ["Row 1: “18” isn't a whole number of kW from 5 to 15."]
+
+    tab.type("Turbine", "Francis")
+    expect tab.texts(css(".preview")) == ["1 run, all smooth."]
+      and tab.count(css("#notices *")) == 0
+  })
+}
+
+test "a paste of over 1,000 runs saves none, and stays in its field" {
+  play(() => {
+    ((lab, _), rows) = (open_two_pressure_lab(), "18,85,smooth\n".repeat(1_001))
+    tab = lab.ann.open_tab("/report?pressure=200&turbine={lab.francis}")
+    tab.click("Paste from a spreadsheet")
+    tab.paste("Rows", rows)
+    tab.click("Report for Francis at 200 kPa")
+    expect tab.is_visible("Paste up to 1,000 runs at a time.") and tab.value("Rows") == rows
+    expect runs_at(lab.bo, lab.francis, 18).is_empty()
   })
 }
 

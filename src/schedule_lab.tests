@@ -27,6 +27,23 @@ pub fn open_tested_lab() -> (Lab, Text) {
   (lab, pelton)
 }
 
+// It has runs at 300 kPa too. Also returns the id of Ann's draft, Day, which is at 200 kPa.
+pub fn open_two_pressure_lab() -> (Lab, Text) {
+  lab = open_lab()
+  for run in [
+    smooth(lab.francis, 12, 80), smooth(lab.francis, 16, 90),
+    rough(lab.francis, 13), rough(lab.francis, 14),
+    smooth(lab.kaplan, 6, 90), smooth(lab.kaplan, 10, 80),
+    smooth(lab.francis, 12, 90, 300), rough(lab.francis, 16, 90, 300),
+    smooth(lab.kaplan, 6, 90, 300),
+  ] {
+    lab.bo.send(run)
+  }
+
+  day_id = add_day(lab)
+  (lab, day_id)
+}
+
 // With Francis and Kaplan ticked.
 pub fn day(lab: Lab, steps: Str = day_steps, pressure: Pressure = 200) -> ScheduleDetails {
   ScheduleDetails { name: "Day", pressure, turbine_ids: [lab.francis, lab.kaplan], steps }

@@ -3,7 +3,9 @@ import test_tabs { BrowserTab, css, role }
 import server/scenarios { wait }
 import ./lab { decision, open_lab, rough, runs_at }
 import ./main { play }
-import ./schedule_lab { add_day, approval, day, open_tested_lab, saved_schedules, set_in_service }
+import ./schedule_lab {
+  add_day, approval, day, open_tested_lab, open_two_pressure_lab, saved_schedules, set_in_service,
+}
 import ./schedules { ScheduleDetails }
 
 with scenarios, test_tabs
@@ -43,6 +45,17 @@ test "a draft shows each step's pair, its moves and its figures, and follows the
     lab.ann.send(rough(lab.kaplan, 10))
     wait(5s)
     expect pairs_on(tab) == ["F12 + K6", "F16 + K6", "F12 + K6"]
+  })
+}
+
+test "a step's link opens its level on the map, at the schedule's pressure" {
+  play(() => {
+    (lab, _) = open_two_pressure_lab()
+    tab = lab.ann.open_tab("/schedules/{add_day(lab, "18,60", 300)}")
+    tab.click("Kaplan at 6 kW")
+    expect tab.address() == "/?pressure=300&turbine={lab.kaplan}&power=6"
+    expect tab.texts(css(".level-sheet hgroup")) == ["Kaplan at 6 kW 300 kPa"]
+    expect tab.texts(css(".verdict")) == ["Smooth, at 90.00% over 1 smooth run."]
   })
 }
 

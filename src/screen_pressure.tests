@@ -3,12 +3,15 @@
 import test_tabs { BrowserTab, css, role }
 import server/scenarios { wait }
 import ../share/measures { Pressure }
+import ./account { signed_in }
 import ./browsing { chosen_pressure, go }
-import ./lab { open_lab, remove_pressure, rough, smooth }
+import ./lab { open_lab, remove_pressure, rough }
 import ./main { play }
+import ./people { invited }
 import ./planner { tested_lab }
 import ./pressures
-import ./schedule_lab { add_day }
+import ./schedule_lab { add_day, open_two_pressure_lab }
+import ./turbines { Details }
 
 with scenarios, test_tabs
 
@@ -56,6 +59,49 @@ test "work stays at the pressure that was chosen, or else shown, when it began" 
   })
 }
 
+// ## A lab's only pressure
+
+// Opens a screen in a lab that has only 200 kPa, and no turbine.
+fn open_before_setup(address: Str) -> BrowserTab {
+  signed_in("leader").send(Server.pressures.add(200, ""))
+  invited("ann").0.open_tab(address)
+}
+
+fn finish_setup(turbines: [Str], adds_pressure: Bool) {
+  leader = signed_in("leader")
+  if adds_pressure { leader.send(Server.pressures.add(300, "")) }
+  wait(5s)
+  for name in turbines {
+    _ = leader.send(Server.turbines.add(Details { name, lowest: 10, highest: 20 }))
+  }
+
+  wait(5s)
+}
+
+test "Report only chooses the only pressure once it has a turbine to show beside it" {
+  play(() => {
+    (tab, adds_pressure) = (open_before_setup("/report"), each(true, false))
+    expect tab.is_visible("A lab leader has to list a turbine and a water pressure first.")
+    finish_setup(["Francis"], adds_pressure)
+    if adds_pressure {
+      expect chosen_pressure(tab) is none
+      expect tab.is_visible("Choose the turbine and the pressure that you tested.")
+    } else {
+      expect chosen_pressure(tab) == "200 kPa"
+      expect tab.is_visible("Choose the turbine that you tested.")
+    }
+  })
+}
+
+test "a new schedule chooses the only pressure even while it waits for turbines" {
+  play(() => {
+    tab = open_before_setup("/schedules/new")
+    expect tab.is_visible("A lab leader has to list two turbines and a water pressure first.")
+    finish_setup(["Francis", "Kaplan"], adds_pressure: each(true, false))
+    expect chosen_pressure(tab) == "200 kPa"
+  })
+}
+
 // ## The last pressure shown
 
 test "the pressure that's chosen on the map goes to the planner too" {
@@ -70,18 +116,7 @@ test "the pressure that's chosen on the map goes to the planner too" {
 
 test "Share and Map open at a schedule's pressure, even by way of other screens" {
   play(() => {
-    lab = open_lab()
-    for run in [
-      smooth(lab.francis, 12, 80), smooth(lab.francis, 16, 90),
-      rough(lab.francis, 13), rough(lab.francis, 14),
-      smooth(lab.kaplan, 6, 90), smooth(lab.kaplan, 10, 80),
-      smooth(lab.francis, 12, 90, 300), rough(lab.francis, 16, 90, 300),
-      smooth(lab.kaplan, 6, 90, 300),
-    ] {
-      lab.bo.send(run)
-    }
-
-    day_id = add_day(lab)
+    (lab, day_id) = open_two_pressure_lab()
     tab = lab.ann.open_tab("/schedules/{add_day(lab, "18,60\n22,60", 300)}")
     expect tab.texts(css(".outcome"))[1].starts_with("Gap")
     go(tab, "Share")
@@ -141,6 +176,19 @@ test "an address's pressure wins over the last one, and only counts on a screen 
     for _ in 0..3 { tab.back() }
     go(tab, "Share")
     expect chosen_pressure(tab) == "200 kPa"
+  })
+}
+
+test "a new tab's address gives the last pressure, but the logo still opens Map at the lowest" {
+  play(() => {
+    address = each("/", "/share", "/report", "/schedules/new")
+    tab = open_two_pressure_lab().0.ann.open_tab("{address}?pressure=300")
+    go(tab, "Share")
+    expect chosen_pressure(tab) == "300 kPa"
+    go(tab, "Rough Running")
+    expect tab.is_visible("Operating map") and chosen_pressure(tab) == "200 kPa"
+    go(tab, "Share")
+    expect tab.is_visible("Share a load") and chosen_pressure(tab) == "200 kPa"
   })
 }
 
