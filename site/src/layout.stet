@@ -8,9 +8,9 @@ import widgets/tooltips
 import ../../src/account
 import ../../src/disputes
 import ../../src/people
-import ../../src/pressures { ListedPressure }
+import ../../src/pressures
 import ../../src/schedules
-import ./last_pressure
+import ./screen_pressure { at_last_pressure, report_address }
 import ./sign_in { SignInAgain }
 
 // Goes around every screen.
@@ -100,21 +100,6 @@ view Count(of: Int?) {
   if of is some(count) and count > 0 { <span class="badge danger">"{count}"</span> }
 }
 
-// With no pressure in its address, a screen opens at the lowest. `listed` is none until it has
-// come.
-fn at_last_pressure(path: Href, listed: List<ListedPressure>?) -> Href {
-  pressure = last_pressure.last_shown else return path
-  is_removed = listed?.all(it => it.kilopascals != pressure) else false
-  if is_removed { path } else { "{path}?pressure={pressure}" }
-}
-
-// A pressure that was looked at on another screen needn't be the one that a run was made at.
-// Report's own choices stay, and with them what has been typed.
-fn report_address() -> Href {
-  is_showing = router.shown_url().starts_with("/report")  // and not just on its way
-  if is_showing { router.with_current_query("/report") } else { "/report" }
-}
-
 // The `aria-current` of a link to the screens whose paths begin with `section`.
 fn current(section: Str) -> Text? {
   if (router.segments().first() else "") == section { "page" } else { none }
@@ -131,6 +116,14 @@ pub view Heading(title: Str, about: Str, children: view()) {
     <hgroup><h1>{title}</h1><p>{about}</p></hgroup>
     children()
   </header>
+}
+
+// Takes a screen's place until the lab has what that screen needs.
+pub view NeedsSetup(what: Str) {
+  <div class="empty">
+    <p>"A lab leader has to list {what} first."</p>
+    <a class="button" href="/lab">"Go to the lab's setup"</a>
+  </div>
 }
 
 pub view SaveButtons(on.cancel) {

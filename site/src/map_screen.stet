@@ -2,17 +2,17 @@
 import ../../share/measures { Percent, Power, Pressure }
 import ../../src/pressures
 import ../../src/survey { Survey, TurbineSurvey }
-import ./last_pressure { RememberPressure }
-import ./layout { Heading, Shell }
+import ./layout { Heading, NeedsSetup, Shell }
 import ./level_sheet { LevelSheet }
 import ./level_strip { LevelCounts, LevelLegend, LevelStrip }
-import ./pressure_picker { NeedsSetup, pinned, PressurePicker }
 import ./scale { Scale }
+import ./screen_pressure { pinned, ViewedPressure }
 
 // On a wider one than this, a turbine could be out of sight until its chart was scrolled.
 const widest_shared_scale = 150
 
 // `turbine` and `power` say which level is open, so that other screens and people can link to one.
+// screen_pressure.stet says what `pressure` does, and has to list this screen's path.
 view MapScreen(
   edit pressure: Pressure? = none,
   edit turbine: Text = "",
@@ -30,8 +30,7 @@ view MapScreen(
     about="Each cell is a power level, in kW. Choose one to see its runs, or to report one."
   >
     if @found is some(shown) {
-      <PressurePicker listed={@all_pressures} chosen={shown.pressure} on.pick={@pressure = value}/>
-      <RememberPressure shown={pinned(@pressure, shown.pressure)}/>
+      <ViewedPressure listed={@all_pressures} shown={shown.pressure} chosen={edit @pressure}/>
     }
   </Heading>
   if @found is some(shown) and not shown.turbines.is_empty() {

@@ -4,14 +4,14 @@ import ../../src/planner
 import ../../src/pressures
 import ../../src/survey { TurbineSurvey }
 import ./checked_pairs { CheckedPairs }
-import ./last_pressure { RememberPressure }
-import ./layout { Heading, Shell }
-import ./pressure_picker { NeedsSetup, pinned, PressurePicker }
+import ./layout { Heading, NeedsSetup, Shell }
+import ./screen_pressure { pinned, ViewedPressure }
 import ./suggestion { Suggestion }
 import ./totals_chart { NearestTotals, NextTests, TotalsChart }
 
 // The whole request is in the address, so that a link to it can be passed on. `without` has the ids
 // of the turbines to leave out, with spaces between them.
+// screen_pressure.stet says what `pressure` does, and has to list this screen's path.
 view PlannerScreen(
   edit pressure: Pressure? = none,
   edit total: Int? = none,
@@ -33,8 +33,7 @@ view PlannerScreen(
     about="Find the most efficient way for two turbines to supply a total without shaking."
   >
     if @surveyed is some(shown) {
-      <PressurePicker listed={@all_pressures} chosen={shown.pressure} on.pick={@pressure = value}/>
-      <RememberPressure shown={pinned(@pressure, shown.pressure)}/>
+      <ViewedPressure listed={@all_pressures} shown={shown.pressure} chosen={edit @pressure}/>
     }
   </Heading>
   if @surveyed is some(shown) and shown.turbines.size >= 2 {

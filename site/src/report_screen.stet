@@ -8,14 +8,14 @@ import ../../share/measures { Measurement, Power, Pressure, Sweep }
 import ../../src/pressures
 import ../../src/runs
 import ../../src/survey { TurbineSurvey }
-import ./last_pressure { RememberPressure }
-import ./layout { Field, Heading, Shell }
+import ./layout { Field, Heading, NeedsSetup, Shell }
 import ./level_sheet { LevelSheet }
 import ./map_screen { shared_scale, TurbineChart }
 import ./own_sweeps { OwnSweeps }
 import ./pasted_runs { Pasted }
-import ./pressure_picker { NeedsSetup, PressurePicker }
+import ./pressure_picker { PressurePicker }
 import ./run_fields { RunFields }
+import ./screen_pressure { ChooseOnlyPressure, RememberPressure }
 import ./spans { spans }
 
 table Entry | label: Str {
@@ -25,17 +25,11 @@ table Entry | label: Str {
 
 // `pressure` is none until it has been chosen. Runs are saved at it, and never at the survey's,
 // which is the lowest until then, and the old one until the server has answered.
+// screen_pressure.stet says what `pressure` does, and has to list this screen's path.
 view ReportScreen(edit pressure: Pressure? = none, edit turbine: Text = "") at "/report" in Shell {
   live all_pressures = await Server.pressures.list()
   live surveyed = await Server.survey.at_pressure(@pressure)
   live turbines = @surveyed?.turbines else []
-
-  // It goes in the address like any other choice, so that it stays if another is listed.
-  task choose_only_pressure {
-    run while @pressure is none and @all_pressures.size == 1 and not @turbines.is_empty()
-
-    @pressure = @all_pressures[0].kilopascals
-  }
 
   // Typing only comes back to the very address that it was left at, so `pressure` always goes
   // first.
@@ -54,6 +48,7 @@ view ReportScreen(edit pressure: Pressure? = none, edit turbine: Text = "") at "
   if @turbines.is_empty() {
     <NeedsSetup what="a turbine and a water pressure"/>
   } else {
+    <ChooseOnlyPressure listed={@all_pressures} chosen={edit @pressure}/>
     <RememberPressure shown={@pressure}/>
     <div class="run-place">
       <label>

@@ -8,22 +8,17 @@ import ../../share/steps { read_steps, TypedSteps }
 import ../../src/pressures { ListedPressure }
 import ../../src/schedules { Editable, ScheduleDetails }
 import ../../src/turbines { ListedTurbine }
-import ./last_pressure { RememberPressure }
-import ./layout { Field, Heading, Shell }
-import ./pressure_picker { NeedsSetup, PressurePicker }
+import ./layout { Field, Heading, NeedsSetup, Shell }
+import ./pressure_picker { PressurePicker }
 import ./schedule_screen { agrees_to_reopen }
+import ./screen_pressure { ChooseOnlyPressure, RememberPressure }
 
-// As on Report, `pressure` is none until it has been chosen, and is then kept in the address.
+// screen_pressure.stet says what `pressure` does, and has to list this screen's path.
 view NewScheduleScreen(edit pressure: Pressure? = none) at "/schedules/new" in Shell {
   live all_pressures = await Server.pressures.list()
   live all_turbines = await Server.turbines.list()
 
-  task choose_only_pressure {
-    run while @pressure is none and @all_pressures.size == 1
-
-    @pressure = @all_pressures[0].kilopascals
-  }
-
+  <ChooseOnlyPressure listed={@all_pressures} chosen={edit @pressure}/>
   <Heading title="New schedule" about="It starts as a draft, whose plan follows the lab's runs."/>
   if @all_turbines.size < 2 or @all_pressures.is_empty() {
     <NeedsSetup what="two turbines and a water pressure"/>

@@ -6,11 +6,11 @@ import widgets/dialog
 import ../../src/moves { Figures }
 import ../../src/schedule_plans { Proposal, ShownSchedule }
 import ../../src/schedules { ListedSchedule }
-import ./last_pressure { RememberPressure }
 import ./layout { Heading, Shell }
 import ./schedule_chart { PowerChart }
 import ./schedule_steps { StepTable }
 import ./schedules_screen { StageBadge }
+import ./screen_pressure { RememberPressure }
 
 view ScheduleScreen(id: Text) at "/schedules/{id}" in Shell {
   live shown = await Server.schedule_plans.show(id)
