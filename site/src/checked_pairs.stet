@@ -1,11 +1,10 @@
 // The table of every pair of tested levels that adds up to the request.
 import fields
 import extra/data_table
-import ../../share/measures { Percent, Pressure, Smoothness }
-import ../../src/planner { Plan, Share }
-import ./map_screen { level_address }
+import ../../share/measures { Percent, Smoothness }
+import ../../src/planner { Plan }
+import ./level_links { ShareLink }
 import ./run_list { SmoothnessBadge }
-import ./suggestion { describe }
 
 data PairRow { rank: Int, efficiency: Percent, smoothness: Smoothness }
 
@@ -43,16 +42,4 @@ pub view CheckedPairs(plan: Plan) {
     </data_table.Table>
     if @table.page_count > 1 { <data_table.Footer table={@table}/> }
   </section>
-}
-
-view ShareLink(share: Share, pressure: Pressure) {
-  live is_rough = share.level.smoothness is :rough
-
-  <a
-    class.rough-text={@is_rough}
-    href={level_address(pressure, share.level.turbine_id, share.level.power)}
-  >
-    {describe(share)}
-    if @is_rough { " (rough)" }
-  </a>
 }

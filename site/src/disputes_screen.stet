@@ -1,7 +1,7 @@
 // The rough reports that stand against smooth ones. A leader can dismiss them from here.
 import ../../src/disputes { Dispute }
 import ./layout { Heading, Shell }
-import ./map_screen { level_address }
+import ./level_links { level_address }
 import ./run_list { RunItem }
 
 view DisputesScreen() at "/disputes" in Shell {

@@ -7,7 +7,7 @@ import ../../src/logbook { Entry }
 import ../../src/pressures { ListedPressure }
 import ../../src/turbines { ListedTurbine }
 import ./layout { Heading, Shell }
-import ./map_screen { level_address }
+import ./level_links { level_address }
 import ./run_list { SmoothnessBadge }
 
 view LogbookScreen(

@@ -1,18 +1,18 @@
 // The first screen draws every turbine's levels at one pressure.
-import ../../share/measures { Percent, Power, Pressure }
+import ../../share/measures { Power, Pressure }
 import ../../src/pressures
-import ../../src/survey { Survey, TurbineSurvey }
+import ../../src/survey
 import ./layout { Heading, NeedsSetup, Shell }
 import ./level_sheet { LevelSheet }
-import ./level_strip { LevelCounts, LevelLegend, LevelStrip }
-import ./scale { Scale }
+import ./level_strip { LevelLegend }
 import ./screen_pressure { pinned, ViewedPressure }
+import ./turbine_chart { shared_scale, TurbineChart }
 
 // On a wider one than this, a turbine could be out of sight until its chart was scrolled.
 const widest_shared_scale = 150
 
-// `turbine` and `power` say which level is open, so that other screens and people can link to one.
-// screen_pressure.stet says what `pressure` does, and has to list this screen's path.
+// `turbine` and `power` say which level is open, so that level_links.stet and people can link to
+// one. screen_pressure.stet says what `pressure` does, and has to list this screen's path.
 view MapScreen(
   edit pressure: Pressure? = none,
   edit turbine: Text = "",
@@ -62,39 +62,4 @@ view MapScreen(
   } else {
     <NeedsSetup what="a turbine and a water pressure"/>
   }
-}
-
-// The map, with this level open.
-pub fn level_address(pressure: Pressure, turbine_id: Str, power: Int) -> Href {
-  "/?pressure={pressure}&turbine={turbine_id}&power={power}"
-}
-
-// One scale for all the turbines, so that they can be compared at a glance.
-pub fn shared_scale(turbines: [TurbineSurvey]) -> Scale {
-  smooth_levels = turbines.flat_map(it => it.levels).filter(level => level.smoothness is :smooth)
-  Scale(
-    turbines.map(it => it.details.lowest).min() else 1,
-    turbines.map(it => it.details.highest).max() else 1,
-    smooth_levels.map(level => Percent(level.efficiency)),
-  )
-}
-
-pub view TurbineChart(turbine: TurbineSurvey, scale: Scale, chosen: Int? = none, on.pick: Int) {
-  live details = turbine.details
-
-  <article class="card chart">
-    <header>
-      <h2>{@details.name}</h2>
-      if not @details.is_in_service { <span class="badge">"Out of service"</span> }
-      <LevelCounts turbine={@details} levels={turbine.levels}/>
-    </header>
-    <LevelStrip
-      name={@details.name}
-      turbine={@details}
-      levels={turbine.levels}
-      scale={scale}
-      chosen={chosen}
-      on.pick={on.pick(value)}
-    />
-  </article>
 }

@@ -10,13 +10,14 @@ import ../../src/runs
 import ../../src/survey { TurbineSurvey }
 import ./layout { Field, Heading, NeedsSetup, Shell }
 import ./level_sheet { LevelSheet }
-import ./map_screen { shared_scale, TurbineChart }
 import ./own_sweeps { OwnSweeps }
-import ./pasted_runs { Pasted }
+import ./pasted_runs
 import ./pressure_picker { PressurePicker }
+import ./preview { Preview }
 import ./run_fields { RunFields }
 import ./screen_pressure { ChooseOnlyPressure, RememberPressure }
 import ./spans { spans }
+import ./turbine_chart { shared_scale, TurbineChart }
 
 table Entry | label: Str {
   one_run   | "One run"
@@ -204,26 +205,15 @@ view SweepForm(turbine: TurbineSurvey, pressure: Pressure, place: Str) {
     <p class="muted hint">
       "The columns are power in kW, efficiency in percent, smooth or rough, and any note."
     </p>
-    <Preview pasted={@pasted}/>
+    <Preview problems={@pasted.problems} summary={summary(@pasted.runs)}/>
     <button class="primary" disabled={@pasted.runs.is_empty() or not @pasted.problems.is_empty()}>
       "Report for {place}"
     </button>
   </form>
 }
 
-view Preview(pasted: Pasted) {
-  <div class="preview" role="status">
-    if not pasted.problems.is_empty() {
-      <ul class="danger">
-        for i, problem in pasted.problems key i { <li>{problem}</li> }
-      </ul>
-    } else if not pasted.runs.is_empty() {
-      <p class="alert">{summary(pasted.runs)}</p>
-    }
-  </div>
-}
-
-fn summary(sweep: [Measurement]) -> Text {
+fn summary(sweep: [Measurement]) -> Text? {
+  if sweep.is_empty() { return none }
   count = sweep.size.with_noun("run", "runs")
   rough_powers = Set.of(sweep.filter(run => run.smoothness is :rough).map(run => Int(run.power)))
   if rough_powers.is_empty() { return "{count}, all smooth." }

@@ -4,13 +4,14 @@ import editing { Draft }
 import form_state
 import router
 import ../../share/measures { Pressure }
-import ../../share/steps { read_steps, TypedSteps }
+import ../../share/steps { read_steps, Step }
 import ../../src/pressures { ListedPressure }
 import ../../src/schedules { Editable, ScheduleDetails }
 import ../../src/turbines { ListedTurbine }
 import ./layout { Field, Heading, NeedsSetup, Shell }
 import ./pressure_picker { PressurePicker }
-import ./schedule_screen { agrees_to_reopen }
+import ./preview { Preview }
+import ./schedule_stage { agrees_to_reopen }
 import ./screen_pressure { ChooseOnlyPressure, RememberPressure }
 
 // screen_pressure.stet says what `pressure` does, and has to list this screen's path.
@@ -150,7 +151,7 @@ view ScheduleFields(
   <p class="muted hint">
     "Each line has a total in kW, and then its minutes. A total of 0 is a rest."
   </p>
-  <Preview typed={@typed}/>
+  <Preview problems={@typed.problems} summary={summary(@typed.steps)}/>
   <footer>
     <button type="button" on.click={on.cancel()}>"Cancel"</button>
     <button
@@ -162,17 +163,8 @@ view ScheduleFields(
   </footer>
 }
 
-view Preview(typed: TypedSteps) {
-  <div class="preview" role="status">
-    if not typed.problems.is_empty() {
-      <ul class="danger">
-        for i, problem in typed.problems key i { <li>{problem}</li> }
-      </ul>
-    } else if not typed.steps.is_empty() {
-      minutes = typed.steps.sum(step => step.minutes)
-      <p class="alert">
-        "{typed.steps.size.with_noun("step", "steps")}, over {minutes.with_noun("minute", "minutes")}."
-      </p>
-    }
-  </div>
+fn summary(steps: [Step]) -> Text? {
+  if steps.is_empty() { return none }
+  minutes = steps.sum(step => step.minutes)
+  "{steps.size.with_noun("step", "steps")}, over {minutes.with_noun("minute", "minutes")}."
 }

@@ -2,14 +2,13 @@
 import calls
 import icons { Icon }
 import locale
-import widgets/dialog
 import ../../src/moves { Figures }
 import ../../src/schedule_plans { Proposal, ShownSchedule }
 import ../../src/schedules { ListedSchedule }
 import ./layout { Heading, Shell }
 import ./schedule_chart { PowerChart }
+import ./schedule_stage { agrees_to_reopen, StageBadge }
 import ./schedule_steps { StepTable }
-import ./schedules_screen { StageBadge }
 import ./screen_pressure { RememberPressure }
 
 view ScheduleScreen(id: Text) at "/schedules/{id}" in Shell {
@@ -83,13 +82,6 @@ view ReopenButton(schedule: ListedSchedule) {
   >
     "Reopen"
   </button>
-}
-
-pub fn agrees_to_reopen(name: Str) -> Bool {
-  await dialog.confirm(
-    "Make {name} a draft again? Its pairs may change.",
-    accept: "Make it a draft",
-  )
 }
 
 view FigureList(figures: Figures, by_suggestions: Figures?) {

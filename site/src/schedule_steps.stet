@@ -4,12 +4,10 @@ import extra/data_table { Query }
 import ../../share/measures { Pressure }
 import ../../src/holds { Hold }
 import ../../src/moves { Move, Shift }
-import ../../src/planner { Share }
 import ../../src/schedule_plans { Gap, Outcome, PlannedStep }
-import ./map_screen { level_address }
+import ./level_links { ShareLink }
 import ./schedule_chart { elapsed }
 import ./spans { spans }
-import ./suggestion { describe }
 
 data StepRow { number: Int }
 
@@ -68,10 +66,6 @@ view OutcomeCell(outcome: Outcome, pressure: Pressure) {
       </span>
     }
   </div>
-}
-
-view ShareLink(share: Share, pressure: Pressure) {
-  <a href={level_address(pressure, share.level.turbine_id, share.level.power)}>{describe(share)}</a>
 }
 
 fn why_gap(gap: Gap) -> Str {

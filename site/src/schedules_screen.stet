@@ -2,8 +2,9 @@
 import calls
 import icons { Icon }
 import widgets/dialog
-import ../../src/schedules { ListedSchedule, Stage }
+import ../../src/schedules { ListedSchedule }
 import ./layout { Heading, Shell }
+import ./schedule_stage { StageBadge }
 
 view SchedulesScreen() at "/schedules" in Shell {
   live listed = await Server.schedules.list()
@@ -51,10 +52,4 @@ view ScheduleRow(schedule: ListedSchedule) {
       </button>
     }
   </li>
-}
-
-pub view StageBadge(stage: Stage) {
-  <span class="badge" class.success={stage is :approved} class.danger={stage is :on_hold}>
-    {stage.label}
-  </span>
 }

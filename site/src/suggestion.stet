@@ -3,8 +3,9 @@ import router
 import ../../share/measures { Pressure }
 import ../../src/planner { Plan, Share }
 import ../../src/survey { TurbineSurvey }
+import ./level_links { describe, level_address, ShareLink }
 import ./level_strip { LevelStrip }
-import ./map_screen { level_address, shared_scale }
+import ./turbine_chart { shared_scale }
 
 pub view Suggestion(plan: Plan, turbines: [TurbineSurvey], children: view()) {
   <article class="card suggestion" class.refused={plan.best is none}>
@@ -29,8 +30,6 @@ pub view Suggestion(plan: Plan, turbines: [TurbineSurvey], children: view()) {
     }
   </article>
 }
-
-pub fn describe(share: Share) -> Text { "{share.turbine} at {share.level.power} kW" }
 
 fn comparison(plan: Plan) -> Text {
   request = "for {plan.total} kW at {plan.pressure} kPa"
@@ -57,7 +56,7 @@ view ShareChart(share: Share, pressure: Pressure, turbines: [TurbineSurvey]) {
 
   <div class="share">
     <p>
-      <a href={level_address(pressure, turbine.id, level.power)}>{describe(share)}</a>
+      <ShareLink share={share} pressure={pressure}/>
       <span class="muted">
         " · {level.efficiency}% over {level.smooth_count.with_noun("run", "runs")}"
       </span>

@@ -2,7 +2,7 @@
 import ../../share/measures { Pressure }
 import ../../src/next_tests { NextTest }
 import ../../src/totals { Total }
-import ./map_screen { level_address }
+import ./level_links { level_address }
 import ./scale { Scale }
 import ./spans { spans }
 import ./strip { Cell, LegendItem, Strip }
