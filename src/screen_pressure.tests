@@ -1,6 +1,6 @@
 // Which pressure a screen is at, and which the navigation opens Map and Share at. The tests of what
 // Report and a new schedule then save are with those screens' own.
-import test_tabs { BrowserTab, css, role }
+import test_tabs { browser_only, BrowserTab, css, role }
 import server/scenarios { wait }
 import ../share/measures { Pressure }
 import ./account { signed_in }
@@ -189,6 +189,23 @@ test "a new tab's address gives the last pressure, but the logo still opens Map 
     expect tab.is_visible("Operating map") and chosen_pressure(tab) == "200 kPa"
     go(tab, "Share")
     expect tab.is_visible("Share a load") and chosen_pressure(tab) == "200 kPa"
+  })
+}
+
+// A press can come before the page's script has run, and then follows the link as it was drawn.
+test "the server's own links have the address's pressure on just the screens that show it" {
+  browser_only()
+  set_time_limit(3m)
+  play(() => {
+    (lab, id) = open_two_pressure_lab()
+    for path in [
+      "/", "/share", "/report", "/schedules", "/schedules/new", "/schedules/{id}",
+      "/schedules/{id}/edit", "/logbook", "/disputes", "/lab", "/people", "/account",
+    ] {
+      address = "{path}?pressure=300"
+      expect lab.leader.get(address).contains(`href="/share?pressure=300"`)
+        == (chosen_pressure(lab.leader.open_tab(address)) == "300 kPa")
+    }
   })
 }
 

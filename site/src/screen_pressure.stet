@@ -43,7 +43,8 @@ pub view ChooseOnlyPressure(listed: [ListedPressure], edit chosen: Pressure?) {
 // The server runs no tasks as it draws the first screen, so that screen's links go by its address.
 var last_shown = named_in_address()
 
-// This has to match the `at` of each screen that takes a `pressure`. Those screens say so too.
+// This has to match the `at` of each screen that takes a `pressure`. Those screens say so too, and
+// `stet test src/screen_pressure.tests --browser` checks it.
 const paths_with_pressure: [Str] = ["/", "/share", "/report", "/schedules/new"]
 
 fn named_in_address() -> Pressure? {
