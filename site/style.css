@@ -79,7 +79,7 @@ hgroup, dialog.confirm { overflow-wrap: anywhere }  /* A schedule's name may be 
 /* Forms */
 .choices { display: flex; gap: 1rem; margin: 0; padding: 0; border: 0 }
 .entry { max-width: 36rem }
-.folded { visibility: hidden; height: 0; overflow: hidden }  /* Not `display: none`, which loses typing. */
+.folded { visibility: hidden; height: 0; overflow: hidden }  /* See src/kept_typing.stet. */
 .entry textarea { min-height: 9rem; max-height: 20rem; font-family: ui-monospace, monospace }
 .preview:empty { display: none }
 .hint { font-size: 0.85rem }

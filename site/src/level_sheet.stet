@@ -1,4 +1,4 @@
-// One level's runs, with a form to report another. It opens beside the map.
+// One level's runs, with a form to report another. It opens beside Map, and beside Report.
 import icons { Icon }
 import widgets/dialog
 import ../../share/measures { Power, Pressure }

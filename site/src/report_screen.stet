@@ -1,28 +1,15 @@
-// Where an engineer reports runs, one at a time or a whole sweep at once.
-import calls
-import editing { Draft }
-import router
-import widgets/tabs
-import widgets/toasts
-import ../../share/measures { Measurement, Power, Pressure, Sweep }
+// Where an engineer chooses a turbine and a pressure, and reports runs there. kept_typing.stet says
+// how it keeps what's typed.
+import ../../share/measures { Power, Pressure }
 import ../../src/pressures
-import ../../src/runs
 import ../../src/survey { TurbineSurvey }
-import ./layout { Field, Heading, NeedsSetup, Shell }
+import ./kept_typing { go_to_report, quote_removed_forms }
+import ./layout { Heading, NeedsSetup, Shell }
 import ./level_sheet { LevelSheet }
-import ./own_sweeps { OwnSweeps }
-import ./pasted_runs
 import ./pressure_picker { PressurePicker }
-import ./preview { Preview }
-import ./run_fields { RunFields }
+import ./report_forms { EntryForms }
 import ./screen_pressure { ChooseOnlyPressure, RememberPressure }
-import ./spans { spans }
 import ./turbine_chart { shared_scale, TurbineChart }
-
-table Entry | label: Str {
-  one_run   | "One run"
-  sweep     | "Paste from a spreadsheet"
-}
 
 // `pressure` is none until it has been chosen. Runs are saved at it, and never at the survey's,
 // which is the lowest until then, and the old one until the server has answered.
@@ -32,11 +19,9 @@ view ReportScreen(edit pressure: Pressure? = none, edit turbine: Text = "") at "
   live surveyed = await Server.survey.at_pressure(@pressure)
   live turbines = @surveyed?.turbines else []
 
-  // Typing only comes back to the very address that it was left at, so `pressure` always goes
-  // first.
   fn choose_pressure(picked: Pressure) {
     if @pressure is none and @turbine != "" {
-      router.replace("/report?pressure={picked}&turbine={@turbine}")
+      go_to_report(picked, @turbine)
     } else {
       @pressure = picked
     }
@@ -87,15 +72,12 @@ view ReportScreen(edit pressure: Pressure? = none, edit turbine: Text = "") at "
   }
 }
 
-// A level opens here, since leaving for the map would throw away what has been typed. Unlike the
-// map's, it isn't in the address, or typing that was left with it open would only come back there.
+// A level opens here, and not on the map, so that the forms stay as they are.
 view KnownLevels(turbine: TurbineSurvey, pressure: Pressure) {
   var open_power: Power? = none
 
-  // The page quotes a form's typing if `router.replace` removes the form, but takes a var's change
-  // alone for a cancel. So the address is replaced first, though it stays the same.
   fn leave_level(next: Power?) {
-    router.replace(router.with_current_query("/report"))
+    quote_removed_forms("/report")
     @open_power = next
   }
 
@@ -114,108 +96,4 @@ view KnownLevels(turbine: TurbineSurvey, pressure: Pressure) {
       on.close={leave_level(none)}
     />
   }
-}
-
-view EntryForms(turbine: TurbineSurvey, pressure: Pressure) {
-  live place = "{turbine.details.name} at {pressure} kPa"
-  var entry = Entry.one_run
-
-  <tabs.Tabs
-    id="entry"
-    aria-label="How to enter runs"
-    items={Entry.all}
-    selected={@entry}
-    on.select={@entry = value}
-  >
-    view label(tab) { {tab.label} }
-  </tabs.Tabs>
-  <tabs.Panel id="entry" class="entry">
-    // As the screen is left, the page keeps the typing of a form that's only invisible. It drops
-    // that of one that says `hidden`, or isn't drawn.
-    <div class.folded={@entry is not :one_run}>
-      <OneRunForm turbine={turbine} pressure={pressure} place={@place}/>
-    </div>
-    <div class.folded={@entry is not :sweep}>
-      <SweepForm turbine={turbine} pressure={pressure} place={@place}/>
-    </div>
-    if @entry is :sweep {
-      <OwnSweeps turbine_id={turbine.id} pressure={pressure} place={@place}/>
-    }
-  </tabs.Panel>
-}
-
-view OneRunForm(turbine: TurbineSurvey, pressure: Pressure, place: Str) {
-  fn report(measurement: Measurement) {
-    await Server.runs.report(turbine.id, pressure, measurement)
-    toasts.show(
-      "Reported a {measurement.smoothness.name} run at {measurement.power} kW.",
-      kind: :success,
-    )
-  }
-
-  <form
-    key={1}
-    on.submit={
-      await report(form)
-      form.reset()
-      Window.focus("power")
-    }
-  >
-    <Field
-      label="Power (kW)"
-      id="power"
-      name="power"
-      inputmode="numeric"
-      placeholder="{turbine.details.lowest} to {turbine.details.highest}"
-      required
-      autocomplete="off"
-    />
-    <RunFields/>
-    <button class="primary">"Report for {place}"</button>
-  </form>
-}
-
-view SweepForm(turbine: TurbineSurvey, pressure: Pressure, place: Str) {
-  // The page would take text in a plain var to be saved, once the other form had been reported.
-  var rows = Draft<Text>.blank()
-  live pasted = pasted_runs.read(@rows.text(), turbine.details.lowest, turbine.details.highest)
-
-  fn report() {
-    sweep = Sweep.of(@pasted.runs) else fail calls.invalid("Paste up to 1,000 runs at a time.")
-    await Server.runs.report_sweep(turbine.id, pressure, sweep)
-    toasts.show("Reported {sweep.size.with_noun("run", "runs")}.", kind: :success)
-  }
-
-  <form
-    edits={edit @rows}
-    key={1}
-    on.submit={
-      await report()
-      form.reset()
-    }
-  >
-    <label>
-      "Rows"
-      <textarea
-        rows="6"
-        placeholder="24, 88.5, smooth\n25, 87.9, rough, knocks at 2 Hz"
-        value={edit @rows}
-      ></textarea>
-    </label>
-    <p class="muted hint">
-      "The columns are power in kW, efficiency in percent, smooth or rough, and any note."
-    </p>
-    <Preview problems={@pasted.problems} summary={summary(@pasted.runs)}/>
-    <button class="primary" disabled={@pasted.runs.is_empty() or not @pasted.problems.is_empty()}>
-      "Report for {place}"
-    </button>
-  </form>
-}
-
-fn summary(sweep: [Measurement]) -> Text? {
-  if sweep.is_empty() { return none }
-  count = sweep.size.with_noun("run", "runs")
-  rough_powers = Set.of(sweep.filter(run => run.smoothness is :rough).map(run => Int(run.power)))
-  if rough_powers.is_empty() { return "{count}, all smooth." }
-  "{count}, with rough ones at {spans(rough_powers.keys().sorted()).join(", ")} kW."
 }

@@ -8,6 +8,7 @@ import ../../share/steps { read_steps, Step }
 import ../../src/pressures { ListedPressure }
 import ../../src/schedules { Editable, ScheduleDetails }
 import ../../src/turbines { ListedTurbine }
+import ./kept_typing { new_record }
 import ./layout { Field, Heading, NeedsSetup, Shell }
 import ./pressure_picker { PressurePicker }
 import ./preview { Preview }
@@ -48,7 +49,7 @@ view NewScheduleForm(
   <form
     class="entry schedule-form"
     edits={edit @draft}
-    key={1}
+    key={new_record}
     on.submit={
       id = await Server.schedules.add(form)
       router.replace("/schedules/{id}")

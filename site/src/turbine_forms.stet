@@ -2,6 +2,7 @@
 import editing { Draft }
 import widgets/dialog
 import ../../src/turbines { Details, ListedTurbine }
+import ./kept_typing { new_record }
 import ./layout { Field, SaveButtons }
 
 pub view NewTurbineDialog(on.close) {
@@ -11,7 +12,7 @@ pub view NewTurbineDialog(on.close) {
     <h2>"New turbine"</h2>
     <form
       edits={edit @draft}
-      key={1}
+      key={new_record}
       on.submit={
         _ = await Server.turbines.add(form)
         await on.close()
