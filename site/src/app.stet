@@ -7,13 +7,14 @@ import ../../src/schedules
 import ./layout { Layout }
 import ./account_screen
 import ./disputes_screen
+import ./edit_schedule_screen
 import ./logbook_screen
 import ./map_screen
+import ./new_schedule_screen
 import ./people_screen
 import ./planner_screen
 import ./report_screen
 import ./reset_screens
-import ./schedule_forms
 import ./schedule_screen
 import ./schedules_screen
 import ./setup_screen
