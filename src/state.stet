@@ -1,6 +1,7 @@
 // What the server saves, and the rules that every change has to follow. The lab's tables are
-// private to this module, so other code can only reach them through access.stet.
-part access
+// private to this module, so other code can only reach them through rows.stet, as access.stet
+// allows.
+part access, rows, state_promises
 
 import calls
 import server/backend { Tx, User }
