@@ -26,8 +26,11 @@ pub data Measurement {
   note: Remark = "",
 }
 
+const max_sweep_runs = 1_000
+
 // Runs that were made on one turbine at one pressure, and are reported together.
-pub type Sweep = List<Measurement> where it.size <= max_power, "Report up to 1,000 runs at a time."
+pub type Sweep = List<Measurement>
+  where it.size <= max_sweep_runs, "Report up to 1,000 runs at a time."
 
 // A comment that someone types, which may be empty.
 pub type Remark = Text where it.char_count() <= 300, "Keep this to 300 characters."

@@ -10,7 +10,7 @@ import ./state { as_member, Member, State }
 pub data Dispute { turbine: Text, pressure: Pressure, level: Level, reports: List<ShownRun> }
 
 // A turbine's id, a pressure and a power.
-type Place = (Text, Pressure, Power)
+type OperatingPoint = (Text, Pressure, Power)
 
 // Those with the most smooth runs come first.
 export query list(user: User, db: State) -> List<Dispute> {
@@ -25,8 +25,8 @@ export query list(user: User, db: State) -> List<Dispute> {
   // Nor is a run from anywhere else listed under it, to be dismissed by mistake.
   claim if succeeds {
     every dispute in result {
-      place = (dispute.level.turbine_id, dispute.pressure, dispute.level.power)
-      every shown in dispute.reports { is_rough_at(db, shown.id, place) }
+      point = (dispute.level.turbine_id, dispute.pressure, dispute.level.power)
+      every shown in dispute.reports { is_rough_at(db, shown.id, point) }
     }
   }
 
@@ -60,26 +60,26 @@ fn disputed_levels(db: State, member: Member) -> List<(Pressure, Level)> {
 
 // Those that stand, oldest first. This reads the runs just once, since a lab can have as many
 // disputes as it has levels.
-fn rough_reports(db: State, member: Member) -> Map<Place, List<ShownRun>> {
-  claim every place, reports in result {
-    every shown in reports { is_rough_at(db, shown.id, place) }
+fn rough_reports(db: State, member: Member) -> Map<OperatingPoint, List<ShownRun>> {
+  claim every point, reports in result {
+    every shown in reports { is_rough_at(db, shown.id, point) }
   }
 
-  var found = Map<Place, List<ShownRun>>()
+  var found = Map<OperatingPoint, List<ShownRun>>()
   for id, run in db.all_runs(member) {
     if run.report.smoothness is :smooth or not run.stands() { continue }
-    place = (run.report.turbine_id, run.report.pressure, run.report.power)
-    found.get_or_insert(place, []).push(shown_run(db, member, id, run))
+    point = (run.report.turbine_id, run.report.pressure, run.report.power)
+    found.get_or_insert(point, []).push(shown_run(db, member, id, run))
   }
 
   found
 }
 
-spec fn is_rough_at(db: State, run_id: Str, place: Place) -> Bool {
+spec fn is_rough_at(db: State, run_id: Str, point: OperatingPoint) -> Bool {
   db.saved_run(run_id) is some(run)
     and run.stands()
     and run.report.smoothness is :rough
-    and run.report.turbine_id == place.0
-    and run.report.pressure == place.1
-    and run.report.power == place.2
+    and run.report.turbine_id == point.0
+    and run.report.pressure == point.1
+    and run.report.power == point.2
 }

@@ -1,4 +1,4 @@
-// What the saved runs say at one pressure. The map, the planner and the disputes all start here.
+// What the saved runs say at one pressure. Map, Share, Disputes and the schedules all start here.
 import ../share/measures { Pressure, Smoothness }
 import ./levels { is_in_order, Level, standing_at, sums_up, tested_levels }
 import ./records { Run }

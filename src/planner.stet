@@ -19,19 +19,20 @@ pub data Sharing { first: Share, second: Share, efficiency: Percent, smoothness:
 
 // `checked` has every pair of tested levels that adds up to the total. The smooth ones come first,
 // and then the more efficient.
-pub data Plan { pressure: Pressure, total: Int, best: Sharing?, checked: List<Sharing> }
+pub data Answer { pressure: Pressure, total: Int, best: Sharing?, checked: List<Sharing> }
 
 pub data Outlook { totals: List<Total> = [], next_tests: List<NextTest> = [] }
 
-// `without` has the ids of any turbines that the person wants left out. There's no plan until they
-// have asked for a total, and the lab has a pressure.
+// `without` has the ids of any turbines that the person wants left out. There's no answer until
+// they have asked for a total, and the lab has a pressure. This isn't a schedule's plan, but the
+// query's name is its address, which stays for pages that are already open.
 export query plan(
   user: User,
   db: State,
   pressure: Pressure?,
   without: List<Text>,
   total: Int?,
-) -> Plan? {
+) -> Answer? {
   // Whatever the steps in between do, the saved runs bear out what's suggested.
   claim if succeeds and result is some(made) and made.best is some(best) {
     total == made.total
@@ -92,7 +93,7 @@ export query plan(
   (chosen, wanted) = (try db.choose_pressure(member, pressure), try total)
   turbines = turbines_to_pair(db, member, without)
   usable = usable_levels(db, member, chosen, without, turbines)
-  Plan {
+  Answer {
     pressure: chosen,
     total: wanted,
     best: best_pair(usable, wanted).map(pair => Sharing(pair, turbines)),

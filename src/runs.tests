@@ -102,7 +102,7 @@ test "a withdrawn run can't be restored, but its author can report it afresh" wi
     withdrawn = runs_at(lab.leader, lab.francis, 15)[0]
     expect lab.leader.send(decision(:restore, withdrawn)) fails e and e.kind is :forbidden
     expect runs_at(lab.leader, lab.francis, 15) == [withdrawn]
-    expect lab.bo.send(Server.planner.plan(200, [], 25)) is some(plan) and plan.best is none
+    expect lab.bo.send(Server.planner.plan(200, [], 25)) is some(answer) and answer.best is none
 
     lab.ann.send(smooth(lab.francis, 15))
     best = lab.bo.send(Server.planner.plan(200, [], 25))?.best else panic("there's a smooth pair")

@@ -42,10 +42,11 @@ test "a rough report that arrives as another is dismissed still stands" {
     race(racers, statuses => {
       expect statuses == [200, 200, 200]
 
-      plan = lab.ann.send(Server.planner.plan(200, [], 25)) else panic("a total was asked for")
-      expect plan.best is none
-      expect plan.checked.map(it => "{it.first.level.smooth_count} to {it.first.level.rough_count}")
-        == ["2 to 1"]
+      answer = lab.ann.send(Server.planner.plan(200, [], 25)) else panic("a total was asked for")
+      expect answer.best is none
+      expect answer.checked.map(
+        it => "{it.first.level.smooth_count} to {it.first.level.rough_count}"
+      ) == ["2 to 1"]
     })
   })
 }
@@ -150,7 +151,7 @@ test "a rough report outlasts a restart, a year, and its author's place in the l
     start([])
     wait(8760h)
     ann = signed_in("ann")
-    expect ann.send(Server.planner.plan(200, [], 25)) is some(plan) and plan.best is none
+    expect ann.send(Server.planner.plan(200, [], 25)) is some(answer) and answer.best is none
     expect runs_at(ann, lab.francis, 15).map(run => run.author) == ["cy", "ann"]
   })
 }

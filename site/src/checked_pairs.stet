@@ -2,7 +2,7 @@
 import fields
 import extra/data_table
 import ../../share/measures { Percent, Smoothness }
-import ../../src/planner { Plan }
+import ../../src/planner { Answer }
 import ./level_links { ShareLink }
 import ./run_list { SmoothnessBadge }
 
@@ -10,11 +10,11 @@ data PairRow { rank: Int, efficiency: Percent, smoothness: Smoothness }
 
 PairRow is fields.Fields
 
-pub view CheckedPairs(plan: Plan) {
-  live rows = List.filled_by(plan.checked.size, i => PairRow {
+pub view CheckedPairs(answer: Answer) {
+  live rows = List.filled_by(answer.checked.size, i => PairRow {
     rank: i + 1,
-    efficiency: plan.checked[i].efficiency,
-    smoothness: plan.checked[i].smoothness,
+    efficiency: answer.checked[i].efficiency,
+    smoothness: answer.checked[i].smoothness,
   })
 
   live columns = [
@@ -27,14 +27,14 @@ pub view CheckedPairs(plan: Plan) {
   live table = data_table.table(@rows, row => "{row.rank}", @columns)
 
   <section class="checked-pairs">
-    <h2>"Every pair that adds up to {plan.total} kW"</h2>
+    <h2>"Every pair that adds up to {answer.total} kW"</h2>
     <data_table.Table table={@table} label="Pairs that were checked">
       view cell(row, field) {
-        pair = plan.checked.get(row.rank - 1) else return
+        pair = answer.checked.get(row.rank - 1) else return
         match field {
           "rank" => "{row.rank}"
-          "first" => <ShareLink share={pair.first} pressure={plan.pressure}/>
-          "second" => <ShareLink share={pair.second} pressure={plan.pressure}/>
+          "first" => <ShareLink share={pair.first} pressure={answer.pressure}/>
+          "second" => <ShareLink share={pair.second} pressure={answer.pressure}/>
           "smoothness" => <SmoothnessBadge smoothness={row.smoothness}/>
           else => "{row.efficiency}%"
         }

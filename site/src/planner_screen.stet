@@ -19,7 +19,7 @@ view PlannerScreen(
 ) at "/share" in Shell {
   live all_pressures = await Server.pressures.list()
   live surveyed = await Server.survey.at_pressure(@pressure)
-  live planned = await Server.planner.plan(@pressure, ids_in(@without), @total)
+  live answered = await Server.planner.plan(@pressure, ids_in(@without), @total)
   live outlook = await Server.planner.outlook(@pressure, ids_in(@without))
 
   task pin_pressure {
@@ -44,18 +44,20 @@ view PlannerScreen(
       </label>
       <TurbineChoices turbines={shown.turbines} without={edit @without}/>
     </div>
-    if @planned is some(made) {
-      <Suggestion plan={made} turbines={shown.turbines}>
-        <NearestTotals totals={@outlook.totals} wanted={made.total} on.pick={@total = value}/>
+    if @answered is some(answer) {
+      <Suggestion answer={answer} turbines={shown.turbines}>
+        <NearestTotals totals={@outlook.totals} wanted={answer.total} on.pick={@total = value}/>
       </Suggestion>
     } else {
       <p class="empty no-request">
         "Enter a whole number of kilowatts, or choose a total from the chart."
       </p>
     }
-    <TotalsChart totals={@outlook.totals} chosen={@planned?.total} on.pick={@total = value}/>
+    <TotalsChart totals={@outlook.totals} chosen={@answered?.total} on.pick={@total = value}/>
     <NextTests picks={@outlook.next_tests} pressure={shown.pressure}/>
-    if @planned is some(made) and not made.checked.is_empty() { <CheckedPairs plan={made}/> }
+    if @answered is some(answer) and not answer.checked.is_empty() {
+      <CheckedPairs answer={answer}/>
+    }
   } else {
     <NeedsSetup what="two turbines and a water pressure"/>
   }

@@ -1,39 +1,39 @@
 // The answer to a request: the pair to run, or why there's none.
 import router
 import ../../share/measures { Pressure }
-import ../../src/planner { Plan, Share }
+import ../../src/planner { Answer, Share }
 import ../../src/survey { TurbineSurvey }
 import ./level_links { describe, level_address, ShareLink }
 import ./level_strip { LevelStrip }
 import ./turbine_chart { shared_scale }
 
-pub view Suggestion(plan: Plan, turbines: [TurbineSurvey], children: view()) {
-  <article class="card suggestion" class.refused={plan.best is none}>
-    if plan.best is some(best) {
+pub view Suggestion(answer: Answer, turbines: [TurbineSurvey], children: view()) {
+  <article class="card suggestion" class.refused={answer.best is none}>
+    if answer.best is some(best) {
       <header role="status">
         <hgroup>
           <h2>"Run {describe(best.first)} and {describe(best.second)}"</h2>
-          <p>{comparison(plan)}</p>
+          <p>{comparison(answer)}</p>
         </hgroup>
         <p class="figure"><strong>"{best.efficiency}%"</strong>" efficient together"</p>
       </header>
       <div class="shares">
-        <ShareChart share={best.first} pressure={plan.pressure} turbines={turbines}/>
-        <ShareChart share={best.second} pressure={plan.pressure} turbines={turbines}/>
+        <ShareChart share={best.first} pressure={answer.pressure} turbines={turbines}/>
+        <ShareChart share={best.second} pressure={answer.pressure} turbines={turbines}/>
       </div>
     } else {
       <hgroup role="status">
-        <h2>"No smooth pair supplies {plan.total} kW at {plan.pressure} kPa"</h2>
-        <p>{why_not(plan)}</p>
+        <h2>"No smooth pair supplies {answer.total} kW at {answer.pressure} kPa"</h2>
+        <p>{why_not(answer)}</p>
       </hgroup>
       children()
     }
   </article>
 }
 
-fn comparison(plan: Plan) -> Text {
-  request = "for {plan.total} kW at {plan.pressure} kPa"
-  smooth_count = plan.checked.count(pair => pair.smoothness is :smooth)
+fn comparison(answer: Answer) -> Text {
+  request = "for {answer.total} kW at {answer.pressure} kPa"
+  smooth_count = answer.checked.count(pair => pair.smoothness is :smooth)
   if smooth_count == 1 {
     "The only smooth pair {request}."
   } else {
@@ -41,11 +41,12 @@ fn comparison(plan: Plan) -> Text {
   }
 }
 
-fn why_not(plan: Plan) -> Text {
-  match plan.checked.size {
+fn why_not(answer: Answer) -> Text {
+  match answer.checked.size {
     0 => "No two tested levels add up to that."
     1 => "One pair of tested levels adds up to that, but it has a rough level."
-    else => "{plan.checked.size} pairs of tested levels add up to that, but each has a rough level."
+    else =>
+      "{answer.checked.size} pairs of tested levels add up to that, but each has a rough level."
   }
 }
 
