@@ -2,7 +2,7 @@
 // worked out from the runs and the turbines each time, so it ends as soon as its cause does.
 import ../share/measures { Power, Pressure, Smoothness }
 import ./findings { is_safe, levels_at }
-import ./levels { Level }
+import ./levels { Level, setting_of }
 import ./records { FixedPair, Schedule, Setting, Turbine }
 import ./state { Member, State }
 
@@ -42,10 +42,6 @@ pub fn tested_at(db: State, member: Member, pressure: Pressure) -> Tested {
   claim are_tested(db, pressure, result)
 
   Map.of(levels_at(db, member, pressure), level => (setting_of(level), level))
-}
-
-pub fn setting_of(level: Level) -> Setting {
-  Setting { turbine_id: level.turbine_id, power: level.power }
 }
 
 pub fn holds_on(turbines: Map<Text, Turbine>, tested: Tested, pair: FixedPair) -> List<Hold> {

@@ -1,6 +1,6 @@
 // Pools the lab's runs into one verdict for each level that has been tested.
 import ../share/measures { Efficiency, Percent, Power, Pressure, Smoothness }
-import ./records { Run }
+import ./records { Run, Setting }
 
 // One turbine at one power, with what its standing runs say. A level that has none is untested, and
 // has no Level.
@@ -11,6 +11,10 @@ pub data Level {
   efficiency: Efficiency,  // the mean
   smooth_count: Int,
   rough_count: Int,
+}
+
+pub fn setting_of(level: Level) -> Setting {
+  Setting { turbine_id: level.turbine_id, power: level.power }
 }
 
 // Whether some run that stands found this turbine smooth, or rough, at this pressure and power.
@@ -92,9 +96,9 @@ pub fn tested_levels(runs: [Run], pressure: Pressure) -> List<Level> {
   claim is_in_order(result)
 
   found = tallies(runs, pressure)
-  var levels = found.map((place, tally) => Level {
-    turbine_id: place.0,
-    power: place.1,
+  var levels = found.map((setting, tally) => Level {
+    turbine_id: setting.turbine_id,
+    power: setting.power,
     smoothness: if tally.rough_count > 0 { :rough } else { :smooth },
     efficiency: tally.mean_efficiency(),
     smooth_count: tally.smooth_count,
@@ -105,7 +109,7 @@ pub fn tested_levels(runs: [Run], pressure: Pressure) -> List<Level> {
   prove every level: Level {
     if sums_up(level, runs, pressure) { levels.has(level) }
   } by {
-    prove found.has((level.turbine_id, level.power))
+    prove found.has(setting_of(level))
     prove any other in levels {
       other.turbine_id == level.turbine_id and other.power == level.power
     }
@@ -117,20 +121,19 @@ pub fn tested_levels(runs: [Run], pressure: Pressure) -> List<Level> {
     }
   }
 
-  prove levels.all_distinct(level => (level.turbine_id, level.power))
+  prove levels.all_distinct(level => setting_of(level))
 
   levels.sort_with((a, b) => {
     if a.turbine_id == b.turbine_id { a.power < b.power } else { a.turbine_id < b.turbine_id }
   })
 
-  prove levels.all_distinct(level => (level.turbine_id, level.power))
+  prove levels.all_distinct(level => setting_of(level))
   levels
 }
 
 data Tally { smooth_count: Size = 0, rough_count: Size = 0, efficiency_sum: Percent = 0 }
 
-// By turbine id and power.
-type Tallies = Map<(Text, Power), Tally>
+type Tallies = Map<Setting, Tally>
 
 fn Tally.mean_efficiency(self) -> Efficiency {
   proved require @has_mean()
@@ -158,37 +161,39 @@ fn tallies(runs: [Run], pressure: Pressure) -> Tallies {
 
     report = run.report
     if not run.stands() or report.pressure != pressure { continue }
-    place = (report.turbine_id, report.power)
-    var tally = found.get(place) else Tally {}
+    setting = Setting { turbine_id: report.turbine_id, power: report.power }
+    var tally = found.get(setting) else Tally {}
     tally.efficiency_sum += report.efficiency
     match report.smoothness {
       :smooth => tally.smooth_count += 1
       :rough => tally.rough_count += 1
     }
 
-    found[place] = tally
+    found[setting] = tally
   }
 
   found
 }
 
 spec fn are_tallied(runs: [Run], pressure: Pressure, found: Tallies) -> Bool {
-  (every place, tally in found {
-    (tally.rough_count > 0) == is_reported(runs, pressure, place.0, place.1, :rough)
-      and (tally.smooth_count > 0) == is_reported(runs, pressure, place.0, place.1, :smooth)
+  (every setting, tally in found {
+    (tally.rough_count > 0)
+        == is_reported(runs, pressure, setting.turbine_id, setting.power, :rough)
+      and (tally.smooth_count > 0)
+        == is_reported(runs, pressure, setting.turbine_id, setting.power, :smooth)
       and tally.has_mean()
   })
     and every run in runs {
       if run.stands() and run.report.pressure == pressure {
-        found.has((run.report.turbine_id, run.report.power))
+        found.has(Setting { turbine_id: run.report.turbine_id, power: run.report.power })
       }
     }
 }
 
 spec fn are_added_up(runs: [Run], pressure: Pressure, found: Tallies) -> Bool {
-  every place: (Text, Power) {
-    own = standing_at(runs, pressure, place.0, place.1)
-    tally = found.get(place) else Tally {}
+  every setting: Setting {
+    own = standing_at(runs, pressure, setting.turbine_id, setting.power)
+    tally = found.get(setting) else Tally {}
     tally.smooth_count + tally.rough_count == own.size
       and tally.smooth_count == own.count(run => run.report.smoothness is :smooth)
       and tally.rough_count == own.count(run => run.report.smoothness is :rough)

@@ -1,13 +1,13 @@
 // Suggests how two turbines could share a load.
 import server/backend { User }
-import ../share/measures { Percent, Power, Pressure, Smoothness }
+import ../share/measures { Percent, Pressure, Smoothness }
 import ./findings { is_finding, is_safe, levels_at }
 import ./levels { Level }
 import ./next_tests { NextTest }
 import ./pairs {
   best_pair, can_share, is_joint_efficiency, Pair, pairs_for, ranked, takes_less_water,
 }
-import ./records { Turbine }
+import ./records { Setting, Turbine }
 import ./roles { Role }
 import ./state { as_member, Member, State }
 import ./totals { can_supply, Total }
@@ -172,14 +172,14 @@ spec fn is_usable(db: State, pressure: Pressure, without: [Text], level: Level) 
 
 // Whether the saved runs show that two turbines could supply this total without shaking.
 spec fn has_safe_pair(db: State, pressure: Pressure, without: [Text], total: Int) -> Bool {
-  any one: (Text, Power) {
-    any other: (Text, Power) {
-      one.0 != other.0
-        and one.1 + other.1 == total
-        and may_pair(db, without, one.0)
-        and may_pair(db, without, other.0)
-        and is_safe(db, pressure, one.0, one.1)
-        and is_safe(db, pressure, other.0, other.1)
+  any one: Setting {
+    any other: Setting {
+      one.turbine_id != other.turbine_id
+        and one.power + other.power == total
+        and may_pair(db, without, one.turbine_id)
+        and may_pair(db, without, other.turbine_id)
+        and is_safe(db, pressure, one.turbine_id, one.power)
+        and is_safe(db, pressure, other.turbine_id, other.power)
     }
   }
 }

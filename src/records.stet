@@ -65,6 +65,7 @@ pub fn Run.stands(self) -> Bool { @status() is :standing }
 
 pub type ScheduleName = Text where not it.is_blank(), "Enter a name."
 
+// A turbine at a power.
 pub data Setting { turbine_id: Text, power: Power }
 pub data FixedPair { first: Setting, second: Setting }
 

@@ -7,8 +7,8 @@ import ../share/measures { Power, Pressure }
 import ../share/steps { max_load, Step }
 import ./account { name_of }
 import ./findings { is_finding, is_safe, levels_at }
-import ./holds { Hold, holds_on, holds_up, is_on_hold, setting_of, Tested }
-import ./levels { is_in_order, Level }
+import ./holds { Hold, holds_on, holds_up, is_on_hold, Tested }
+import ./levels { is_in_order, Level, setting_of }
 import ./moves { Figures, Move, power_of, rough_along }
 import ./pairs { best_pair, Pair }
 import ./planner { Share, Sharing }

@@ -5,19 +5,18 @@
 // between the same rough levels. So only the best of each such group is tried.
 part smoothest_proof
 
-import ../share/measures { Power }
 import ../share/steps { Step }
-import ./levels { is_in_order, Level }
+import ./levels { is_in_order, Level, setting_of }
 import ./moves { rough_along, rough_passed, watts_taken }
 import ./pairs { can_share, Pair, pairs_for, ranked }
+import ./records { Setting }
 import ./totals { can_supply }
 
 // All that a move's cost depends on. `turbine` is a number, since it's compared so often.
 data Place { turbine: Size, rough_below: Size }
 data Stance { first: Place, second: Place }
 
-// By turbine id and power.
-type Places = Map<(Text, Power), Place>
+type Places = Map<Setting, Place>
 
 // In order of importance. The water is in watt-minutes.
 data Cost { rough_count: Int = 0, start_count: Int = 0, water: Int = 0 }
@@ -218,7 +217,7 @@ fn Stance.new(places: Places, pair: Pair) -> Stance {
 }
 
 fn place_of(places: Places, level: Level) -> Place {
-  places.get((level.turbine_id, level.power)) else panic("every level has a place")
+  places.get(setting_of(level)) else panic("every level has a place")
 }
 
 fn places_of(levels: [Level]) -> Places {
@@ -229,7 +228,7 @@ fn places_of(levels: [Level]) -> Places {
   Map.of(
     levels,
     level => (
-      (level.turbine_id, level.power),
+      setting_of(level),
       Place {
         turbine: turbine_ids.find(level.turbine_id) else panic("every level's turbine is there"),
         rough_below: rough.count(

@@ -9,21 +9,17 @@ spec fn count_below(levels: [Level], turbine_id: Str, power: Int) -> Int {
 
 spec fn are_places(levels: [Level], places: Places) -> Bool {
   every a in levels {
-    places.get((a.turbine_id, a.power)) is some(place)
+    places.get(setting_of(a)) is some(place)
       and place.rough_below == count_below(levels, a.turbine_id, a.power)
       and every b in levels {
-        (places.get((b.turbine_id, b.power))?.turbine == place.turbine)
-          == (a.turbine_id == b.turbine_id)
+        (places.get(setting_of(b))?.turbine == place.turbine) == (a.turbine_id == b.turbine_id)
       }
   }
 }
 
 spec fn stance_of(places: Places, running: Pair?) -> Stance? {
   Pair { first, second } = try running
-  Stance {
-    first: try places.get((first.turbine_id, first.power)),
-    second: try places.get((second.turbine_id, second.power)),
-  }
+  Stance { first: try places.get(setting_of(first)), second: try places.get(setting_of(second)) }
 }
 
 // It's a stop, or a smooth pair of these levels.
