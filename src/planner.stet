@@ -1,15 +1,16 @@
 // Suggests how two turbines could share a load.
 import server/backend { User }
 import ../share/measures { Percent, Pressure, Smoothness }
-import ./findings { is_finding, is_safe, levels_at }
-import ./levels { Level }
+import ./findings { are_true_verdicts, is_finding, is_safe }
+import ./levels { Level, setting_of }
 import ./next_tests { NextTest }
 import ./pairs {
   best_pair, can_share, is_joint_efficiency, Pair, pairs_for, ranked, takes_less_water,
 }
 import ./records { Setting, Turbine }
 import ./roles { Role }
-import ./state { as_member, Member, State }
+import ./state { as_member, State }
+import ./ticks { levels_in_service, ticked_turbines }
 import ./totals { can_supply, Total }
 
 // One turbine's part of a load.
@@ -91,8 +92,9 @@ export query plan(
 
   member = as_member(user)
   (chosen, wanted) = (try db.choose_pressure(member, pressure), try total)
-  turbines = turbines_to_pair(db, member, without)
-  usable = usable_levels(db, member, chosen, without, turbines)
+  turbines = ticked_turbines(db, member, :all_but(without))
+  usable = levels_in_service(db, member, chosen, turbines)
+  proof supply_the_safe_totals(db, chosen, without, usable)
   Answer {
     pressure: chosen,
     total: wanted,
@@ -136,9 +138,14 @@ export query outlook(user: User, db: State, pressure: Pressure?, without: List<T
 
   member = as_member(user)
   chosen = db.choose_pressure(member, pressure) else return Outlook {}
-  turbines = turbines_to_pair(db, member, without)
+  turbines = ticked_turbines(db, member, :all_but(without)).filter((_, it) => it.is_in_service)
+  prove every id: Text {
+    turbines.get(id) == if may_pair(db, without, id) { db.listed_turbine(id) } else { none }
+  }
+
   (least, most) = reach(turbines.values()) else return Outlook {}
-  usable = usable_levels(db, member, chosen, without, turbines)
+  usable = levels_in_service(db, member, chosen, turbines)
+  proof supply_the_safe_totals(db, chosen, without, usable)
   charted = totals.chart(usable, least, most)
   gaps = charted.filter(total => total.supply is not :smooth(_)).map(total => total.power)
   Outlook { totals: charted, next_tests: next_tests.pick(turbines, usable, gaps) }
@@ -170,17 +177,36 @@ spec fn is_usable(db: State, pressure: Pressure, without: [Text], level: Level) 
   may_pair(db, without, level.turbine_id) and is_finding(db, pressure, level)
 }
 
+spec fn is_safe_to_pair(db: State, pressure: Pressure, without: [Text], setting: Setting) -> Bool {
+  may_pair(db, without, setting.turbine_id)
+    and is_safe(db, pressure, setting.turbine_id, setting.power)
+}
+
 // Whether the saved runs show that two turbines could supply this total without shaking.
 spec fn has_safe_pair(db: State, pressure: Pressure, without: [Text], total: Int) -> Bool {
   any one: Setting {
     any other: Setting {
       one.turbine_id != other.turbine_id
         and one.power + other.power == total
-        and may_pair(db, without, one.turbine_id)
-        and may_pair(db, without, other.turbine_id)
-        and is_safe(db, pressure, one.turbine_id, one.power)
-        and is_safe(db, pressure, other.turbine_id, other.power)
+        and is_safe_to_pair(db, pressure, without, one)
+        and is_safe_to_pair(db, pressure, without, other)
     }
+  }
+}
+
+// The usable levels can supply just those totals.
+proof fn supply_the_safe_totals(db: State, pressure: Pressure, without: [Text], usable: [Level]) {
+  require every level in usable { may_pair(db, without, level.turbine_id) }
+  require every id: Text {
+    if may_pair(db, without, id) { are_true_verdicts(db, pressure, id, usable) }
+  }
+
+  claim every total: Int {
+    can_supply(usable, total) == has_safe_pair(db, pressure, without, total)
+  }
+
+  prove every level in usable {
+    if level.smoothness is :smooth { is_safe_to_pair(db, pressure, without, setting_of(level)) }
   }
 }
 
@@ -211,38 +237,6 @@ spec fn is_true_sharing(db: State, pressure: Pressure, without: [Text], pair: Sh
     and a.turbine_id != b.turbine_id
     and (pair.smoothness is :smooth) == (a.smoothness is :smooth and b.smoothness is :smooth)
     and is_joint_efficiency(pair.efficiency, a, b)
-}
-
-fn turbines_to_pair(db: State, member: Member, without: [Text]) -> Map<Text, Turbine> {
-  claim are_chosen(db, without, result)
-
-  db.all_turbines(member).filter((id, turbine) => turbine.is_in_service and not without.has(id))
-}
-
-spec fn are_chosen(db: State, without: [Text], turbines: Map<Text, Turbine>) -> Bool {
-  every id: Text {
-    turbines.get(id) == if may_pair(db, without, id) { db.listed_turbine(id) } else { none }
-  }
-}
-
-fn usable_levels(
-  db: State,
-  member: Member,
-  pressure: Pressure,
-  without: [Text],
-  turbines: Map<Text, Turbine>,
-) -> List<Level> {
-  proved require are_chosen(db, without, turbines)
-  claim every level: Level { result.has(level) == is_usable(db, pressure, without, level) }
-  claim every level in result {
-    if level.smoothness is :smooth { is_safe(db, pressure, level.turbine_id, level.power) }
-  }
-
-  claim every total: Int {
-    can_supply(result, total) == has_safe_pair(db, pressure, without, total)
-  }
-
-  levels_at(db, member, pressure).filter(level => turbines.has(level.turbine_id))
 }
 
 pub fn Sharing.new(pair: Pair, turbines: Map<Text, Turbine>) -> Sharing {

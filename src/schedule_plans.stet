@@ -6,7 +6,7 @@ import server/backend { Tx, User }
 import ../share/measures { Power, Pressure }
 import ../share/steps { max_load, Step }
 import ./account { name_of }
-import ./findings { is_finding, is_safe, levels_at }
+import ./findings { is_finding, is_safe }
 import ./holds { Hold, holds_on, holds_up, is_on_hold, Tested }
 import ./levels { is_in_order, Level, setting_of }
 import ./moves { Figures, Move, power_of, rough_along }
@@ -17,6 +17,7 @@ import ./roles { Role }
 import ./schedules { is_stage_of, listed_schedule, ListedSchedule }
 import ./smoothest { is_smoothest, smoothest_plan }
 import ./state { as_member, Member, State }
+import ./ticks { levels_in_service, ticked_turbines }
 import ./totals { Total }
 import ./turbines { Details }
 
@@ -84,8 +85,8 @@ fn show_draft(db: State, member: Member, id: Str, schedule: Schedule) -> ShownSc
   claim offers_safe_pairs(db, schedule, result.steps)
   claim is_smoothest_draft(db, schedule, result)
 
-  turbines = ticked_turbines(db, member, schedule)
-  levels = levels_in_service(db, member, schedule, turbines)
+  turbines = ticked_turbines(db, member, :only(schedule.turbine_ids))
+  levels = levels_in_service(db, member, schedule.pressure, turbines)
   plan = smoothest_plan(levels, schedule.steps)
   suggestions = schedule.steps.map(step => best_pair(levels, step.total))
   ShownSchedule {
@@ -111,7 +112,7 @@ fn show_approved(
   claim is_as_approved(db, schedule.pressure, approval.pairs, result.steps)
   claim (result.course is none) == is_on_hold(db, schedule)
 
-  turbines = ticked_turbines(db, member, schedule)
+  turbines = ticked_turbines(db, member, :only(schedule.turbine_ids))
   tested = holds.tested_at(db, member, schedule.pressure)
   steps = approved_steps(turbines, tested, schedule.steps, approval.pairs)
   is_held = steps.any(planned => planned.outcome is :held(_))
@@ -124,7 +125,7 @@ fn show_approved(
     } else {
       Course(
         turbines,
-        levels_in_service(db, member, schedule, turbines),
+        levels_in_service(db, member, schedule.pressure, turbines),
         schedule.steps,
         offered(steps),
       )
@@ -147,7 +148,8 @@ export mutation approve(user: User, edit db: State, edit tx: Tx, seen: Seen<Prop
   member = as_member(user)
   id = seen.value.id
   draft = db.draft_to_approve(member, id)
-  levels = levels_in_service(db, member, draft, ticked_turbines(db, member, draft))
+  turbines = ticked_turbines(db, member, :only(draft.turbine_ids))
+  levels = levels_in_service(db, member, draft.pressure, turbines)
   plan = smoothest_plan(levels, draft.steps)
   proposal = Proposal(id, draft, plan)
   seen.check_unchanged(proposal)
@@ -165,30 +167,6 @@ fn Proposal.new(id: Str, draft: Schedule, plan: [Pair?]) -> Proposal {
   }))
 
   Proposal { id, pressure: draft.pressure, steps: draft.steps, pairs }
-}
-
-fn ticked_turbines(db: State, member: Member, schedule: Schedule) -> Map<Text, Turbine> {
-  claim are_ticked(db, schedule, result)
-
-  db.all_turbines(member).filter((id, _) => schedule.turbine_ids.has(id))
-}
-
-fn levels_in_service(
-  db: State,
-  member: Member,
-  schedule: Schedule,
-  turbines: Map<Text, Turbine>,
-) -> List<Level> {
-  proved require are_ticked(db, schedule, turbines)
-  claim are_levels_of(db, schedule, result)
-  claim every level in result {
-    if level.smoothness is :smooth {
-      is_safe(db, schedule.pressure, level.turbine_id, level.power)
-    }
-  }
-
-  levels_at(db, member, schedule.pressure)
-    .filter(level => turbines.get(level.turbine_id)?.is_in_service == true)
 }
 
 fn draft_steps(

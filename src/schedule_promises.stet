@@ -65,12 +65,6 @@ spec fn are_levels_of(db: State, schedule: Schedule, levels: [Level]) -> Bool {
   }
 }
 
-spec fn are_ticked(db: State, schedule: Schedule, turbines: Map<Text, Turbine>) -> Bool {
-  every id: Text {
-    turbines.get(id) == if schedule.turbine_ids.has(id) { db.listed_turbine(id) } else { none }
-  }
-}
-
 spec fn is_named(turbines: Map<Text, Turbine>, outcome: Outcome) -> Bool {
   :run(pair) = outcome else return true
   turbines.get(pair.first.level.turbine_id)?.name == pair.first.turbine
