@@ -1,23 +1,96 @@
 # Rough Running
 
-Water turbines can shake badly at certain power levels. In this web app, a lab's engineers pool their smooth and rough runs, and it finds how two turbines could share a load without vibration.
+Water turbines can shake badly at certain power levels. In this web app, a lab's engineers report which of their test runs were smooth and which were rough. Ask it for a total power, and it finds the most efficient way for two turbines to supply that without shaking.
 
-- **Map** draws every turbine's smooth, rough and untested levels at a pressure. Each level opens to show its runs.
-- **Share** takes a total, and gives the most efficient smooth pair and every pair that it checked. It charts the totals that no pair can supply, and says which tests would close the most gaps.
-- **Schedules** plans up to 96 loads in a row, choosing the pairs that pass the fewest rough levels on the way. A leader approves a plan to fix its pairs, and it's on hold while one of them can't be run. Editing it asks before making it a draft again.
-- **Report** takes one run, or a sweep that's pasted from a spreadsheet, once a turbine and a pressure have been chosen. Its author can take a sweep's smooth runs back in one go. **Logbook** has every run, to search or download.
-- **Disputes** lists the rough reports that stand against smooth ones, for a leader to look into.
-- In **Setup** and **People**, leaders list the turbines and pressures, and let people in. A leader can demote or disable any other.
+## From an empty lab to a suggested pair
+Start the server in this folder. These settings give the lab its first leader, without whom nobody can be let in.
 
-NOTES.md has the rules.
+    ADMIN_EMAIL=you@example.com ADMIN_PASSWORD=a-long-password stet run --watch
+
+1. Open http://127.0.0.1:8081, and sign in with that address and password.
+2. In **Setup**, add a turbine called Francis that runs from 10 to 20 kW, and one called Kaplan that runs from 5 to 15 kW. Then add a pressure of 200 kPa.
+3. In **Report**, choose Francis, and press "Paste from a spreadsheet". Paste these rows, and press "Report for Francis at 200 kPa". Each row is one run, with its power in kW and its efficiency in percent.
+
+       12,80,smooth
+       16,90,smooth
+
+4. Choose Kaplan, and report these in the same way.
+
+       6,90,smooth
+       10,80,smooth
+
+5. In **Share**, type a total of 22. It says "Run Francis at 16 kW and Kaplan at 6 kW", which is 90.00% efficient.
+
+Now suppose that Francis shakes at 16 kW.
+
+6. In **Report**, choose Francis. Under "One run", enter 16 kW and 90%, choose Rough, and report it.
+7. Ask **Share** for 22 again. It now says "Run Francis at 12 kW and Kaplan at 10 kW", which is only 80.00% efficient. Its chart shows that no smooth pair can supply 26 kW any more.
+
+That one rough report stands against any number of smooth ones. **Disputes** lists each such clash, and if a leader dismisses the report there, the first suggestion comes back.
+
+## What else it does
+- **Report** lists your own pastes, each of which is called a *sweep*. You can take a sweep's smooth runs back in one go.
+- **Map** draws each turbine's smooth, rough and untested levels at one pressure. A *level* is one whole number of kW, and opens to show its runs.
+- **Schedules** plans a series of loads, choosing the pairs that pass the fewest rough levels on the way. A schedule is a draft until a leader approves it, which fixes its pairs.
+- **Logbook** has every run, to search or download.
+- **People** is where a leader invites engineers, or lets in those who have created an account. `stet run` prints the mail that they'd get. A leader can demote or disable any other.
+
+NOTES.md has the rest of the rules.
+
+## What's proved
+A run *stands* unless it has been withdrawn or dismissed. A *member* is an engineer or a leader.
+
+No change that the server can make breaks these rules:
+- A rough report stands until a leader dismisses it. All that an engineer can do to a saved run is withdraw a smooth one of their own, and a withdrawn run stays withdrawn.
+- Only a member adds a run or a schedule, under their own account. A run and its history are never edited or deleted.
+- Only a leader changes the lists of turbines and pressures. No run loses its turbine or its pressure, no standing run is left outside its turbine's range, and no schedule loses its pressure.
+- Only its author or a leader changes or deletes a schedule. Only a leader approves one, in their own name, and it then can't change without losing that approval.
+
+These are proved of reporting:
+- A run or a sweep is accepted exactly when it's from a member, at levels and a pressure that the lab lists. It's saved just as it was sent, and no other run is added or lost.
+- A request to withdraw, dismiss or restore a run, or to take a sweep back, is accepted exactly when NOTES.md allows it and the request is up to date. It changes just that run, or just that sweep's standing smooth runs.
+- Unless a problem is shown, a paste gives at least as many runs as it has lines with a digit, and as many rough runs as it has lines with a cell that says "rough". It only gives an efficiency of 1% or less if that has a % sign.
+
+These are proved of Map, Share and Disputes:
+- Every member gets the map, Share's answer and its chart at any listed pressure, and nobody else does.
+- The map has every turbine. A level is rough exactly when a rough report stands there, and smooth exactly when a smooth run stands and no rough one does. Its counts and its mean efficiency are those of its standing runs.
+- A suggested pair adds up exactly to the request, on two ticked turbines in service, at levels that are smooth at the chosen pressure. There's a suggestion whenever there's such a pair, and none is more efficient.
+- The checked pairs are just the pairs of tested levels on those turbines that add up to the request, each with the right verdict and efficiency. The chart has every total that two of their ranges could give, and a gap exactly where there's no smooth pair.
+- The name beside a level is that of its own turbine. A test to try next is within its turbine's range, and a dispute lists only rough reports that stand at its level and pressure.
+
+These are proved of a schedule:
+- Every member can open it, and nobody else can. It has the steps that were saved, and each typed line that isn't blank gives one step or one problem.
+- Every pair that it offers adds up exactly to its step, on two ticked turbines in service, at levels that are smooth now at its pressure.
+- A draft has a pair for every step that a smooth pair can supply. No other choice of pairs passes fewer rough levels, and the total that it gives for those is right.
+- An approval fixes just the pressure, the steps and the pairs in the leader's request. The schedule is then on hold exactly when one of those levels isn't smooth, or one of those turbines is out of service.
+- An edit is only accepted if it names the present revision, and one that alters nothing changes nothing. It only undoes an approval if the request says that this was agreed to. The page only says so, or reopens or deletes a schedule, after a yes in a confirmation.
+
+Apart from those on pasting, typing and confirmations, the proofs run from the saved rows to the server's reply, and take Stet's store and sign-in on trust. They don't cover a call that panics or runs out of time or memory, which saves nothing. Nor do they cover data that another release saved, though the server checks at its start that each run has its turbine, level and pressure, and each schedule its pressure.
+
+Three more rules are checked on every change, but aren't proved. No two turbines have the same name, and only a leader sets someone else's name. An approval has a pair for each step but the rests, which adds up to it on two ticked turbines, and the proofs about an approved schedule rely on that.
+
+## What's only tested
+Everything else is only tested, including these:
+- The page draws the server's answers rightly, and sends what the person saw and chose. That covers a screen's pressure, the keeping of typing, what a confirmation asks, and whether a screen is outdated.
+- Pasted rows and typed steps are split into cells and read rightly, and a heading is checked.
+- Ties go the right way, lists are in order, every dispute is listed, each gap has the right reason, and the best tests to try next are offered. src/model.tests compares these with a plain model.
+- Of the plans that pass the fewest rough levels, the right one is chosen. src/smoothest.tests compares that with trying every plan.
+- A schedule is saved as it was typed, and has the right name, moves, chart, other figures and reasons for a hold.
+- The logbook, a level's runs and a person's sweeps are listed rightly, and no two pastes share a sweep.
+- Outsiders learn nothing from any other reply, and only leaders manage accounts.
+- A sweep is saved whole or not at all, and races, lost replies and crashes do no harm.
+- Every query answers or refuses within 10 s on the large lab in test/large_lab.py, which has 6,000 tested levels at each of two pressures.
 
 ## Limits
 - If a pasted sweep has no heading, its order and units are taken on trust: power in kW, efficiency in percent, smooth or rough, and any note.
+- A heading's second cell only has to begin with "Eff", so "Effective head (m)" passes, and that column is saved as the efficiency.
+- The forms for one run take 0.88 as 0.88%.
 - Taking a sweep back leaves its rough reports, which a leader has to dismiss one at a time.
 - A run that's written into a note with only spaces, as in "13 87 rough", is just a note.
 - Two people may have the same name. Runs show only the name, and only the People screen has their addresses.
 - Unreported typing is kept by the browser, for up to a day or until its author signs out. After Report is left, it only shows again at the same turbine and pressure. A notice quotes the text, but not the choice of smooth or rough.
-- A lab's size isn't capped, and Share's work grows with the square of the number of tested levels at one pressure. It gets slow at about 10,000. These were measured on turbines that each had 1,000:
+- The logbook answered with 400,000 runs, and failed for lack of memory with 450,000.
+- Neither a lab's size nor a member's calls are capped. Share's work grows with the square of the number of tested levels at one pressure. It gets slow at about 10,000. These were measured on turbines that each had 1,000:
 
   | Tested levels | The chart | A request for a total |
   |-:|-:|-|
@@ -40,95 +113,14 @@ NOTES.md has the rules.
 
   An approved schedule, the list and the count of holds plan nothing, and took up to 0.05 s. So a draft that's too slow to show can still be edited or deleted from the list.
 
-## Starting it
-
-    ADMIN_EMAIL=you@example.com ADMIN_PASSWORD=a-long-password stet run --watch
-
-Open http://127.0.0.1:8081, sign in as that leader, and list two turbines and a pressure in Setup. Others create an account and wait to be let in, or you invite them. `stet run` prints the mail that they'd get. The server also starts with no settings, but then has no leader to let anyone in.
-
-`stet prove` checks the proofs, and `stet test --scripts` runs the tests, which need Node 22.15 or later, Chromium and Python 3. Run `stet accept` after changing a saved type.
-
-## What's proved
-A run *stands* unless it has been withdrawn or dismissed. A *member* is an engineer or a leader, and not someone who is waiting to be let in. The limits of all these proofs are at the end of this section.
-
-Of every change that the server can make:
-- A rough report stands until a leader dismisses it. All that an engineer can do to a saved run is withdraw a smooth one of their own.
-- A withdrawn run stays withdrawn.
-- Only a member reports a run, and only under their own account.
-- A run and its history are never edited or deleted.
-- Only a leader changes the lists of turbines and pressures. No change leaves a run without its turbine or its pressure, or a standing run outside its turbine's range.
-- Only a member adds a schedule, under their own account, and only they or a leader changes or deletes it. No change leaves a schedule without its pressure.
-- Only a leader approves a schedule, in their own name. It then can't change without losing its approval, though its author or a leader can still make it a draft or delete it.
-
-Of reporting and deciding:
-- A report or a sweep is accepted exactly when it's from a member, and each run is at a level and a pressure that the lab lists. Its runs are then saved just as they were sent, repeats included, and no other run is added or lost.
-- A request to withdraw, dismiss or restore a run is accepted exactly when NOTES.md allows it and the request is up to date. It takes effect on that run, and on no other.
-- A paste's runs are all saved in one sweep, and a run that's entered by itself is in none. That no two pastes share a sweep is only tested.
-- A request to take a sweep back is accepted exactly when it's from the member who pasted it, one of its smooth runs stands, and the request is up to date.
-- Each of the sweep's standing smooth runs is then withdrawn, with the person, the time and the reason, and the reply says how many. No run outside the sweep changes, and nor does a rough report or a run that no longer stands.
-
-Of Map, Share and Disputes:
-- Every member gets the map, Share's answer and its chart at any listed pressure, and nobody else does.
-- The map has every listed turbine, with its name and range. A level is rough exactly when a rough report stands there, and smooth exactly when a smooth run stands and no rough one does. Its counts and its mean efficiency are those of its standing runs.
-- A suggested pair is on two turbines that are in service and ticked, and adds up exactly to the request. Both its levels are smooth at the chosen pressure.
-- A pair is suggested whenever there is such a pair. None is more efficient, going by each level's mean efficiency to the nearest 0.01%.
-- The list of checked pairs has every pair of tested levels on those turbines that adds up to the request, and no other. Each is rightly called smooth or rough. Its efficiency is right, and so is the suggestion's.
-- The chart has every total that two of those turbines' ranges could give, and a gap exactly where there's no smooth pair.
-- The name beside a level is that of its own turbine, in a suggestion, a checked pair, a test to try next and a dispute. A test to try is within its turbine's range.
-- A dispute lists only rough reports that stand at its level and pressure.
-
-Of a schedule:
-- Every member can open any schedule's plan, which has the steps that were saved, and nobody else can.
-- Every pair that it offers, draft or approved, adds up exactly to its step. It's on two ticked turbines in service, under their own names, at levels that are smooth now at the schedule's saved pressure. That the schedule is labeled with that pressure, and with its own name, is only tested.
-- A draft has a pair for every step that a smooth pair can supply, and any other step above 0 kW is a gap. No other choice of pairs passes fewer rough levels, and the total that it gives for those is right. Which rough levels each move names is only tested.
-- An approval fixes just the pressure, the steps and the pairs that are in the leader's request.
-- An approved step is held exactly when one of its levels isn't smooth, or one of its turbines is out of service. Otherwise it shows its approved pair, or its rest.
-- A schedule is on hold exactly when one of its steps is held, both in the list and on its own screen. It then has no chart, moves or figures.
-
-Of editing a schedule:
-- An edit is only accepted if it names the schedule's present revision. That the Edit screen names the one that the person knew of is only tested.
-- An edit leaves an approved schedule just as it is, unless the request says that making it a draft was agreed to.
-- The page only says so, or reopens or deletes a schedule, after a yes in a confirmation. What that confirmation asks is only tested.
-- If an edit leaves the name, the pressure, the ticks of listed turbines and the steps the same, the whole schedule stays the same, with any approval. That steps which are only spaced or separated differently read as the same is only tested.
-
-Of pasted rows and typed steps, only this much:
-- Unless a problem is shown, a paste gives at least as many runs as it has lines with a digit, and just as many rough runs as it has lines with a cell that says "rough".
-- A line only gives a run of 1% or less if its efficiency ends in a % sign.
-- A schedule gets one step or one problem for each line that isn't blank.
-
-The rest of reading them is only tested. That includes splitting a line into cells, reading its figures, checking a heading, accepting a good line and noticing a second run on the same line.
-
-Where the proofs stop:
-- Apart from those on pasting, typing and confirmations, they run from the saved rows to the server's reply, and take Stet's store and sign-in on trust. What else the page sends, and what it draws, is only tested.
-- So "up to date" means that a request rightly says how many decisions its run or sweep has had. That any request matches what the person saw on their screen is only tested.
-- They don't cover a call that panics, or runs out of time or memory, which gets an error and saves nothing.
-- The rules about changes don't cover data that another release saved. When it starts, the server only checks that each run has its turbine, level and pressure, and each schedule its pressure.
-
-## What's checked on every change, but not proved
-- No two turbines have the same name.
-- Only a leader sets someone else's name.
-- An approval has a pair for each step but the rests, which adds up to it on two ticked turbines. What's proved of an approved schedule relies on this check.
-
-## What's only tested
-- Which of two equally efficient pairs is suggested, the order of the turbines and of the checked pairs, the reason for a gap, the heights of the chart's bars, that the chart is no wider than it needs to be, that every dispute is listed with all its reports, and which tests to try next. src/model.tests compares these, and the proved answers too, with a plain model on generated labs.
-- Which of the plans that pass the fewest rough levels is chosen: by starts, by water and then by Share's order. src/smoothest.tests compares that with trying every plan, on generated labs.
-- A schedule's moves, its chart, its other figures, a gap's reason and nearest totals, the reason for a hold, the navigation's count, and that the list has every schedule.
-- That a schedule is saved as it was typed, that a change from an outdated screen is refused and an allowed one accepted, that a change makes it a draft, and that no schedule blocks a change to a turbine. src/edit_schedule_screen.tests draws histories of the Edit screen, and checks when it stops a save. It also tries each kind of edit, and checks when it asks.
-- The logbook, the list of a level's runs, what's shown of each run, and that a leader's changes to the lists are saved as they were typed.
-- That strangers and people who are waiting see nothing in any other reply or in a refusal, and that only leaders manage accounts. The lab's tables are private to one module, whose readers all take a `Member`, which only someone who has been let in can get.
-- The list of a person's own sweeps, with its order and its counts.
-- That a refused sweep saves none of its runs. Races, lost replies, old screens, crashes and restarts are in src/together.tests.
-- That Report saves a run only at a pressure that was chosen or was the lab's only one, that a screen keeps its pressure, and that the navigation opens Map and Share at the last one shown.
-- That Report keeps or quotes what's typed under either tab or in a level's panel. This rests on Stet's own keeping of typing, and src/report_screen.tests draws series of steps to check it.
-- That a paste with a problem isn't sent, and that Restore isn't offered for a withdrawn run.
-- The rest of the page, including its charts. Its tests compare figures with answers that were worked out by hand.
-
-test/large_lab.py has 6,000 tested levels at each of two pressures, 16,000 disputes and schedules of 96 steps, edits an approved one, and takes back a sweep of 1,000 runs. It requires every query to answer or refuse within 10 s, even if an argument is enormous.
-
 ## Finding your way
-src/ is the server. Start at state.stet, which has the tables and their rules, and access.stet, which says who may do what. levels.stet, pairs.stet and totals.stet are the arithmetic. findings.stet ties the levels to the saved runs, and planner.stet joins them all up. For schedules, smoothest.stet chooses the pairs, moves.stet says what they pass, holds.stet finds the holds, and schedule_plans.stet joins those up. sweeps.stet lists sweeps and takes them back. site/ is the page, which starts in site/src/app.stet. share/ has the units that both use, and reads a schedule's steps.
+`stet prove` checks the proofs, and `stet test --scripts` runs the tests, which need Node 22.15 or later, Chromium and Python 3. One more test only runs with `stet test src/screen_pressure.tests --browser`. Run `stet accept` after changing a saved type.
 
-The page uses Stet's look, data table, dialogs, tabs, toasts and tooltips. Stet has no chart, so site/src/strip.stet and schedule_chart.stet draw those. A wide one scrolls, and doesn't use extra/zoomable, which is for pictures and takes the arrow keys that move among a chart's cells here. A schedule's steps are in a data table, but the schedules themselves and a person's sweeps are plain lists like Setup's, since they have no columns to sort or compare. Report doesn't use drafts.Autosave, whose drafts belong to a screen's path, and so would bring a run back at another turbine or pressure.
+The server is in src/. Start at state.stet, which has the tables and their rules, and access.stet, which says who may do what. planner.stet answers Share, and schedule_plans.stet plans a schedule. The page is in site/src/, where app.stet imports each screen. There, screen_pressure.stet says which pressure a screen is at, and kept_typing.stet says how typing is kept. share/ has what both sides use.
+
+A module's tests are beside it. Those of Map, Report and the schedules' screens need the server, so they're in src/, named after their screens. The other screens are tested with the module that answers them, as Share is in planner.tests. The helpers are in browsing.tests and the files that end in lab.tests.
+
+The page uses Stet's look, data table, dialogs, tabs, toasts and tooltips. It draws its own charts, and leaves out extra/zoomable, which would take the arrow keys that move among their cells. The schedules and a person's sweeps are plain lists, since they have no columns to compare. Report leaves out drafts.Autosave, which would bring a run back at another turbine or pressure.
 
 ## Putting it online
 Stet's pages are experimental, and `stet doc KNOWN.pages` lists their known bugs.

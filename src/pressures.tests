@@ -5,7 +5,7 @@ import ./main { play }
 
 with scenarios, test_tabs
 
-fn add_by_form(tab: BrowserTab, pressure: Str, label: Str) {
+pub fn add_pressure_by_form(tab: BrowserTab, pressure: Str, label: Str) {
   tab.click("Add a pressure")
   tab.type("Pressure (kPa)", pressure)
   tab.type("Label", label)
@@ -15,8 +15,8 @@ fn add_by_form(tab: BrowserTab, pressure: Str, label: Str) {
 test "a leader lists pressures, which are shown in order with their heads" {
   play(() => {
     tab = signed_in("leader").open_tab("/lab")
-    add_by_form(tab, "1000", "Flood")
-    add_by_form(tab, "200", "")
+    add_pressure_by_form(tab, "1000", "Flood")
+    add_pressure_by_form(tab, "200", "")
     expect tab.texts(css(".pressures li > div:first-child")) == ["200 kPa", "1000 kPa Flood"]
     expect tab.texts(css(".pressures .facts")) == ["20.4 m of head", "102.0 m of head"]
 
@@ -27,7 +27,7 @@ test "a leader lists pressures, which are shown in order with their heads" {
     tab.click("Remove")
     expect tab.texts(css(".pressures li > div:first-child")) == ["200 kPa Dry season"]
 
-    add_by_form(tab, "200", "Again")
+    add_pressure_by_form(tab, "200", "Again")
     expect tab.is_visible("200 kPa is already on the list.")
   })
 }

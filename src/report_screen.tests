@@ -12,7 +12,7 @@ import ./survey
 
 with scenarios, test_tabs
 
-fn type_run(tab: BrowserTab, power: Str, efficiency: Str, smoothness: Str) {
+pub fn type_run(tab: BrowserTab, power: Str, efficiency: Str, smoothness: Str) {
   tab.type("Power (kW)", power)
   tab.type("Efficiency (%)", efficiency)
   tab.click(role(:radio, smoothness))

@@ -6,7 +6,7 @@ import ./people { invited }
 
 with scenarios
 
-fn add_by_form(tab: BrowserTab, name: Str, lowest: Str, highest: Str) {
+pub fn add_turbine_by_form(tab: BrowserTab, name: Str, lowest: Str, highest: Str) {
   tab.click("Add a turbine")
   tab.type("Name", name)
   tab.type("Lowest power (kW)", lowest)
@@ -17,8 +17,8 @@ fn add_by_form(tab: BrowserTab, name: Str, lowest: Str, highest: Str) {
 test "a leader lists turbines, and an engineer can only read the list" with test_tabs {
   play(() => {
     office = signed_in("leader").open_tab("/lab")
-    add_by_form(office, "Kaplan", "5", "15")
-    add_by_form(office, " Francis ", "10", "20")
+    add_turbine_by_form(office, "Kaplan", "5", "15")
+    add_turbine_by_form(office, " Francis ", "10", "20")
 
     (ann, _) = invited("ann")
     tab = ann.open_tab("/lab")
@@ -32,8 +32,8 @@ test "a leader lists turbines, and an engineer can only read the list" with test
 test "a name that's taken and a range that's upside down are explained" with test_tabs {
   play(() => {
     tab = signed_in("leader").open_tab("/lab")
-    add_by_form(tab, "Francis", "10", "20")
-    add_by_form(tab, "FRANCIS", "10", "9")
+    add_turbine_by_form(tab, "Francis", "10", "20")
+    add_turbine_by_form(tab, "FRANCIS", "10", "9")
     expect tab.is_visible("The highest power can't be below the lowest.")
     tab.type("Highest power (kW)", "10")
     tab.click("Save")
@@ -44,7 +44,7 @@ test "a name that's taken and a range that's upside down are explained" with tes
 test "a leader edits a turbine, and then removes it" with test_tabs {
   play(() => {
     tab = signed_in("leader").open_tab("/lab")
-    add_by_form(tab, "Francis", "10", "20")
+    add_turbine_by_form(tab, "Francis", "10", "20")
     tab.click("Edit Francis")
     tab.type("Highest power (kW)", "25")
     tab.click("In service, so it can be suggested")
